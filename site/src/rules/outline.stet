@@ -1,0 +1,33 @@
+// An outline is a shape drawn at some length. The two are kept apart, so that they can be changed
+// and scored apart.
+import json { Json }
+import ./shape { Point, Shape, span }
+
+// Lengths are in columns, and a column is a centimeter wide.
+pub const shortest = 160
+pub const longest = 880
+
+pub type Length = Int where shortest <= it <= longest
+
+pub data Outline { shape: Shape, length: Length }
+pub Outline is Json
+
+const blank_points = 9
+const blank_height = 100
+
+// Every drawing starts from the same flat outline, which gives nothing away.
+pub fn Outline.blank() -> Outline {
+  points = List.filled_by(blank_points, i => Point {
+    along: i * span / (blank_points - 1),
+    height: blank_height,
+  })
+
+  Outline { shape: Shape.of(points) else panic("the points are evenly spaced"), length: 480 }
+}
+
+pub fn Outline.stretch_to(edit self, length: Int) {
+  claim identical(@shape, old @shape)
+  claim if shortest <= length <= longest { @length == length }
+
+  @length = length.clamp(shortest, longest)
+}
