@@ -1,6 +1,19 @@
+import ./load { Load, Part }
 import ./shape { Point, Shape }
 
 // Each pair is a point's place along the shape, and its height.
 pub fn shape_through(pairs: [(Int, Int)]) -> Shape {
   Shape.of(pairs.map(((along, height)) => Point { along, height })) else panic("that isn't a shape")
+}
+
+// Four parts of 120 steps each, whose rises are 100, 200, 50 and 150.
+pub fn sample_load() -> Load {
+  parts: List<Part> = [
+    Part { prop: :wardrobe, share: 5, rise: 100 },
+    Part { prop: :volcano, share: 5, rise: 200 },
+    Part { prop: :jelly, share: 5, rise: 50 },
+    Part { prop: :boot, share: 5, rise: 150 },
+  ]
+
+  Load { parts, length: 600 }
 }
