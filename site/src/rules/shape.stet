@@ -36,6 +36,14 @@ pub fn Shape.of(take points: List<Point>) -> Shape? {
 
 pub fn Shape.is_end(self, index: Int) -> Bool { index == 0 or index == @points.size - 1 }
 
+pub fn Shape.lowest(self) -> Int {
+  @points.map(point => Int(point.height)).min() else panic("a shape has points")
+}
+
+pub fn Shape.highest(self) -> Int {
+  @points.map(point => Int(point.height)).max() else panic("a shape has points")
+}
+
 // The height of the straight line between the points on either side, rounded down.
 pub fn Shape.height_at(self, along: Along) -> Int {
   for i in 1..@points.size {

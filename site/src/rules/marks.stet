@@ -1,0 +1,43 @@
+// The marks that a drawing earns.
+import ./load { Load }
+import ./order { Order, pair_count, pairs_in_order, remembered_order }
+import ./outline { Length, Outline }
+import ./score { length_score, percent_of_length, shape_score }
+import ./shape { Shape }
+
+pub data Marks { percent_of_length: Int, length: Int, shape: Int, order: Order? }
+
+pub fn Marks.of(load: Load, drawing: Outline) -> Marks {
+  claim (result.length == 100) == (drawing.length == load.length)
+  claim if drawing == load.outline() { result.shape == 100 }
+
+  Marks {
+    percent_of_length: percent_of_length(load.length, drawing.length),
+    length: length_score(load.length, drawing.length),
+    shape: shape_score(load.outline().shape, drawing.shape),
+    order: remembered_order(load, drawing.shape),
+  }
+}
+
+// A drawing whose parts can't be made out has no pairs in order.
+pub fn Marks.pairs_in_order(self) -> Int { @order.map(order => pairs_in_order(order)) else 0 }
+
+pub fn Marks.is_in_order(self) -> Bool { @pairs_in_order() == pair_count }
+
+// An error of length costs nothing for shape or for order.
+pub proof fn length_leaves_shape_alone(load: Load, shape: Shape, one: Length, other: Length) {
+  claim if Marks.of(load, Outline { shape, length: one }) returns first {
+    if Marks.of(load, Outline { shape, length: other }) returns second {
+      first.shape == second.shape and first.order == second.order
+    }
+  }
+}
+
+// An error of shape costs nothing for length.
+pub proof fn shape_leaves_length_alone(load: Load, length: Length, one: Shape, other: Shape) {
+  claim if Marks.of(load, Outline { shape: one, length }) returns first {
+    if Marks.of(load, Outline { shape: other, length }) returns second {
+      first.length == second.length and first.percent_of_length == second.percent_of_length
+    }
+  }
+}

@@ -1,0 +1,72 @@
+import random { Rng }
+import ./helpers { sample_load, shape_through }
+import ./outline { Outline }
+
+test "there are twenty-four orders, and the true one is first" {
+  expect Set.of(orders_of(4)).size == 24
+  expect orders_of(4)[0] == [0, 1, 2, 3]
+}
+
+test "pairs are counted if they're the right way round" {
+  orders: List<Order> = [[0, 1, 2, 3], [1, 0, 2, 3], [3, 0, 1, 2], [3, 2, 1, 0]]
+  expect orders.map(order => pairs_in_order(order)) == [6, 5, 3, 0]
+}
+
+// One plain peak for each part, as a hurried player would draw.
+fn peaks(a: Int, b: Int, c: Int, d: Int) -> Shape {
+  shape_through([
+    (0, 60),
+    (60, a),
+    (120, 60),
+    (180, b),
+    (240, 60),
+    (300, c),
+    (360, 60),
+    (420, d),
+    (480, 60),
+  ])
+}
+
+test "rough peaks are enough to show the order" {
+  expect remembered_order(sample_load(), peaks(170, 260, 100, 200)) == [0, 1, 2, 3]
+  expect remembered_order(sample_load(), peaks(260, 170, 100, 200)) == [1, 0, 2, 3]
+}
+
+test "a flat drawing shows no order" (seed: u32) {
+  var rng = random.new(seed)
+  expect remembered_order(Load.drawn_from(edit rng, 400), Outline.blank().shape) is none
+}
+
+test "any arrangement is recognized, and so is its mirror image" (seed: u32, is_mirrored: Bool) {
+  var rng = random.new(seed)
+  load = Load.drawn_from(edit rng, 400)
+  order = rng.choice(orders_of(4)) else panic("there are orders")
+  expect remembered_order(load, Arrangement { order, is_mirrored }.shape(load)) == order
+}
+
+// Every point is up to 15 steps and 25 centimeters out.
+fn shaky_copy(shape: Shape, edit rng: Rng) -> Shape {
+  var shaken = shape
+  for i, point in shape.points {
+    shaken.move_point(i, point.along + rng.below(31) - 15, point.height + rng.below(51) - 25)
+  }
+
+  shaken
+}
+
+test "a shaky hand isn't mistaken for a muddled memory" {
+  var rng = random.new(1)
+  for _ in 0..200 {
+    load = Load.drawn_from(edit rng, 400)
+    expect remembered_order(load, shaky_copy(load.outline().shape, edit rng)) == [0, 1, 2, 3]
+  }
+}
+
+test "a drawing that's too low all over still shows its order" {
+  expect remembered_order(sample_load(), peaks(110, 150, 80, 130)) == [0, 1, 2, 3]
+}
+
+test "one spike isn't enough to show an order" {
+  spike = shape_through([(0, 100), (180, 100), (240, 280), (300, 100), (480, 100)])
+  expect remembered_order(sample_load(), spike) is none
+}
