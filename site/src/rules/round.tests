@@ -1,0 +1,34 @@
+import ./helpers { sample_load }
+
+fn sample_round() -> Round {
+  Round(sample_load(), Plan { gap: :narrow, pace: :fast, heading: :leftward })
+}
+
+test "the train waits for its signal" {
+  var round = sample_round()
+  round.advance(500_000)
+  expect round.passage.position() == 520
+  expect not round.uncover()
+}
+
+test "drawing begins in the first frame after the last column has left the gap" {
+  var round = sample_round()
+  round.send()
+  while round.phase == :passing {
+    expect not round.uncover()
+    round.advance(1000)
+  }
+
+  // Half the load is 300 columns, and half the gap is 10.
+  expect round.passage.position() == -310
+}
+
+test "a load can't be sent again, or uncovered twice" {
+  var round = sample_round()
+  round.send()
+  while not round.passage.has_stopped() { round.advance(20_000) }
+  round.send()
+  expect round.phase == :drawing
+  expect round.uncover()
+  expect not round.uncover()
+}
