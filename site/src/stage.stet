@@ -1,0 +1,52 @@
+// The canvas, and the loop that moves the game and paints it.
+import browser
+import ./game
+import ./paint/scene { Scene }
+import ./rules/layout
+
+// A hidden tab gets no frames, so a long pause counts as a short one.
+const longest_frame = 250_000
+
+pub view Stage() {
+  <canvas
+    id="stage"
+    width="960"
+    height="600"
+    role="img"
+    aria-label="The tunnel wall"
+    on.mount={await animate(element)}
+  ></canvas>
+}
+
+// The train moves once for each frame that's painted and never between them, so a column that was
+// in the gap was on the screen.
+fn animate(canvas: HTMLCanvasElement) {
+  pen = canvas.get_context("2d") else return
+  var painted: Scene? = none
+  var last_frame = await Window.next_frame()
+  loop {
+    now = await Window.next_frame()
+    game.advance(((now - last_frame) * 1000.0).to_int_clamped(0, longest_frame))
+    last_frame = now
+    if fit_to_screen(canvas, pen) or painted != game.scene {
+      game.scene.paint(pen)
+      painted = game.scene
+    }
+  }
+}
+
+// Gives each column one or two whole pixels, so that the crack's edges are exact. Returns true if
+// that has wiped the canvas.
+fn fit_to_screen(canvas: HTMLCanvasElement, pen: CanvasRenderingContext2D) -> Bool {
+  scale = if F64(canvas.client_width) * window.device_pixel_ratio > layout.width {
+    2.0
+  } else {
+    1.0
+  }
+
+  if F64(canvas.width) == scale * layout.width { return false }
+  canvas.width = scale * layout.width
+  canvas.height = scale * layout.height
+  pen.scale(scale, scale)
+  true
+}
