@@ -10,11 +10,20 @@ pub const middle = width / 2.0
 
 // A load stands on the deck. The wall ends above the wheels, so that they always show.
 pub const deck = 410.0
+pub const ruler = 438.0
 pub const crack_top = 60.0
 pub const wall_foot = 478.0
 pub const rail = 552.0
 
 pub data Spot { x: F64, y: F64 }
+pub Spot is vector
+
+pub fn Spot.distance_to(self, other: Spot) -> F64 { (@x - other.x).hypot(@y - other.y) }
+
+pub table Side | sign: F64 {
+  left         | -1.0
+  right        | 1.0
+}
 
 // The stretch of the stage that a shape is laid over.
 pub data Extent { left: F64, length: F64 }
@@ -31,3 +40,18 @@ pub fn Extent.x_of(self, along: Int) -> F64 { @left + @length * F64(along) / F64
 pub fn Extent.spot_of(self, point: Point) -> Spot {
   Spot { x: @x_of(point.along), y: deck - F64(point.height) }
 }
+
+// The step that's nearest to this x. It may be beyond the shape's ends.
+pub fn Extent.along_at(self, x: F64) -> Int { nearest((x - @left) * F64(span) / @length) }
+
+pub fn height_at(y: F64) -> Int { nearest(deck - y) }
+
+// The length of a centered outline that has its left or right end at this x.
+pub fn length_reaching(x: F64, side: Side) -> Int { nearest(2.0 * side.sign * (x - middle)) }
+
+// The ruler under an outline has a grip at each end.
+pub fn Extent.grip(self, side: Side) -> Spot {
+  Spot { x: if side == :left { @left } else { @right() }, y: ruler }
+}
+
+fn nearest(number: F64) -> Int { number.round().to_int_clamped(-100_000, 100_000) }
