@@ -41,6 +41,18 @@ h1 { margin: 0; color: var(--lamp); font-size: 1.9rem }
   background: var(--panel);
 }
 
+#stage:focus { outline: none }
+#stage.drawing { touch-action: none }
+
+.panel h2, .panel p, .panel ul { margin: 0 }
+.panel h2 { font-size: 1.5rem; line-height: 1.15 }
+
+.hints { display: grid; gap: 8px; padding: 0; list-style: none; color: var(--muted-foreground) }
+.hints b { color: var(--chalk) }
+
+.tools { display: grid; grid-template-columns: 1fr 1fr; gap: 8px }
+.readout, .keys { font-size: 0.85rem; font-variant-numeric: tabular-nums }
+
 @media (max-width: 900px) {
   .night { grid-template-columns: minmax(0, 1fr); gap: 12px; padding: 12px 10px 32px }
   h1 { font-size: 1.45rem }

@@ -1,13 +1,13 @@
-import test_tabs { css, open_tab, wait }
+import test_tabs { wait }
+import ./playing { open_game, paint_at }
 
 with test_tabs
 
 test "the load comes into the crack once the train is sent" {
-  tab = open_tab("/")
-  tab.resize(1360, 800)
+  tab = open_game()
   wait(1s)
-  expect tab.color_at(css("canvas"), 480.0, 390.0).r > 200
+  expect paint_at(tab, 480, 406) == :light
   tab.click("Send the train")
   wait(3s)
-  expect tab.color_at(css("canvas"), 480.0, 390.0).r < 40
+  expect paint_at(tab, 480, 406) == :load
 }

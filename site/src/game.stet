@@ -1,13 +1,24 @@
 // The state of the game.
 import random
-import ./paint/scene { Scene }
+import ./easel
+import ./paint/scene { Motion, Scene }
 import ./rules/load { Load }
 import ./rules/passage { Microseconds, Plan }
 import ./rules/round { Round }
 
-pub var round = new_round()
+const pan_seconds = 0.9
 
-pub live scene = Scene { round: @round }
+pub var round = new_round()
+var motion = Motion {}
+
+pub live is_drawing = @round.phase == :drawing
+
+pub live scene = Scene {
+  round: @round,
+  drawing: easel.sketch.outline,
+  selected: easel.sketch.selected,
+  motion: @motion,
+}
 
 fn new_round() -> Round {
   var rng = random.new(Random.below(1_000_000))
@@ -17,4 +28,10 @@ fn new_round() -> Round {
 pub fn send_train() { @round.send() }
 
 // Moves everything on by one frame.
-pub fn advance(elapsed: Microseconds) { @round.advance(elapsed) }
+pub fn advance(elapsed: Microseconds) {
+  @round.advance(elapsed)
+  seconds = F64(elapsed) / 1_000_000.0
+  if @round.phase is :drawing | :comparing {
+    @motion.pan = min(@motion.pan + seconds / pan_seconds, 1.0)
+  }
+}

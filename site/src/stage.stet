@@ -1,5 +1,6 @@
 // The canvas, and the loop that moves the game and paints it.
 import browser
+import ./easel
 import ./game
 import ./paint/scene { Scene }
 import ./rules/layout
@@ -14,6 +15,15 @@ pub view Stage() {
     height="600"
     role="img"
     aria-label="The tunnel wall"
+    tabindex="-1"
+    autofocus={game.is_drawing}
+    class.drawing={game.is_drawing}
+    style.cursor={if game.is_drawing { easel.cursor } else { "default" }}
+    on.pointerdown={if game.is_drawing { easel.press(event) }}
+    on.pointermove={easel.move(event)}
+    on.pointerup={easel.release(event)}
+    on.pointercancel={easel.cancel(event)}
+    on.dblclick={if game.is_drawing { easel.remove_at(event) }}
     on.mount={await animate(element)}
   ></canvas>
 }
@@ -29,7 +39,7 @@ fn animate(canvas: HTMLCanvasElement) {
     game.advance(((now - last_frame) * 1000.0).to_int_clamped(0, longest_frame))
     last_frame = now
     if fit_to_screen(canvas, pen) or painted != game.scene {
-      game.scene.paint(pen)
+      game.scene.paint(pen, (640.0 / F64(canvas.client_width)).clamp(1.0, 1.7))
       painted = game.scene
     }
   }

@@ -1,19 +1,37 @@
 // Everything that's on the stage in one frame.
 import browser
 import ../rules/layout { Extent }
+import ../rules/outline { Outline }
+import ../rules/passage { reach }
 import ../rules/round { Round }
 import ./cargo { paint_load }
-import ./pen { Pen }
+import ./chalk { paint_heading, paint_sketch }
+import ./pen { Pen, isolated }
 import ./train { paint_track, paint_tunnel, paint_wagons }
 import ./wall { paint_wall }
 
-pub data Scene { round: Round }
+// How far each of the stage's movements has got, from 0 to 1. `pan` takes the view from the crack
+// to where the wagon stops.
+pub data Motion { pan: F64 = 0.0 }
 
-pub fn Scene.paint(self, pen: Pen) {
+pub data Scene { round: Round, drawing: Outline, selected: Int, motion: Motion }
+
+fn eased(progress: F64) -> F64 { progress * progress * (3.0 - 2.0 * progress) }
+
+// `zoom` enlarges what has to be touched, for a small screen.
+pub fn Scene.paint(self, pen: Pen, zoom: F64) {
   (load, passage) = (@round.load, @round.passage)
+  camera = passage.plan.heading.sign * (F64(reach) * eased(@motion.pan)).to_int_clamped(0, reach)
   paint_tunnel(pen)
-  paint_track(pen, 0)
-  paint_wagons(pen, passage.position(), 0)
-  paint_load(pen, load, Extent.centered(load.length, offset: passage.position()))
-  paint_wall(pen, passage.plan.gap, 0, @round.phase != :waiting)
+  paint_track(pen, camera)
+  paint_wagons(pen, passage.position(), camera)
+  paint_load(pen, load, Extent.centered(load.length, offset: passage.position() - camera))
+  paint_wall(pen, passage.plan.gap, camera, @round.phase != :waiting)
+  if @round.phase == :drawing {
+    isolated(pen, () => {
+      pen.global_alpha = @motion.pan * @motion.pan
+      paint_heading(pen, passage.plan.heading)
+      paint_sketch(pen, @drawing, @selected, zoom)
+    })
+  }
 }

@@ -31,3 +31,9 @@ pub fn Outline.stretch_to(edit self, length: Int) {
 
   @length = length.clamp(shortest, longest)
 }
+
+pub fn meters(centimeters: Int) -> Text {
+  "{centimeters / 100}.{(centimeters % 100).zero_pad(2)} m"
+}
+
+expect meters(405) == "4.05 m"

@@ -1,0 +1,92 @@
+// The state of the player's drawing, and the controls that change it.
+import icons { Icon }
+import widgets/shortcuts { Command }
+import ./rules/layout { Spot }
+import ./rules/outline { meters }
+import ./rules/sketch { Edit, Sketch }
+
+pub var sketch = Sketch()
+
+// Where a mouse last was on the stage, and how near it has to be to pick something up.
+var hover: (Spot, F64)? = none
+
+pub live cursor: Literal = match @hover.map(((spot, reach)) => @sketch.target_at(spot, reach)) {
+  _ if @sketch.is_dragging() => "grabbing"
+  some(some(:point(_))) => "grab"
+  some(some(:grip(_))) => "ew-resize"
+  some(some(:bare_wall(_))) => "crosshair"
+  else => "default"
+}
+
+pub const commands: List<Command<Edit>> = [
+  Command { id: :select_by(-1), label: "Previous point", keys: "left" },
+  Command { id: :select_by(1), label: "Next point", keys: "right" },
+  Command { id: :raise(10), label: "Raise it", keys: "up" },
+  Command { id: :raise(-10), label: "Lower it", keys: "down" },
+  Command { id: :slide(-5), label: "Move it left", keys: "shift+left" },
+  Command { id: :slide(5), label: "Move it right", keys: "shift+right" },
+  Command { id: :add, label: "Add a point", keys: "a" },
+  Command { id: :remove, label: "Remove it", keys: "backspace" },
+  Command { id: :stretch(10), label: "Longer", keys: "l" },
+  Command { id: :stretch(-10), label: "Shorter", keys: "s" },
+  Command { id: :undo, label: "Undo", keys: "mod+z" },
+  Command { id: :redo, label: "Redo", keys: "mod+shift+z" },
+]
+
+pub fn start_afresh() { @sketch = Sketch() }
+
+pub fn apply(change: Edit) { @sketch.apply(change) }
+
+// An event is in the screen's pixels, and the stage may be drawn at any size.
+fn spot_of(event: PointerEvent) -> Spot {
+  Spot { x: event.x, y: event.y } * (layout.width / event.width)
+}
+
+fn reach_of(event: PointerEvent) -> F64 {
+  (if event.touch { 20.0 } else { 15.0 }) * layout.width / event.width
+}
+
+pub fn press(event: PointerEvent) {
+  if event.button == 0 { @sketch.press(event.id, spot_of(event), reach_of(event)) }
+}
+
+pub fn move(event: PointerEvent) {
+  @hover = (spot_of(event), reach_of(event))
+  @sketch.drag_to(event.id, spot_of(event))
+}
+
+pub fn release(event: PointerEvent) {
+  if @sketch.is_held_by(event.id) { @sketch.release() }
+}
+
+pub fn cancel(event: PointerEvent) {
+  if @sketch.is_held_by(event.id) { @sketch.cancel_drag() }
+}
+
+// The first press of a double click has selected the point.
+pub fn remove_at(event: PointerEvent) {
+  if @sketch.target_at(spot_of(event), reach_of(event)) is some(:point(_)) { apply(:remove) }
+}
+
+pub view Tools() {
+  <div class="tools">
+    <button class="small" disabled={not @sketch.can_undo()} on.click={apply(:undo)}>
+      <Icon name={icons.undo_2}/>"Undo"
+    </button>
+    <button class="small" disabled={not @sketch.can_redo()} on.click={apply(:redo)}>
+      <Icon name={icons.redo_2}/>"Redo"
+    </button>
+    <button class="small" disabled={not @sketch.can_remove()} on.click={apply(:remove)}>
+      <Icon name={icons.circle_minus}/>"Remove point"
+    </button>
+    <button class="small" on.click={apply(:clear)}><Icon name={icons.eraser}/>"Start over"</button>
+  </div>
+  <p class="readout muted" role="status">
+    "Point {@sketch.selected + 1} of {@sketch.outline.shape.points.size} is {meters(@sketch.selected_point().height)} high. "
+    "The outline is {meters(@sketch.outline.length)} long."
+  </p>
+  <details class="keys wide-only">
+    <summary>"Draw with the keyboard"</summary>
+    <shortcuts.Sheet commands={commands}/>
+  </details>
+}
