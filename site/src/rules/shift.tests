@@ -1,0 +1,42 @@
+fn play(edit shift: Shift) -> List<Round> {
+  var rounds = List<Round>()
+  while shift.next_round() is some(round) {
+    shift.note_sent()
+    shift.record(Attempt { load: round.load, drawing: Outline.blank() })
+    rounds.push(round)
+  }
+
+  rounds
+}
+
+test "a shift narrows the gap after each three paces, and ends after nine trains" {
+  var shift = Shift(1)
+  plans = play(edit shift).map(round => round.passage.plan)
+  expect plans.map(plan => plan.gap.columns) == [44, 44, 44, 20, 20, 20, 8, 8, 8]
+  expect plans[3..6].map(plan => plan.pace) == [:slow, :fast, :rising]
+  shift.record(shift.attempts[0])
+  expect shift.attempts.size == 9
+}
+
+fn size_classes(rounds: [Round]) -> List<Int> {
+  rounds.map(round => (round.load.length - 330) / 110).sorted()
+}
+
+test "each gap and each pace gets a short, a middling and a long load" (seed: u32) {
+  var shift = Shift(seed)
+  rounds = play(edit shift)
+  for gap in Gap.all {
+    expect size_classes(rounds.filter(round => round.passage.plan.gap == gap)) == [0, 1, 2]
+  }
+
+  for pace in Pace.all {
+    expect size_classes(rounds.filter(round => round.passage.plan.pace == pace)) == [0, 1, 2]
+  }
+}
+
+test "a train that's abandoned is replaced by one with another load" (seed: u32) {
+  var shift = Shift(seed)
+  abandoned = shift.next_round()?.load
+  shift.note_sent()
+  expect shift.next_slot() == 0 and shift.next_round()?.load != abandoned
+}
