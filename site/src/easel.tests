@@ -1,10 +1,10 @@
-// A blank outline runs from x = 240 to 720 at y = 310, with a point every 60 columns.
+// A blank outline runs from x = 200 to 760 at y = 366, with a point every 70 columns.
 import test_tabs { BrowserTab, css, open_blank_tab, wait }
 import ./playing { open_game, paint_at, pull, stage, watch_train }
 
 with test_tabs
 
-const untouched = "Point 1 of 9 is 1.00 m high. The outline is 4.80 m long."
+const untouched = "Point 1 of 9 is 0.44 m high. The outline is 5.60 m long."
 
 fn readout(tab: BrowserTab) -> Text { tab.texts(css(".readout")).join("") }
 
@@ -16,25 +16,25 @@ fn ready_to_draw() -> BrowserTab {
 
 test "the chalk line follows a dragged point and a pulled ruler" {
   tab = ready_to_draw()
-  expect paint_at(tab, 330, 310) == :chalk
-  pull(tab, (360, 310), (360, 150))
-  pull(tab, (720, 438), (840, 438))
+  expect paint_at(tab, 305, 366) == :chalk
+  pull(tab, (340, 366), (340, 150))
+  pull(tab, (760, 438), (840, 438))
   wait(100ms)
   expect readout(tab) == "Point 3 of 9 is 2.60 m high. The outline is 7.20 m long."
 
   // The raised point is now at x = 300, and its neighbors are 90 columns away.
-  expect [(255, 230), (345, 230), (120, 370), (840, 370)].all(
+  expect [(255, 258), (345, 258), (120, 390), (840, 390)].all(
     ((x, y)) => paint_at(tab, x, y) == :chalk
   )
-  expect paint_at(tab, 330, 310) == :dark
+  expect paint_at(tab, 305, 366) == :dark
 }
 
 test "a press adds a point, a double click removes one, and the buttons undo and redo" {
   tab = ready_to_draw()
   expect tab.is_disabled("Undo") and tab.is_disabled("Remove point")
   pull(tab, (330, 200), (330, 200))
-  expect readout(tab) == "Point 3 of 10 is 2.10 m high. The outline is 4.80 m long."
-  tab.point_at(stage, 600.0, 310.0)
+  expect readout(tab) == "Point 3 of 10 is 2.10 m high. The outline is 5.60 m long."
+  tab.point_at(stage, 620.0, 366.0)
   tab.double_click(stage)
   expect readout(tab).starts_with("Point 8 of 9 ")
   tab.click("Remove point")
@@ -46,15 +46,15 @@ test "a press adds a point, a double click removes one, and the buttons undo and
   expect readout(tab).starts_with("Point 8 of 9 ")
   tab.click("Start over")
   wait(100ms)
-  expect paint_at(tab, 330, 310) == :chalk
+  expect paint_at(tab, 305, 366) == :chalk
 }
 
 test "the keyboard can do all that the pointer can" {
   tab = ready_to_draw()
   for key in ["right", "up", "up", "up", "down", "l", "l", "s"] { tab.press(key) }
-  expect readout(tab) == "Point 2 of 9 is 1.20 m high. The outline is 4.90 m long."
+  expect readout(tab) == "Point 2 of 9 is 0.64 m high. The outline is 5.70 m long."
   tab.press("a")
-  expect readout(tab).starts_with("Point 3 of 10 is 1.10 m high.")
+  expect readout(tab).starts_with("Point 3 of 10 is 0.54 m high.")
   tab.press("backspace")
   expect readout(tab).starts_with("Point 3 of 9 ")
   tab.press("ctrl+z")
@@ -63,7 +63,7 @@ test "the keyboard can do all that the pointer can" {
 
 test "nothing can be drawn before the load has gone by" {
   tab = open_game()
-  pull(tab, (240, 310), (200, 150))
+  pull(tab, (200, 366), (200, 150))
   tab.press("up")
   watch_train(tab)
   expect readout(tab) == untouched
@@ -78,9 +78,9 @@ test "on a phone, a finger drags a point, and an interrupted drag is put back" {
   watch_train(tab)
 
   // The stage is at half its size here.
-  tab.finger_down(stage, 120.0, 155.0)
-  tab.finger_move(stage, 100.0, 105.0)
-  expect readout(tab) == "Point 1 of 9 is 2.00 m high. The outline is 5.60 m long."
+  tab.finger_down(stage, 100.0, 183.0)
+  tab.finger_move(stage, 80.0, 105.0)
+  expect readout(tab) == "Point 1 of 9 is 2.00 m high. The outline is 6.40 m long."
   tab.cancel_touch()
   expect readout(tab) == untouched
 }

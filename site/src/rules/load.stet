@@ -11,7 +11,7 @@ pub const part_count = 4
 pub const plinth = 44
 
 // A load's parts have one of these heights each, which keeps any two from looking alike.
-const rises = [85, 135, 185, 235]
+const rises = [80, 125, 170, 215]
 
 pub type Share = Int where 4 <= it <= 6
 pub type Rise = Int where 1 <= it <= tallest - plinth

@@ -33,5 +33,5 @@ test "no two parts of a load are the same prop or the same height" (seed: u32) {
   var rng = random.new(seed)
   parts = Load.drawn_from(edit rng, 400).parts
   expect Set.of(parts.map(part => part.prop)).size == 4
-  expect parts.map(part => Int(part.rise)).sorted() == [85, 135, 185, 235]
+  expect parts.map(part => Int(part.rise)).sorted() == [80, 125, 170, 215]
 }

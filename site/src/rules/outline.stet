@@ -1,6 +1,7 @@
 // An outline is a shape drawn at some length. The two are kept apart, so that they can be changed
 // and scored apart.
 import json { Json }
+import ./load { plinth }
 import ./shape { Point, Shape, span }
 
 // Lengths are in columns, and a column is a centimeter wide.
@@ -13,16 +14,20 @@ pub data Outline { shape: Shape, length: Length }
 pub Outline is Json
 
 const blank_points = 9
-const blank_height = 100
+const blank_length = 560
 
-// Every drawing starts from the same flat outline, which gives nothing away.
+// Every drawing starts as a bare plinth of the average load's length, which gives nothing away and
+// leans toward neither a squeeze nor a stretch.
 pub fn Outline.blank() -> Outline {
   points = List.filled_by(blank_points, i => Point {
     along: i * span / (blank_points - 1),
-    height: blank_height,
+    height: plinth,
   })
 
-  Outline { shape: Shape.of(points) else panic("the points are evenly spaced"), length: 480 }
+  Outline {
+    shape: Shape.of(points) else panic("the points are evenly spaced"),
+    length: blank_length,
+  }
 }
 
 pub fn Outline.stretch_to(edit self, length: Int) {

@@ -23,7 +23,7 @@ claim every gap: Gap {
 
 // Loads are short, middling or long. Each gap and each pace gets one of each, so that their results
 // can be compared fairly.
-const least_lengths = [330, 440, 550]
+const least_lengths = [400, 510, 620]
 const length_spread = 100
 
 pub data Attempt { load: Load, drawing: Outline }

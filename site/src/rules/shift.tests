@@ -19,7 +19,7 @@ test "a shift narrows the gap after each three paces, and ends after nine trains
 }
 
 fn size_classes(rounds: [Round]) -> List<Int> {
-  rounds.map(round => (round.load.length - 330) / 110).sorted()
+  rounds.map(round => (round.load.length - 400) / 110).sorted()
 }
 
 test "each gap and each pace gets a short, a middling and a long load" (seed: u32) {

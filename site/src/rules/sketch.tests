@@ -1,4 +1,4 @@
-// A blank outline runs from x = 240 to 720 at y = 310, with a point every 60 columns.
+// A blank outline runs from x = 200 to 760 at y = 366, with a point every 70 columns.
 const reach = 14.0
 
 fn at(x: Int, y: Int) -> Spot { Spot { x: F64(x), y: F64(y) } }
@@ -12,9 +12,9 @@ fn Sketch.pull(edit self, from: Spot, to: Spot) {
 
 test "a point follows the pointer from where it was picked up, and that's one step to undo" {
   var sketch = Sketch()
-  sketch.pull(at(365, 305), at(385, 205))
-  expect sketch.outline.shape.points[2] == Point { along: 140, height: 200 }
-  expect sketch.outline.length == 480
+  sketch.pull(at(345, 361), at(380, 205))
+  expect sketch.outline.shape.points[2] == Point { along: 150, height: 200 }
+  expect sketch.outline.length == 560
   sketch.apply(:undo)
   expect sketch.outline == Outline.blank() and not sketch.can_undo()
   sketch.apply(:redo)
@@ -23,7 +23,7 @@ test "a point follows the pointer from where it was picked up, and that's one st
 
 test "a grip changes the length and leaves the shape alone" {
   var sketch = Sketch()
-  sketch.pull(at(720, 438), at(780, 100))
+  sketch.pull(at(760, 438), at(780, 100))
   expect sketch.outline == Outline { ..Outline.blank(), length: 600 }
   sketch.pull(at(180, 438), at(900, 438))
   expect sketch.outline == Outline { ..Outline.blank(), length: 160 }
@@ -31,21 +31,21 @@ test "a grip changes the length and leaves the shape alone" {
 
 test "an end point changes its own height and the length" {
   var sketch = Sketch()
-  sketch.pull(at(240, 310), at(200, 360))
-  expect sketch.outline.length == 560 and sketch.selected_point() == Point { along: 0, height: 50 }
+  sketch.pull(at(200, 366), at(150, 360))
+  expect sketch.outline.length == 660 and sketch.selected_point() == Point { along: 0, height: 50 }
 }
 
 test "a press on the bare wall adds a point, but not beside or below the outline" {
   var sketch = Sketch()
-  for spot in [at(100, 200), at(500, 450), at(500, 20), at(300, 310)] { sketch.pull(spot, spot) }
+  for spot in [at(100, 200), at(500, 450), at(500, 20), at(270, 366)] { sketch.pull(spot, spot) }
   expect sketch.outline == Outline.blank() and not sketch.can_undo()
-  sketch.pull(at(330, 200), at(335, 190))
-  expect sketch.selected == 2 and sketch.selected_point() == Point { along: 95, height: 220 }
+  sketch.pull(at(305, 200), at(312, 190))
+  expect sketch.selected == 2 and sketch.selected_point() == Point { along: 96, height: 220 }
 }
 
 test "a second finger doesn't take over a drag" {
   var sketch = Sketch()
-  sketch.press(1, at(300, 310), reach)
+  sketch.press(1, at(270, 366), reach)
   sketch.press(2, at(500, 200), reach)
   sketch.drag_to(2, at(500, 100))
   expect sketch.outline == Outline.blank() and sketch.is_held_by(1) and not sketch.is_held_by(2)
@@ -61,10 +61,10 @@ test "a canceled drag takes away the point that it made" {
 
 test "removing the point that's being dragged doesn't drag its neighbor" {
   var sketch = Sketch()
-  sketch.press(1, at(300, 310), reach)
+  sketch.press(1, at(270, 366), reach)
   sketch.apply(:remove)
   sketch.drag_to(1, at(300, 100))
-  expect sketch.outline.shape.points.size == 8 and sketch.outline.shape.highest() == 100
+  expect sketch.outline.shape.points.size == 8 and sketch.outline.shape.highest() == 44
 }
 
 type Step = press(u8, u8) | move(u8, u8) | release | cancel | key(u8)
@@ -80,7 +80,7 @@ test "after any steps, a point is selected and undo leads back to the blank outl
   var sketch = Sketch()
   for step in steps {
     match step {
-      :press(x, y) => sketch.press(1, at(230 + 2 * Int(x), 200 + Int(y)), reach)
+      :press(x, y) => sketch.press(1, at(190 + 2 * Int(x), 200 + Int(y)), reach)
       :move(x, y) => sketch.drag_to(1, at(4 * Int(x), 3 * Int(y)))
       :release => sketch.release()
       :cancel => sketch.cancel_drag()
