@@ -5,13 +5,17 @@
 :root {
   color-scheme: dark;
   --font-heading: "Iowan Old Style", "Palatino Linotype", Palatino, Georgia, "Liberation Serif", serif;
+  --font-size: 15px;
   --lamp: #ffc86e;
   --chalk: #f3f1ea;
+  --load: #4fbfc0;
+  --miss: #ff8087;
   --panel: #151823;
   --edge: #292e3f;
 }
 
-body { background: #0b0c12 }
+html, body { background: #0b0c12 }
+h2, h3 { font-family: var(--font-heading) }
 
 /* The stage is 960 pixels wide in a window of 1360, with the panel beside it. */
 .night {
@@ -51,7 +55,34 @@ h1 { margin: 0; color: var(--lamp); font-size: 1.9rem }
 .hints b { color: var(--chalk) }
 
 .tools { display: grid; grid-template-columns: 1fr 1fr; gap: 8px }
+.readout span { display: block }
 .readout, .keys { font-size: 0.85rem; font-variant-numeric: tabular-nums }
+
+.proceed, .panel .cue { margin-top: auto; min-height: 46px; font-size: 1.05rem }
+.cue { display: grid; place-items: center; color: var(--lamp); font-style: italic }
+
+.facts { display: grid; grid-template-columns: 1fr 1fr; gap: 10px; margin: 0 }
+.facts div { padding: 10px 12px; border-radius: 8px; background: var(--edge) }
+.facts dt { color: var(--muted-foreground); font-size: 0.85rem }
+.facts dd { margin: 0; font-weight: 600 }
+
+.mark { display: grid; grid-template-columns: 1fr auto; gap: 6px; align-items: baseline }
+.mark > :nth-child(n + 3) { grid-column: 1 / -1 }
+.mark h3 { margin: 0; font-size: 1.25rem }
+.mark p { color: var(--muted-foreground) }
+.score b { color: var(--chalk); font-size: 1.5rem; line-height: 1 }
+
+.meter { height: 5px; border-radius: 3px; background: var(--edge) }
+.meter div { height: 100%; border-radius: inherit; background: var(--lamp); transform-origin: left; animation: fill 0.6s ease-out }
+@keyframes fill { from { scale: 0 1 } }
+
+.parts { display: flex; align-items: center; color: var(--muted-foreground); font-size: 0.75rem }
+.parts span { width: 40px }
+.parts ol { display: grid; flex: 1; grid-template-columns: repeat(4, minmax(0, 1fr)); gap: 3px; margin: 0; padding: 0; list-style: none }
+.parts li { margin: 0; text-align: center; white-space: nowrap }
+.parts svg { display: block; width: 100%; height: 44px; fill: var(--load) }
+.parts .misplaced { color: var(--miss) }
+.parts .misplaced svg { fill: var(--miss) }
 
 @media (max-width: 900px) {
   .night { grid-template-columns: minmax(0, 1fr); gap: 12px; padding: 12px 10px 32px }

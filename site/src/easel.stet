@@ -2,7 +2,7 @@
 import icons { Icon }
 import widgets/shortcuts { Command }
 import ./rules/layout { Spot }
-import ./rules/outline { meters }
+import ./rules/outline { Outline, meters }
 import ./rules/sketch { Edit, Sketch }
 
 pub var sketch = Sketch()
@@ -34,6 +34,12 @@ pub const commands: List<Command<Edit>> = [
 ]
 
 pub fn start_afresh() { @sketch = Sketch() }
+
+// Lets go of anything that's held, so that the drawing can't change once it has been marked.
+pub fn finish() -> Outline {
+  @sketch.release()
+  @sketch.outline
+}
 
 pub fn apply(change: Edit) { @sketch.apply(change) }
 
@@ -83,7 +89,7 @@ pub view Tools() {
   </div>
   <p class="readout muted" role="status">
     "Point {@sketch.selected + 1} of {@sketch.outline.shape.points.size} is {meters(@sketch.selected_point().height)} high. "
-    "The outline is {meters(@sketch.outline.length)} long."
+    <span>"The outline is {meters(@sketch.outline.length)} long."</span>
   </p>
   <details class="keys wide-only">
     <summary>"Draw with the keyboard"</summary>

@@ -1,11 +1,17 @@
 // Steps that the page's tests share.
+import json
 import test_tabs { BrowserTab, becomes_true, css, open_tab, wait }
+import ./rules/shape { Shape }
+import ./rules/round { Round }
+import ./rules/shift { Shift }
 
 pub const stage = css("canvas")
 
 // In a window of this size, each of the stage's columns is one pixel.
-pub fn open_game() -> BrowserTab {
+pub fn open_game(shift: Shift = Shift(7)) -> BrowserTab {
   tab = open_tab("/")
+  tab.store(:session, "shift", json.encode(shift))
+  tab.reload()
   tab.resize(1360, 800)
   tab.set_frame_rate(20)
   tab
@@ -34,4 +40,27 @@ pub fn paint_at(tab: BrowserTab, x: Int, y: Int) -> Paint {
   if color.r < 30 and color.g > 70 { return :load }
   if color.r > 200 and color.g > 120 { return :light }
   if max(color.r, color.g) < 90 { :dark } else { :other }
+}
+
+pub fn first_round() -> Round { Shift(7).next_round() else panic("a new shift has trains") }
+
+pub fn uncover(tab: BrowserTab) {
+  tab.click("Slide the wall away")
+  wait(1200ms)
+}
+
+// Draws a shape on a blank outline as a player could, and leaves it at an even length.
+pub fn draw(tab: BrowserTab, shape: Shape, length: Int) {
+  tab.press("right")
+  for _ in 0..7 { tab.press("backspace") }
+
+  // At its longest, the outline has room for points that are close together.
+  pull(tab, (760, 438), (920, 438))
+  for point in shape.points[1..shape.points.size - 1] {
+    tab.point_at(stage, 40.0 + 880.0 * F64(point.along) / 480.0, 410.0 - F64(point.height))
+    tab.pointer_down()
+    tab.pointer_up()
+  }
+
+  pull(tab, (920, 438), (480 + length / 2, 438))
 }

@@ -24,6 +24,7 @@ pub view Stage() {
     on.pointerup={easel.release(event)}
     on.pointercancel={easel.cancel(event)}
     on.dblclick={if game.is_drawing { easel.remove_at(event) }}
+    on.keydown.enter={if not event.repeat { game.uncover() }}
     on.mount={await animate(element)}
   ></canvas>
 }

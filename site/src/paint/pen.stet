@@ -62,13 +62,13 @@ pub fn trace_shape(pen: Pen, shape: Shape, extent: Extent) {
   pen.close_path()
 }
 
-// Writes words that are centered on a spot.
-pub fn label(pen: Pen, color: Str, size: Int, words: Str, x: F64, y: F64) {
+// Writes words that are centered on a spot, and squeezed if they're wider than `room`.
+pub fn label(pen: Pen, color: Str, size: Int, words: Str, x: F64, y: F64, room: F64 = 900.0) {
   pen.fill_style = color
   pen.font = "600 {size}px system-ui, sans-serif"
   pen.text_align = :center
   pen.text_baseline = :middle
-  pen.fill_text(words, x, y)
+  pen.fill_text(words, x, y, max_width: room)
 }
 
 // Puts back the pen's transform, clip and styles when `paint` is done.

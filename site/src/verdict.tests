@@ -1,0 +1,93 @@
+// The first load is 5.80 m long: a jelly, a wardrobe, a crown and a cat.
+import test_tabs { BrowserTab, css, wait }
+import ./playing { draw, first_round, open_game, paint_at, stage, uncover, watch_train }
+
+with test_tabs
+
+fn verdict_on(parts: [Part], length: Int) -> BrowserTab {
+  tab = open_game()
+  watch_train(tab)
+  draw(tab, shape_of(parts), length)
+  uncover(tab)
+  tab
+}
+
+fn scores(tab: BrowserTab) -> List<Text> { tab.texts(css(".score")) }
+fn parts_in(tab: BrowserTab, row: Str) -> List<Text> { tab.texts(css("ol[aria-label={row}] li")) }
+
+test "a squeezed copy loses only for length, and fits the load once it's stretched" {
+  set_time_limit(120s)
+  tab = verdict_on(first_round().load.parts, 464)
+  expect scores(tab) == ["60 / 100", "100 / 100", "6 / 6"]
+  expect tab.is_visible("You squeezed it to 80% of its length.")
+  expect tab.is_visible("Every part is in its place.")
+
+  // The load runs from x = 190 to 770, and the drawing from 248 to 712.
+  expect [185, 196, 248, 712, 764, 775].map(x => paint_at(tab, x, 404))
+    == [:light, :load, :chalk, :chalk, :load, :light]
+  tab.click("Stretch mine to fit")
+  wait(1s)
+  expect [190, 248, 712, 769].map(x => paint_at(tab, x, 404)) == [:chalk, :load, :load, :chalk]
+  expect scores(tab) == ["60 / 100", "100 / 100", "6 / 6"]
+}
+
+test "two swapped parts are pointed out, and cost nothing for length" {
+  set_time_limit(120s)
+  var parts = first_round().load.parts
+  parts.swap(2, 3)
+  tab = verdict_on(parts, 580)
+  expect scores(tab)[0] == "100 / 100" and scores(tab)[2] == "5 / 6"
+  expect tab.is_visible("Exactly right, at 5.80 m.")
+  expect parts_in(tab, "Real") == ["jelly", "wardrobe", "crown", "cat"]
+  expect parts_in(tab, "Yours") == ["jelly", "wardrobe", "cat", "crown"]
+  expect tab.texts(css(".misplaced")) == ["cat", "crown"]
+}
+
+test "a mirror image is called back to front" {
+  set_time_limit(120s)
+  tab = verdict_on(first_round().load.parts.reversed().map(part => part.flipped()), 638)
+  expect scores(tab)[0] == "80 / 100" and scores(tab)[2] == "0 / 6"
+  expect tab.is_visible("You stretched it to 110% of its length.")
+  expect tab.is_visible("You drew it back to front.")
+}
+
+test "an untouched outline has no shape or order, and what it missed is shaded" {
+  tab = open_game()
+  watch_train(tab)
+  uncover(tab)
+  expect scores(tab) == ["93 / 100", "0 / 100", "0 / 6"]
+  expect tab.is_visible("The load’s parts can’t be made out in your drawing.")
+  expect parts_in(tab, "Yours").is_empty()
+  expect paint_at(tab, 320, 300) == :load
+  tab.click("Stretch mine to fit")
+  wait(1s)
+  expect paint_at(tab, 320, 300) == :other and paint_at(tab, 320, 404) == :load
+}
+
+test "a point that's still held when the wall goes up can't be moved to fit" {
+  tab = open_game()
+  watch_train(tab)
+  tab.point_at(stage, 760.0, 438.0)
+  tab.pointer_down()
+  tab.press("enter")
+  wait(1200ms)
+  tab.point_at(stage, 900.0, 438.0)
+  tab.pointer_up()
+  tab.press("l")
+  wait(100ms)
+  expect paint_at(tab, 759, 404) == :chalk and scores(tab)[0] == "93 / 100"
+}
+
+test "the next train starts with the wall down and a blank outline" {
+  tab = open_game()
+  watch_train(tab)
+  tab.press("l")
+  uncover(tab)
+  tab.double_click("Next train")
+  wait(1s)
+  expect tab.is_visible("Train 2 of 9") and tab.is_visible("Send the train")
+  expect tab.texts(css(".facts dd")) == ["Wide, 44 cm", "Fast"]
+  expect paint_at(tab, 320, 300) == :dark
+  watch_train(tab)
+  expect tab.is_visible("The outline is 5.60 m long.") and tab.is_disabled("Undo")
+}
