@@ -1,4 +1,4 @@
-// The first load is 5.80 m long: a jelly, a wardrobe, a crown and a cat.
+// The first load is 5.80 m long: a ghost, a wardrobe, a crown and a cat.
 import test_tabs { BrowserTab, css, wait }
 import ./playing { draw, first_round, open_game, paint_at, stage, uncover, watch_train }
 
@@ -38,8 +38,8 @@ test "two swapped parts are pointed out, and cost nothing for length" {
   tab = verdict_on(parts, 580)
   expect scores(tab)[0] == "100 / 100" and scores(tab)[2] == "5 / 6"
   expect tab.is_visible("Exactly right, at 5.80 m.")
-  expect parts_in(tab, "Real") == ["jelly", "wardrobe", "crown", "cat"]
-  expect parts_in(tab, "Yours") == ["jelly", "wardrobe", "cat", "crown"]
+  expect parts_in(tab, "Real") == ["ghost", "wardrobe", "crown", "cat"]
+  expect parts_in(tab, "Yours") == ["ghost", "wardrobe", "cat", "crown"]
   expect tab.texts(css(".misplaced")) == ["cat", "crown"]
 }
 

@@ -23,7 +23,7 @@ fn eased(progress: F64) -> F64 { progress * progress * (3.0 - 2.0 * progress) }
 pub fn Scene.paint(self, pen: Pen, zoom: F64) {
   (load, passage) = (@round.load, @round.passage)
   camera = passage.plan.heading.sign * (F64(reach) * eased(@motion.pan)).to_int_clamped(0, reach)
-  paint_tunnel(pen)
+  paint_tunnel(pen, camera)
   paint_track(pen, camera)
   paint_wagons(pen, passage.position(), camera)
   paint_load(pen, load, Extent.centered(load.length, offset: passage.position() - camera))

@@ -10,17 +10,30 @@ const wheel_radius = F64(circumference) / tau
 const axle_y = rail - wheel_radius
 const wagon_length = F64(wagon_pitch) - 60.0
 const sleeper_pitch = 60
+const arch_pitch = 260
 
-// The tunnel's far side is plain, so that nothing but the load moves in the crack.
-pub fn paint_tunnel(pen: Pen) {
+// The tunnel's far side is a row of arches. The crack looks at the plain middle of one, so nothing
+// shows there but the train.
+pub fn paint_tunnel(pen: Pen, camera: Int) {
   light = pen.create_linear_gradient(0, 0, 0, rail)
-  light.add_color_stop(0, "#d9823b")
+  light.add_color_stop(0, "#b9642f")
   light.add_color_stop(0.3, "#ffd98e")
   light.add_color_stop(0.75, "#ffcb74")
   light.add_color_stop(0.87, "#a65f2c")
   light.add_color_stop(1, "#6b3c22")
   pen.fill_style = light
   pen.fill_rect(0, 0, width, rail)
+
+  pen.begin_path()
+  pen.rect(0, 0, width, rail)
+  for arch in -4..=4 {
+    pen.round_rect(middle + F64(arch * arch_pitch - camera) - 112.0, 50, 224, rail - 50.0, [
+      112, 112, 0, 0,
+    ])
+  }
+
+  pen.fill_style = "rgb(140 62 24 / 0.2)"
+  pen.fill(:evenodd)
 }
 
 // `camera` is how far the view has moved to the right of the crack.

@@ -11,7 +11,7 @@ pub fn sample_load() -> Load {
   parts: List<Part> = [
     Part { prop: :wardrobe, share: 5, rise: 100 },
     Part { prop: :volcano, share: 5, rise: 200 },
-    Part { prop: :jelly, share: 5, rise: 50 },
+    Part { prop: :ghost, share: 5, rise: 50 },
     Part { prop: :boot, share: 5, rise: 150 },
   ]
 

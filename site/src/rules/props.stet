@@ -4,7 +4,7 @@ import json { Json }
 pub table Prop | label: Str {
   cat          | "cat"
   rocket       | "rocket"
-  jelly        | "jelly"
+  ghost        | "ghost"
   boot         | "boot"
   fin          | "shark fin"
   bottle       | "bottle"
@@ -21,7 +21,7 @@ pub fn Prop.corners(self) -> List<(Int, Int)> {
   match self {
     :cat => [(8, 45), (16, 100), (38, 66), (62, 66), (84, 100), (92, 45)]
     :rocket => [(28, 24), (33, 72), (50, 100), (67, 72), (72, 24)]
-    :jelly => [(10, 55), (32, 100), (68, 100), (90, 55)]
+    :ghost => [(10, 55), (32, 100), (68, 100), (90, 55)]
     :boot => [(5, 100), (46, 100), (53, 42), (94, 26)]
     :fin => [(22, 48), (52, 84), (88, 100), (91, 30)]
     :bottle => [(14, 50), (38, 66), (41, 100), (59, 100), (62, 66), (86, 50)]
