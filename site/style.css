@@ -52,7 +52,9 @@ h1 { margin: 0; color: var(--lamp); font-size: 1.9rem }
 .panel h2 { font-size: 1.5rem; line-height: 1.15 }
 
 .hints { display: grid; gap: 8px; padding: 0; list-style: none; color: var(--muted-foreground) }
-.hints b { color: var(--chalk) }
+.steps { display: grid; gap: 12px; margin: 0; padding-left: 1.3em; color: var(--muted-foreground) }
+.steps li::marker { color: var(--lamp); font-weight: 700 }
+.hints b, .steps b { color: var(--chalk) }
 
 .tools { display: grid; grid-template-columns: 1fr 1fr; gap: 8px }
 .readout span { display: block }

@@ -1,13 +1,76 @@
-import test_tabs { wait }
-import ./playing { open_game, paint_at }
+import test_tabs { BrowserTab, css, open_blank_tab, open_tab, wait }
+import ./playing { open_game, paint_at, stage, uncover, watch_train }
 
 with test_tabs
 
-test "the load comes into the crack once the train is sent" {
-  tab = open_game()
-  wait(1s)
-  expect paint_at(tab, 480, 406) == :light
+fn wheels_row(tab: BrowserTab) -> List<Int> {
+  List.filled_by(12, i => tab.color_at(stage, 100.0 + 30.0 * F64(i), 530.0).r)
+}
+
+test "the first screen shows a moving train, unless less motion is asked for" (is_reduced: Bool) {
+  tab = open_blank_tab()
+  tab.resize(1360, 800)
+  tab.set_reduced_motion(is_reduced)
+  tab.visit("/")
+  wait(100ms)
+  before = wheels_row(tab)
+  wait(500ms)
+  expect (wheels_row(tab) == before) == is_reduced
+}
+
+test "a new shift begins with a slow train at the wide gap, which waits to be sent" {
+  tab = open_tab("/")
+  tab.resize(1360, 800)
+  tab.set_frame_rate(20)
+  tab.click("Start the shift")
+  expect tab.is_visible("Train 1 of 9") and tab.texts(css(".facts dd")) == ["Wide, 44 cm", "Slow"]
+  wait(4s)
+  expect paint_at(tab, 480, 404) == :light
   tab.click("Send the train")
   wait(3s)
-  expect paint_at(tab, 480, 406) == :load
+  expect paint_at(tab, 480, 404) == :load
+}
+
+test "a reload keeps the trains that were marked" {
+  tab = open_game()
+  watch_train(tab)
+  uncover(tab)
+  tab.reload()
+  tab.click("Carry on with train 2")
+  expect tab.is_visible("Train 2 of 9")
+  tab.reload()
+  tab.click("Start a new shift")
+  expect tab.is_visible("Train 1 of 9")
+}
+
+test "a reload doesn't give a second look at a load" {
+  tab = open_game()
+  watch_train(tab)
+  tab.reload()
+  tab.click("Carry on with train 1")
+  wait(1s)
+  watch_train(tab)
+  uncover(tab)
+  expect tab.count(css(".parts li")) == 4
+  expect tab.texts(css(".parts li")) != ["ghost", "wardrobe", "crown", "cat"]
+}
+
+test "a saved shift that can't be read is left behind" {
+  tab = open_tab("/")
+  tab.store(:session, "shift", `{"seed":1,"attempts":[{"load":3}]}`)
+  tab.reload()
+  tab.click("Start the shift")
+  expect tab.is_visible("Train 1 of 9")
+}
+
+test "the game goes on when nothing can be saved" {
+  tab = open_tab("/")
+  tab.set_frame_rate(20)
+  tab.set_storage_full(true)
+  tab.click("Start the shift")
+  wait(1s)
+  watch_train(tab)
+  uncover(tab)
+  tab.click("Next train")
+  expect tab.is_visible("Train 2 of 9")
 }

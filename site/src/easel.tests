@@ -75,6 +75,8 @@ test "on a phone, a finger drags a point, and an interrupted drag is put back" {
   tab.resize(500, 800)
   tab.visit("/")
   tab.set_frame_rate(20)
+  tab.click("Start the shift")
+  wait(1s)
   watch_train(tab)
 
   // The stage is at half its size here.

@@ -1,74 +1,67 @@
 // The state of the game, and the steps that take it from one train to the next.
 import storage
 import ./easel
-import ./paint/scene { Motion, Scene }
+import ./paint/demonstration { Demonstration }
+import ./paint/motion { Motion }
 import ./rules/passage { Microseconds }
 import ./rules/round { Round }
 import ./rules/shift { Attempt, Shift, logbook_of }
 
-const pan_seconds = 0.9
-const lift_seconds = 1.0
-const fit_seconds = 0.6
+pub type Screen = welcome(Demonstration) | playing(Round) | report
+
+pub var screen = Screen.welcome(Demonstration())
+pub var motion = Motion {}
+pub var is_fitted = false
+var likes_stillness = Window.matches_media("(prefers-reduced-motion: reduce)")
 
 // Each tab has a shift of its own, which outlasts a reload.
-live shift = storage.slot("shift", new_shift(), area: :session)
+live saved = storage.slot<Shift?>("shift", none, area: :session)
+live attempts = @saved.value?.attempts else []
 
-pub var round = @shift.value.next_round() else panic("a new shift has trains")
-var motion = Motion {}
-pub var is_fitted = false
-
-live attempts = @shift.value.attempts
+pub live has_shift = @saved.value is not none
 pub live logbook = logbook_of(@attempts)
-pub live is_drawing = @round.phase == :drawing
+pub live is_drawing = @screen is :playing(round) and round.phase == :drawing
 pub live is_uncovered = @motion.lift == 1.0
 
-pub live scene = Scene {
-  round: @round,
-  drawing: easel.sketch.outline,
-  selected: easel.sketch.selected,
-  motion: @motion,
+pub fn start_shift() {
+  @saved.set(Shift(u32(Random.below(1 << 32))))
+  carry_on()
 }
 
-fn new_shift() -> Shift { Shift(7) }
-
-pub fn next_train() {
-  @round = @shift.value.next_round() else return
+// Goes to the next train, or to the report if that was the last.
+pub fn carry_on() {
+  shift = @saved.value else return
+  @screen = if shift.next_round() is some(round) { :playing(round) } else { :report }
   @motion = Motion {}
   @is_fitted = false
   easel.start_afresh()
 }
 
 pub fn send_train() {
-  if @round.phase != :waiting { return }
-  @shift.change(it => it.note_sent())
-  @round.send()
+  if edit @screen is :playing(round) and round.phase == :waiting {
+    round.send()
+    @saved.change(it => if edit it is some(shift) { shift.note_sent() })
+    Window.scroll_into_view("stage")
+  }
 }
 
 pub fn uncover() {
-  if not @round.uncover() { return }
-  attempt = Attempt { load: @round.load, drawing: easel.finish() }
-  @shift.change(it => it.record(attempt))
+  if edit @screen is :playing(round) and round.uncover() {
+    attempt = Attempt { load: round.load, drawing: easel.finish() }
+    @saved.change(it => if edit it is some(shift) { shift.record(attempt) })
+  }
 }
 
 pub fn set_fitted(is_on: Bool) { @is_fitted = is_on }
 
 // Moves everything on by one frame.
 pub fn advance(elapsed: Microseconds) {
-  @round.advance(elapsed)
-  seconds = F64(elapsed) / 1_000_000.0
-  has_arrived = @round.passage.has_stopped() and @motion.pan == 1.0
-  @motion = Motion {
-    pan: approach(@motion.pan, @round.phase is :drawing | :comparing, seconds / pan_seconds),
-    lift: approach(
-      @motion.lift,
-      @round.phase == :comparing and has_arrived,
-      seconds / lift_seconds,
-    ),
-    fit: approach(@motion.fit, @is_fitted, seconds / fit_seconds),
+  match edit @screen {
+    :welcome(demonstration) => if not @likes_stillness { demonstration.advance(elapsed) }
+    :playing(round) => {
+      round.advance(elapsed)
+      @motion.advance(round, @is_fitted, F64(elapsed) / 1_000_000.0)
+    }
+    :report => {}
   }
-}
-
-// Takes a movement a step toward 1 if it's wanted, or else back toward 0.
-fn approach(progress: F64, is_wanted: Bool, step: F64) -> F64 {
-  (progress + (if is_wanted { step } else { -step })).clamp(0.0, 1.0)
 }

@@ -7,15 +7,47 @@ import ./verdict { Verdict }
 
 pub view Panel() {
   <section class="panel">
-    match game.round.phase {
-      :waiting | :passing => <Watching plan={game.round.passage.plan}/>
-      :drawing => <Drawing/>
-      :comparing => <Comparing/>
+    match game.screen {
+      :welcome(_) => <Welcome/>
+      :playing(round) => match round.phase {
+        :waiting | :passing => <Watching
+          plan={round.passage.plan}
+          is_sent={round.phase == :passing}
+        />
+        :drawing => <Drawing/>
+        :comparing => <Comparing/>
+      }
+      :report => <Proceed on.proceed={game.start_shift()}>"Work another shift"</Proceed>
     }
   </section>
 }
 
-view Watching(plan: Plan) {
+view Welcome() {
+  <h2>"Can you draw something you never saw whole?"</h2>
+  <ol class="steps">
+    <li>
+      <b>"Watch"</b>
+      " a wagon carry a strange load past the crack. You won’t see through the wall, as you can here."
+    </li>
+    <li><b>"Redraw"</b>" its shape and its length in chalk."</li>
+    <li><b>"Slide the wall away"</b>" and see how much your mind squeezed it."</li>
+  </ol>
+  <p class="muted">"A shift is nine trains at changing speeds, and the crack keeps narrowing."</p>
+  if game.has_shift {
+    <Proceed on.proceed={game.carry_on()}>
+      if game.logbook.size == train_count {
+        "See your report"
+      } else {
+        "Carry on with train {game.logbook.size + 1}"
+      }
+    </Proceed>
+    <button class="ghost" on.click={game.start_shift()}>"Start a new shift"</button>
+  } else {
+    <Proceed on.proceed={game.start_shift()}>"Start the shift"</Proceed>
+  }
+}
+
+view Watching(plan: Plan, is_sent: Bool) {
   <h2>"Train {game.logbook.size + 1} of {train_count}"</h2>
   <dl class="facts">
     <div><dt>"Gap"</dt><dd>"{plan.gap.label}, {plan.gap.columns} cm"</dd></div>
@@ -24,7 +56,7 @@ view Watching(plan: Plan) {
   <p class="muted">
     "Keep your eyes on the crack, because the load goes by only once. The wheels will tell you which way it’s going, and how fast."
   </p>
-  if game.round.phase == :waiting {
+  if not is_sent {
     <Proceed on.proceed={game.send_train()}>"Send the train"</Proceed>
   } else {
     <p class="cue" role="status">"Here it comes…"</p>
@@ -45,7 +77,9 @@ view Drawing() {
 view Comparing() {
   if game.is_uncovered and game.logbook.last() is some(entry) {
     <Verdict entry={entry}/>
-    <Proceed on.proceed={game.next_train()}>"Next train"</Proceed>
+    <Proceed on.proceed={game.carry_on()}>
+      if game.logbook.size == train_count { "See your report" } else { "Next train" }
+    </Proceed>
   } else {
     <p class="cue" role="status">"Up it goes…"</p>
   }

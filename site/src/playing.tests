@@ -14,6 +14,8 @@ pub fn open_game(shift: Shift = Shift(7)) -> BrowserTab {
   tab.reload()
   tab.resize(1360, 800)
   tab.set_frame_rate(20)
+  tab.click(css(".proceed"))
+  wait(1s)
   tab
 }
 

@@ -2,11 +2,26 @@
 import browser
 import ./easel
 import ./game
+import ./paint/demonstration { Demonstration }
+import ./paint/pen { Pen }
 import ./paint/scene { Scene }
 import ./rules/layout
 
 // A hidden tab gets no frames, so a long pause counts as a short one.
 const longest_frame = 250_000
+
+type Picture = demonstration(Demonstration) | round(Scene) | gallery
+
+live picture: Picture = match game.screen {
+  :welcome(demonstration) => :demonstration(demonstration)
+  :playing(round) => :round(Scene {
+    round,
+    drawing: easel.sketch.outline,
+    selected: easel.sketch.selected,
+    motion: game.motion,
+  })
+  :report => :gallery
+}
 
 pub view Stage() {
   <canvas
@@ -33,22 +48,30 @@ pub view Stage() {
 // in the gap was on the screen.
 fn animate(canvas: HTMLCanvasElement) {
   pen = canvas.get_context("2d") else return
-  var painted: Scene? = none
+  var painted: Picture? = none
   var last_frame = await Window.next_frame()
   loop {
     now = await Window.next_frame()
     game.advance(((now - last_frame) * 1000.0).to_int_clamped(0, longest_frame))
     last_frame = now
-    if fit_to_screen(canvas, pen) or painted != game.scene {
-      game.scene.paint(pen, (640.0 / F64(canvas.client_width)).clamp(1.0, 1.7))
-      painted = game.scene
+    if fit_to_screen(canvas, pen) or painted != @picture {
+      paint(pen, F64(canvas.client_width))
+      painted = @picture
     }
+  }
+}
+
+fn paint(pen: Pen, screen_width: F64) {
+  match @picture {
+    :demonstration(demonstration) => demonstration.paint(pen)
+    :round(scene) => scene.paint(pen, (640.0 / screen_width).clamp(1.0, 1.7))
+    :gallery => {}
   }
 }
 
 // Gives each column one or two whole pixels, so that the crack's edges are exact. Returns true if
 // that has wiped the canvas.
-fn fit_to_screen(canvas: HTMLCanvasElement, pen: CanvasRenderingContext2D) -> Bool {
+fn fit_to_screen(canvas: HTMLCanvasElement, pen: Pen) -> Bool {
   scale = if F64(canvas.client_width) * window.device_pixel_ratio > layout.width {
     2.0
   } else {
