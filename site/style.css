@@ -86,6 +86,18 @@ h1 { margin: 0; color: var(--lamp); font-size: 1.9rem }
 .parts .misplaced { color: var(--miss) }
 .parts .misplaced svg { fill: var(--miss) }
 
+.totals { grid-template-columns: repeat(3, 1fr); gap: 6px }
+.totals div { padding: 6px 10px }
+
+.finding { display: grid; gap: 3px }
+.finding p { font-weight: 600; font-size: 0.92rem }
+
+.squeeze { display: grid; grid-template-columns: 88px 1fr 42px; align-items: center; font-size: 0.85rem; line-height: 1.15 }
+.squeeze small { display: block; color: var(--muted-foreground); font-size: 0.72rem }
+.squeeze b { text-align: right }
+.gauge { display: flex; justify-content: center; justify-self: center; width: 68%; height: 16px; border-radius: 2px; background: #1d7580 }
+.gauge div { flex: none; max-width: 146%; margin-block: 3px; border: 2px solid var(--chalk); border-radius: 2px }
+
 @media (max-width: 900px) {
   .night { grid-template-columns: minmax(0, 1fr); gap: 12px; padding: 12px 10px 32px }
   h1 { font-size: 1.45rem }

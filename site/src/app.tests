@@ -7,7 +7,8 @@ fn wheels_row(tab: BrowserTab) -> List<Int> {
   List.filled_by(12, i => tab.color_at(stage, 100.0 + 30.0 * F64(i), 530.0).r)
 }
 
-test "the first screen shows a moving train, unless less motion is asked for" (is_reduced: Bool) {
+test "the first screen shows a moving train, unless less motion is asked for" {
+  is_reduced = each(false, true)
   tab = open_blank_tab()
   tab.resize(1360, 800)
   tab.set_reduced_motion(is_reduced)

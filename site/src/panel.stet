@@ -1,6 +1,7 @@
 // The panel beside the stage, which says what to do next.
 import ./easel
 import ./game
+import ./report { Report }
 import ./rules/passage { Plan }
 import ./rules/shift { train_count }
 import ./verdict { Verdict }
@@ -17,7 +18,10 @@ pub view Panel() {
         :drawing => <Drawing/>
         :comparing => <Comparing/>
       }
-      :report => <Proceed on.proceed={game.start_shift()}>"Work another shift"</Proceed>
+      :report => {
+        <Report entries={game.logbook}/>
+        <Proceed takes_focus={false} on.proceed={game.start_shift()}>"Work another shift"</Proceed>
+      }
     }
   </section>
 }

@@ -3,7 +3,9 @@ import json
 import test_tabs { BrowserTab, becomes_true, css, open_tab, wait }
 import ./rules/shape { Shape }
 import ./rules/round { Round }
-import ./rules/shift { Shift }
+import ./rules/load { Load }
+import ./rules/outline { Outline }
+import ./rules/shift { Attempt, Shift }
 
 pub const stage = css("canvas")
 
@@ -65,4 +67,21 @@ pub fn draw(tab: BrowserTab, shape: Shape, length: Int) {
   }
 
   pull(tab, (920, 438), (480 + length / 2, 438))
+}
+
+// A shift whose loads are all 5 m long, and were drawn at these percentages of that. The fifth and
+// the last were left flat, and the rest have exactly the right shape.
+pub fn shift_drawn_at(percents: [Int]) -> Shift {
+  var shift = Shift(7)
+  for slot, percent in percents {
+    round = shift.next_round() else panic("a shift has nine trains")
+    shape = if slot is 4 | 8 { Outline.blank().shape } else { round.load.outline().shape }
+    shift.note_sent()
+    shift.record(Attempt {
+      load: Load { ..round.load, length: 500 },
+      drawing: Outline { shape, length: 5 * percent },
+    })
+  }
+
+  shift
 }

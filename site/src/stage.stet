@@ -3,14 +3,16 @@ import browser
 import ./easel
 import ./game
 import ./paint/demonstration { Demonstration }
+import ./paint/gallery { paint_gallery }
 import ./paint/pen { Pen }
 import ./paint/scene { Scene }
 import ./rules/layout
+import ./rules/shift { Entry }
 
 // A hidden tab gets no frames, so a long pause counts as a short one.
 const longest_frame = 250_000
 
-type Picture = demonstration(Demonstration) | round(Scene) | gallery
+type Picture = demonstration(Demonstration) | round(Scene) | gallery(List<Entry>)
 
 live picture: Picture = match game.screen {
   :welcome(demonstration) => :demonstration(demonstration)
@@ -20,7 +22,7 @@ live picture: Picture = match game.screen {
     selected: easel.sketch.selected,
     motion: game.motion,
   })
-  :report => :gallery
+  :report => :gallery(game.logbook)
 }
 
 pub view Stage() {
@@ -29,7 +31,7 @@ pub view Stage() {
     width="960"
     height="600"
     role="img"
-    aria-label="The tunnel wall"
+    aria-label={describe(game.screen)}
     tabindex="-1"
     autofocus={game.is_drawing}
     class.drawing={game.is_drawing}
@@ -42,6 +44,16 @@ pub view Stage() {
     on.keydown.enter={if not event.repeat { game.uncover() }}
     on.mount={await animate(element)}
   ></canvas>
+}
+
+fn describe(screen: game.Screen) -> Str {
+  match screen {
+    :welcome(_) => "A load shows faintly through a tunnel wall as it passes a crack"
+    :playing(round) if round.phase == :drawing => "Your outline, in chalk on the wall"
+    :playing(round) if round.phase == :comparing => "Your outline, over the real load"
+    :playing(_) => "A crack in a tunnel wall, above a train’s wheels"
+    :report => "All nine loads, with your outlines over them"
+  }
 }
 
 // The train moves once for each frame that's painted and never between them, so a column that was
@@ -65,7 +77,7 @@ fn paint(pen: Pen, screen_width: F64) {
   match @picture {
     :demonstration(demonstration) => demonstration.paint(pen)
     :round(scene) => scene.paint(pen, (640.0 / screen_width).clamp(1.0, 1.7))
-    :gallery => {}
+    :gallery(entries) => paint_gallery(pen, entries)
   }
 }
 

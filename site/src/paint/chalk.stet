@@ -12,11 +12,11 @@ const slate = "#141824"
 const lamp = "#ffc86e"
 
 // The line has a dark edge, so that it also shows against the lit tunnel.
-pub fn paint_chalk_line(pen: Pen, shape: Shape, extent: Extent) {
+pub fn paint_chalk_line(pen: Pen, shape: Shape, extent: Extent, weight: F64 = 1.0) {
   pen.begin_path()
   trace_shape(pen, shape, extent)
-  stroke(pen, slate, 7.0)
-  stroke(pen, chalk, 3.5)
+  stroke(pen, slate, 7.0 * weight)
+  stroke(pen, chalk, 3.5 * weight)
 }
 
 // The outline as it's being drawn. `zoom` enlarges the handles for a small screen.

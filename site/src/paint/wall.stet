@@ -18,7 +18,7 @@ pub fn paint_wall(pen: Pen, gap: Gap, camera: Int, is_signal_clear: Bool) {
     pen.rect(0, 0, width, wall_foot)
     pen.rect(crack_x + F64(gap.left_edge()), crack_top, gap.columns, crack_foot - crack_top)
     pen.clip(:evenodd)
-    paint_bricks(pen, camera)
+    paint_bricks(pen, camera, wall_foot)
     paint_broken_edges(pen, crack_x, F64(gap.columns) / 2.0)
     glow(pen, "255 180 90", 0.16, crack_x, 270.0, 300.0)
     paint_beam(pen, camera)
@@ -26,10 +26,10 @@ pub fn paint_wall(pen: Pen, gap: Gap, camera: Int, is_signal_clear: Bool) {
   })
 }
 
-fn paint_bricks(pen: Pen, camera: Int) {
-  box(pen, "#10131c", 0.0, 0.0, width, wall_foot)
+pub fn paint_bricks(pen: Pen, camera: Int, foot: F64) {
+  box(pen, "#10131c", 0.0, 0.0, width, foot)
   first = camera.floor_div(brick_width) - 1
-  for row in 0..16 {
+  for row in 0..=(foot / brick_height).to_int_clamped() {
     for brick in first..first + 16 {
       x = F64(brick * brick_width + row % 2 * brick_width / 2 - camera)
       color = "hsl({215.0 + 25.0 * speckle(row, brick)} 19% {13.5 + 5.0 * speckle(brick, row)}%)"

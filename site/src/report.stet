@@ -1,0 +1,63 @@
+// The end of a shift: how much the player squeezed the loads, and what made it worse.
+import ./rules/findings { Effect, Summary, at_pace, effect_of, through_gap }
+import ./rules/passage { Gap, Pace }
+import ./rules/shift { Entry }
+
+pub view Report(entries: List<Entry>) {
+  whole = Summary.of(entries) else return
+
+  <h2>{headline(whole.percent_of_length)}</h2>
+  <dl class="facts totals">
+    <div><dt>"Length"</dt><dd>"{whole.length} / 100"</dd></div>
+    <div><dt>"Shape"</dt><dd>"{whole.shape} / 100"</dd></div>
+    <div><dt>"In order"</dt><dd>"{whole.in_order} of {whole.trains}"</dd></div>
+  </dl>
+  <section class="finding" aria-label="By gap">
+    <p>{gap_words(effect_between(through_gap(entries, :wide), through_gap(entries, :hairline)))}</p>
+    for gap in Gap.all {
+      <Squeeze title={gap.label} summary={through_gap(entries, gap)}/>
+    }
+  </section>
+  <section class="finding" aria-label="By speed">
+    <p>{pace_words(effect_between(at_pace(entries, :slow), at_pace(entries, :fast)))}</p>
+    for pace in Pace.all {
+      <Squeeze title={pace.label} summary={at_pace(entries, pace)}/>
+    }
+  </section>
+}
+
+// The gauge is the real length, and the drawn length is laid over it.
+view Squeeze(title: Str, summary: Summary?) {
+  group = summary else return
+
+  <div class="squeeze">
+    <span>{title}<small>"{group.in_order} of {group.trains} in order"</small></span>
+    <div class="gauge"><div style.width="{group.percent_of_length}%"></div></div>
+    <b>"{group.percent_of_length}%"</b>
+  </div>
+}
+
+fn effect_between(easy: Summary?, hard: Summary?) -> Effect {
+  (some(first), some(second)) = (easy, hard) else return :alike
+  effect_of(first.percent_of_length, second.percent_of_length)
+}
+
+fn headline(percent: Int) -> Text {
+  match effect_of(100, percent) {
+    :shorter => "You squeezed the loads to {percent}% of their length"
+    :longer => "You stretched the loads to {percent}% of their length"
+    :alike => "You kept the loads at {percent}% of their length"
+  }
+}
+
+table gap_words(effect: Effect) -> Str {
+  :shorter => "The hairline gap made loads look shorter."
+  :longer  => "The hairline gap made loads look longer."
+  :alike   => "Wide or hairline, loads looked as long."
+}
+
+table pace_words(effect: Effect) -> Str {
+  :shorter => "Fast loads looked shorter than slow ones."
+  :longer  => "Fast loads looked longer than slow ones."
+  :alike   => "Fast or slow, loads looked as long."
+}

@@ -1,0 +1,60 @@
+import test_tabs { BrowserTab, css, wait }
+import ./playing { open_game, paint_at, shift_drawn_at, uncover, watch_train }
+
+with test_tabs
+
+const squeezes = [110, 90, 100, 96, 70, 80, 79, 50, 60]
+
+fn sentences(tab: BrowserTab) -> List<Text> { tab.texts(css(".panel h2, .finding p")) }
+
+test "the report averages each gap's trains, and each speed's" {
+  tab = open_game(shift_drawn_at(squeezes))
+  expect sentences(tab) == [
+    "You squeezed the loads to 82% of their length",
+    "The hairline gap made loads look shorter.",
+    "Fast loads looked shorter than slow ones.",
+  ]
+
+  // The scores for length are 80, 80, 100, 92, 40, 60, 58, 0 and 20.
+  expect tab.texts(css(".totals dd")) == ["59 / 100", "78 / 100", "7 of 9"]
+  expect tab.texts(css(".squeeze b")) == ["100%", "82%", "63%", "95%", "70%", "80%"]
+  expect tab.texts(css(".squeeze small")).map(text => text.first_bytes(1))
+    == ["3", "2", "2", "3", "2", "2"]
+  widths = tab.bounding_boxes(css(".gauge div")).map(box => box.width)
+  expect (widths[2] / widths[0]).is_near(0.63, 0.01)
+}
+
+test "the report says so if the loads were stretched, or if nothing made a difference" {
+  expect sentences(open_game(shift_drawn_at([100, 110, 100, 100, 110, 100, 120, 130, 120]))) == [
+    "You stretched the loads to 110% of their length",
+    "The hairline gap made loads look longer.",
+    "Fast loads looked longer than slow ones.",
+  ]
+
+  expect sentences(open_game(shift_drawn_at([100, 98, 100, 100, 98, 100, 97, 98, 99]))) == [
+    "You kept the loads at 99% of their length",
+    "Wide or hairline, loads looked as long.",
+    "Fast or slow, loads looked as long.",
+  ]
+}
+
+test "the gallery has each drawing in its gap's row and its speed's column" {
+  tab = open_game(shift_drawn_at(squeezes))
+  for slot, percent in squeezes {
+    // A load is 160 pixels long here, and this looks for the drawing's right end.
+    x = 199 + 298 * (slot % 3) + 80 * percent / 100
+    expect paint_at(tab, x, 174 + 180 * (slot / 3)) == :chalk
+  }
+}
+
+test "the ninth train leads to the report, and that to a new shift" {
+  tab = open_game(shift_drawn_at(squeezes[..8]))
+  expect tab.texts(css(".facts dd")) == ["Hairline, 8 cm", "Speeding up"]
+  watch_train(tab)
+  uncover(tab)
+  tab.click("See your report")
+  expect tab.texts(css(".totals dd"))[2] == "7 of 9"
+  wait(1s)
+  tab.click("Work another shift")
+  expect tab.is_visible("Train 1 of 9")
+}
