@@ -58,7 +58,7 @@ h1 { margin: 0; color: var(--lamp); font-size: 1.9rem }
 
 .tools { display: grid; grid-template-columns: 1fr 1fr; gap: 8px }
 .readout span { display: block }
-.readout, .keys { font-size: 0.85rem; font-variant-numeric: tabular-nums }
+.readout, .keys, .aside { font-size: 0.85rem; font-variant-numeric: tabular-nums }
 
 .proceed, .panel .cue { margin-top: auto; min-height: 46px; font-size: 1.05rem }
 .cue { display: grid; place-items: center; color: var(--lamp); font-style: italic }

@@ -16,7 +16,7 @@ pub view Panel() {
           is_sent={round.phase == :passing}
         />
         :drawing => <Drawing/>
-        :comparing => <Comparing/>
+        :comparing => <Comparing was_held_back={round.was_held_back()}/>
       }
       :report => {
         <Report entries={game.logbook}/>
@@ -78,9 +78,10 @@ view Drawing() {
   <Proceed takes_focus={false} on.proceed={game.uncover()}>"Slide the wall away"</Proceed>
 }
 
-view Comparing() {
+view Comparing(was_held_back: Bool) {
   if game.is_uncovered and game.logbook.last() is some(entry) {
     <Verdict entry={entry}/>
+    if was_held_back { <p class="aside muted">"Your screen fell behind, so this train was slowed to show all of it."</p> }
     <Proceed on.proceed={game.carry_on()}>
       if game.logbook.size == train_count { "See your report" } else { "Next train" }
     </Proceed>

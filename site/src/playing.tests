@@ -35,13 +35,14 @@ pub fn pull(tab: BrowserTab, from: (Int, Int), to: (Int, Int)) {
   tab.pointer_up()
 }
 
-pub type Paint = chalk | load | light | dark | other
+pub type Paint = chalk | load | red | light | dark | other
 
 // What's on the stage at one pixel.
 pub fn paint_at(tab: BrowserTab, x: Int, y: Int) -> Paint {
   color = tab.color_at(stage, F64(x), F64(y))
   if min(color.r, color.b) > 220 { return :chalk }
   if color.r < 30 and color.g > 70 { return :load }
+  if color.r > 200 and color.g < 60 { return :red }
   if color.r > 200 and color.g > 120 { return :light }
   if max(color.r, color.g) < 90 { :dark } else { :other }
 }

@@ -68,6 +68,13 @@ pub fn Passage.speed(self) -> Int {
 // crack or the wheels could seem to turn backward.
 pub fn Plan.step_limit(self) -> Int { min(@gap.columns, longest_step) }
 
+// How far the train would like to go in this time, in millionths of a column.
+fn Passage.owed(self, elapsed: Microseconds) -> Int { @spare + @speed() * elapsed }
+
+pub fn Passage.is_held_back_by(self, elapsed: Microseconds) -> Bool {
+  @owed(elapsed) / microseconds_a_second > @plan.step_limit()
+}
+
 // The passage one frame later. A late frame holds the train back, rather than letting it jump.
 pub fn Passage.after(self, elapsed: Microseconds) -> Passage {
   claim result.plan == @plan
@@ -78,7 +85,7 @@ pub fn Passage.after(self, elapsed: Microseconds) -> Passage {
     (result.traveled, result.spare) > (@traveled, @spare)
   }
 
-  owed = @spare + @speed() * elapsed
+  owed = @owed(elapsed)
   step = min(owed / microseconds_a_second, @plan.step_limit())
   Passage {
     plan: @plan,

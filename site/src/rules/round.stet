@@ -3,12 +3,15 @@
 import ./load { Load }
 import ./passage { Microseconds, Passage, Plan }
 
+const forgivable_frames = 10
+
 pub type Phase = waiting | passing | drawing | comparing
 
 pub type Round {
   pub readonly load: Load,
   pub readonly passage: Passage,
   pub readonly phase: Phase = :waiting,
+  late_frames: Size = 0,
 }
   claim if @phase == :waiting { @passage.traveled == 0 }
   // Nobody draws, and the wall doesn't move, until every column has gone by.
@@ -28,9 +31,13 @@ pub fn Round.advance(edit self, elapsed: Microseconds) {
   claim Int(@phase) >= Int(old @phase)
 
   if @phase == :waiting { return }
+  if @phase == :passing and @passage.is_held_back_by(elapsed) { @late_frames += 1 }
   @passage = @passage.after(elapsed)
   if @phase == :passing and @passage.has_cleared(@load.length) { @phase = :drawing }
 }
+
+// Whether the screen was too slow to show the train at its proper speed.
+pub fn Round.was_held_back(self) -> Bool { @late_frames > forgivable_frames }
 
 // Returns false unless there's a drawing to compare.
 pub fn Round.uncover(edit self) -> Bool {

@@ -1,0 +1,92 @@
+// These read the brief's rules back from the canvas, frame by frame.
+import math { tau }
+import test_tabs { BrowserTab, wait }
+import ./playing { open_game, paint_at, shift_drawn_at, uncover, watch_train }
+import ./rules/round { Round }
+
+with test_tabs
+
+const slowed = "Your screen fell behind, so this train was slowed to show all of it."
+
+// Sends the eighth train, which is fast, past the hairline gap on a screen that shows four frames a
+// second. Then the train may only move by the gap's width, which is 8 columns, in each frame.
+fn send_on_slow_screen() -> (BrowserTab, Round) {
+  shift = shift_drawn_at([100; 7])
+  tab = open_game(shift)
+  tab.set_frame_rate(4)
+  wait(1s)
+  tab.click("Send the train")
+  (tab, shift.next_round() else panic("there's an eighth train"))
+}
+
+fn load_columns_in_crack(tab: BrowserTab) -> Int {
+  if paint_at(tab, 476, 404) == paint_at(tab, 483, 404) {
+    return if paint_at(tab, 476, 404) == :load { 8 } else { 0 }
+  }
+
+  List.filled_by(8, i => paint_at(tab, 476 + i, 404)).count(paint => paint == :load)
+}
+
+test "a slow screen shows every column once, and nothing beside the crack" {
+  set_time_limit(180s)
+  (tab, round) = send_on_slow_screen()
+  var shown = 0
+  while tab.is_visible("Here it comes…") {
+    expect paint_at(tab, 475, 404) == :dark and paint_at(tab, 484, 404) == :dark
+    shown += load_columns_in_crack(tab)
+    wait(250ms)
+  }
+
+  expect shown == round.load.length
+  tab.set_frame_rate(20)
+  wait(3s)
+  uncover(tab)
+  expect tab.is_visible(slowed)
+}
+
+// Whether a wheel has its red spoke where rolling from x = 480 would have put it. Its rim is 192
+// columns round, and its axle is at y = 521.
+fn has_rolled_to(tab: BrowserTab, position: Int, axle: Int) -> Bool {
+  angle = tau * F64(position) / 192.0
+  x = 480 + position + axle + (16.0 * angle.cos()).round().to_int_clamped()
+  paint_at(tab, x, 521 + (16.0 * angle.sin()).round().to_int_clamped()) == :red
+}
+
+test "the skyline in the crack and the wheels below it move as one" {
+  set_time_limit(180s)
+  (tab, round) = send_on_slow_screen()
+  (load, sign) = (round.load, round.passage.plan.heading.sign)
+  wait(5s)
+  for frame in 20..95 {
+    position = sign * (8 * frame - 520)
+    expect has_rolled_to(tab, position, if position < 0 { 210 } else { -210 })
+
+    // The crack's middle column has the load up to its height there, and light above that.
+    along = (load.length / 2 - position) * 480 / load.length
+    if 2 <= along <= 478 {
+      nearby = load.outline().shape.profile()[along - 2..along + 3]
+      expect paint_at(tab, 480, 408 - (nearby.max() else 0)) == :light
+      expect paint_at(tab, 480, 412 - (nearby.min() else 0)) != :light
+    }
+
+    wait(250ms)
+  }
+}
+
+test "the train waits while its tab is hidden" {
+  tab = open_game()
+  tab.click("Send the train")
+  wait(3s)
+  tab.hide()
+  wait(1m)
+  tab.show()
+  wait(200ms)
+  expect paint_at(tab, 480, 404) == :load and tab.is_visible("Here it comes…")
+}
+
+test "a screen that keeps up isn't blamed" {
+  tab = open_game()
+  watch_train(tab)
+  uncover(tab)
+  expect tab.is_visible("Next train") and not tab.is_visible(slowed)
+}
