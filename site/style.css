@@ -28,7 +28,18 @@ h2, h3 { font-family: var(--font-heading) }
   padding: 20px 24px 40px;
 }
 
-.night > header { grid-column: 1 / -1 }
+.night > header, .logbook, .about { grid-column: 1 / -1 }
+.night > header { display: flex; gap: 12px; align-items: center }
+
+/* Each train is a little crack of its own width, which lights up once it's done. */
+.timetable { display: flex; gap: 7px; margin: 0 0 0 auto; padding: 0; list-style: none }
+.timetable li { height: 24px; margin: 0; border-radius: 1px; background: #363c52 }
+.timetable .done { background: var(--lamp); box-shadow: 0 0 8px #f5a83c88 }
+
+.logbook, .about { margin-top: 16px }
+.logbook h2, .about h2 { margin: 0 0 6px; font-size: 1.25rem }
+.about { display: grid; grid-template-columns: repeat(auto-fit, minmax(260px, 1fr)); gap: 16px 40px }
+.about p { margin: 0; color: var(--muted-foreground); font-size: 0.92rem }
 
 h1 { margin: 0; color: var(--lamp); font-size: 1.9rem }
 

@@ -1,7 +1,9 @@
 import widgets/shortcuts
 import ./easel
 import ./game
+import ./logbook { Logbook }
 import ./panel { Panel }
+import ./rules/shift { gap_of, train_count }
 import ./stage { Stage }
 
 view Page() {
@@ -16,8 +18,36 @@ view Page() {
   >
     <header>
       <h1>"Train Through a Crack"</h1>
+      <Timetable done={game.logbook.size}/>
     </header>
     <Stage/>
     <Panel/>
+    if not game.logbook.is_empty() { <Logbook entries={game.logbook}/> }
+    <About/>
   </main>
+}
+
+view Timetable(done: Size) {
+  <ol class="timetable" role="img" aria-label="{done} of {train_count} trains done">
+    for slot in 0..train_count {
+      <li class.done={slot < done} style.width="{2 + gap_of(slot).columns / 4}px"></li>
+    }
+  </ol>
+}
+
+view About() {
+  <footer class="about">
+    <section>
+      <h2>"A shape made of time"</h2>
+      <p>"The load is never on the screen whole. Your mind joins the slices into one object, which is called anorthoscopic perception. Zöllner described it in 1862."</p>
+    </section>
+    <section>
+      <h2>"Why it shrinks"</h2>
+      <p>"To turn seconds into meters, you have to judge the speed. Things that pass a slit quickly tend to look squeezed, so check the wheels before you trust your eyes."</p>
+    </section>
+    <section>
+      <h2>"Three separate marks"</h2>
+      <p>"Length loses two points for each percent it’s out. Shape is marked after your outline is stretched to fit. Order counts the pairs of parts that are the right way round."</p>
+    </section>
+  </footer>
 }
