@@ -4,6 +4,7 @@ import ./game
 import ./logbook { Logbook }
 import ./panel { Panel }
 import ./rules/shift { gap_of, train_count }
+import ./sound
 import ./stage { Stage }
 
 view Page() {
@@ -19,6 +20,7 @@ view Page() {
     <header>
       <h1>"Train Through a Crack"</h1>
       <Timetable done={game.logbook.size}/>
+      <sound.Switch/>
     </header>
     <Stage/>
     <Panel/>
@@ -39,15 +41,21 @@ view About() {
   <footer class="about">
     <section>
       <h2>"A shape made of time"</h2>
-      <p>"The load is never on the screen whole. Your mind joins the slices into one object, which is called anorthoscopic perception. Zöllner described it in 1862."</p>
+      <p>
+        "The load is never on the screen whole. Your mind joins the slices into one object, which is called anorthoscopic perception. Zöllner described it in 1862."
+      </p>
     </section>
     <section>
       <h2>"Why it shrinks"</h2>
-      <p>"To turn seconds into meters, you have to judge the speed. Things that pass a slit quickly tend to look squeezed, so check the wheels before you trust your eyes."</p>
+      <p>
+        "To turn seconds into meters, you have to judge the speed. Things that pass a slit quickly tend to look squeezed, so check the wheels before you trust your eyes."
+      </p>
     </section>
     <section>
       <h2>"Three separate marks"</h2>
-      <p>"Length loses two points for each percent it’s out. Shape is marked after your outline is stretched to fit. Order counts the pairs of parts that are the right way round."</p>
+      <p>
+        "Length loses two points for each percent it’s out. Shape is marked after your outline is stretched to fit. Order counts the pairs of parts that are the right way round."
+      </p>
     </section>
   </footer>
 }

@@ -6,6 +6,8 @@ import ./paint/motion { Motion }
 import ./rules/passage { Microseconds }
 import ./rules/round { Round }
 import ./rules/shift { Attempt, Shift, logbook_of }
+import ./rules/wheels { has_axle_crossed }
+import ./sound
 
 pub type Screen = welcome(Demonstration) | playing(Round) | report
 
@@ -41,6 +43,7 @@ pub fn send_train() {
   if edit @screen is :playing(round) and round.phase == :waiting {
     round.send()
     @saved.change(it => if edit it is some(shift) { shift.note_sent() })
+    sound.whistle()
     Window.scroll_into_view("stage")
   }
 }
@@ -59,7 +62,9 @@ pub fn advance(elapsed: Microseconds) {
   match edit @screen {
     :welcome(demonstration) => if not @likes_stillness { demonstration.advance(elapsed) }
     :playing(round) => {
+      before = round.passage.position()
       round.advance(elapsed)
+      if has_axle_crossed(before, round.passage.position()) { sound.clack() }
       @motion.advance(round, @is_fitted, F64(elapsed) / 1_000_000.0)
     }
     :report => {}

@@ -81,7 +81,11 @@ view Drawing() {
 view Comparing(was_held_back: Bool) {
   if game.is_uncovered and game.logbook.last() is some(entry) {
     <Verdict entry={entry}/>
-    if was_held_back { <p class="aside muted">"Your screen fell behind, so this train was slowed to show all of it."</p> }
+    if was_held_back {
+      <p class="aside muted">
+        "Your screen fell behind, so this train was slowed to show all of it."
+      </p>
+    }
     <Proceed on.proceed={game.carry_on()}>
       if game.logbook.size == train_count { "See your report" } else { "Next train" }
     </Proceed>

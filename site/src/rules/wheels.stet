@@ -28,6 +28,11 @@ pub fn wagons_in_view(middle: Int) -> List<Int> {
 // How far round its rim each wheel has rolled, clockwise, when the train is at this position.
 pub fn turn(position: Int) -> Int { position.floor_mod(circumference) }
 
+// Whether any axle goes under the middle of the crack as the train moves between two positions.
+pub fn has_axle_crossed(before: Int, after: Int) -> Bool {
+  axles.any(axle => (before + axle).floor_div(wagon_pitch) != (after + axle).floor_div(wagon_pitch))
+}
+
 // The eye pairs each spoke with the nearest one in the next frame.
 spec fn apparent_roll(before: Int, after: Int) -> Int {
   spoke = circumference / spokes
