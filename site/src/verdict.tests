@@ -61,7 +61,7 @@ test "an untouched outline has no shape or order, and what it missed is shaded" 
   expect paint_at(tab, 320, 300) == :load
   tab.click("Stretch mine to fit")
   wait(1s)
-  expect paint_at(tab, 320, 300) == :other and paint_at(tab, 320, 404) == :load
+  expect paint_at(tab, 320, 300) == :red and paint_at(tab, 320, 404) == :load
 }
 
 test "a point that's still held when the wall goes up can't be moved to fit" {
