@@ -6,6 +6,7 @@
   color-scheme: dark;
   --font-heading: "Iowan Old Style", "Palatino Linotype", Palatino, Georgia, "Liberation Serif", serif;
   --font-size: 15px;
+  --background: #0b0c12;
   --lamp: #ffc86e;
   --chalk: #f3f1ea;
   --load: #4fbfc0;
@@ -14,16 +15,16 @@
   --edge: #292e3f;
 }
 
-html, body { background: #0b0c12 }
 h2, h3 { font-family: var(--font-heading) }
 
-/* The stage is 960 pixels wide in a window of 1360, with the panel beside it. */
+/* The stage is 960 pixels wide in a window of 1360, with the panel beside it. A low window
+   narrows the page, so that the wheels are never below its edge. */
 .night {
   display: grid;
   grid-template-columns: minmax(0, 1fr) 332px;
   gap: 16px 20px;
   align-items: start;
-  max-width: 1360px;
+  max-width: clamp(900px, (100dvh - 90px) * 1.6 + 400px, 1700px);
   margin-inline: auto;
   padding: 20px 24px 40px;
 }
@@ -69,10 +70,15 @@ h1 { margin: 0; color: var(--lamp); font-size: 1.9rem }
 
 .tools { display: grid; grid-template-columns: 1fr 1fr; gap: 8px }
 .readout span { display: block }
-.readout, .keys, .aside { font-size: 0.85rem; font-variant-numeric: tabular-nums }
+.readout, .aside { font-size: 0.85rem; font-variant-numeric: tabular-nums }
 
 .proceed, .panel .cue { margin-top: auto; min-height: 46px; font-size: 1.05rem }
+
+/* The button stays in view, so that giving it the focus doesn't scroll the stage away. */
+.proceed { position: sticky; bottom: 4px; flex: none }
 .cue { display: grid; place-items: center; color: var(--lamp); font-style: italic }
+
+.tip { padding-left: 12px; border-left: 2px solid var(--lamp) }
 
 .facts { display: grid; grid-template-columns: 1fr 1fr; gap: 10px; margin: 0 }
 .facts div { padding: 10px 12px; border-radius: 8px; background: var(--edge) }
@@ -109,7 +115,32 @@ h1 { margin: 0; color: var(--lamp); font-size: 1.9rem }
 .gauge { display: flex; justify-content: center; justify-self: center; width: 68%; height: 16px; border-radius: 2px; background: #1d7580 }
 .gauge div { flex: none; max-width: 146%; margin-block: 3px; border: 2px solid var(--chalk); border-radius: 2px }
 
-@media (max-width: 900px) {
-  .night { grid-template-columns: minmax(0, 1fr); gap: 12px; padding: 12px 10px 32px }
-  h1 { font-size: 1.45rem }
+.sideways { display: none }
+
+/* An upright phone or tablet has the panel under the stage. */
+@media (max-width: 1000px) and (orientation: portrait) {
+  .night { grid-template-columns: minmax(0, 1fr); gap: 12px; max-width: none; padding: 12px 10px 32px }
+  .panel { padding: 16px }
+}
+
+@media (max-width: 560px) and (orientation: portrait) {
+  h1 { font-size: 1.3rem }
+  .timetable { gap: 3px; zoom: 0.7 }
+  .panel .sideways { display: block }
+}
+
+/* A phone on its side gives the stage nearly all its height, and the panel scrolls beside it. */
+@media (max-height: 520px) and (orientation: landscape) {
+  .night { grid-template-columns: minmax(0, calc((100dvh - 16px) * 1.6)) minmax(250px, 1fr); gap: 8px; max-width: none; padding: 8px }
+  h1 { font-size: 1.2rem }
+  .panel { gap: 8px; max-height: calc(100dvh - 16px); padding: 12px; overflow-y: auto; font-size: 0.85rem }
+  .panel h2 { font-size: 1.15rem }
+  .night > header { grid-row: 2; margin-top: 24px }
+  .tools button { padding-inline: 0; font-size: 0.8rem }
+  .keys { display: none }
+  .logbook, .about { padding-inline: 12px }
+}
+
+@media (prefers-reduced-motion: reduce) {
+  .meter div { animation: none }
 }

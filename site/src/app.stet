@@ -42,7 +42,7 @@ view About() {
     <section>
       <h2>"A shape made of time"</h2>
       <p>
-        "The load is never on the screen whole. Your mind joins the slices into one object, which is called anorthoscopic perception. Zöllner described it in 1862."
+        "Only a slice of a passing load is ever on the screen. Your mind joins the slices into one object, which is called anorthoscopic perception. Zöllner described it in 1862."
       </p>
     </section>
     <section>

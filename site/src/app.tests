@@ -75,3 +75,36 @@ test "the game goes on when nothing can be saved" {
   tab.click("Next train")
   expect tab.is_visible("Train 2 of 9")
 }
+
+test "the wall, the wheels and the next step all fit on a phone and on a low screen" {
+  (width, height) = each((360, 640), (844, 390), (1366, 650))
+  tab = open_game()
+  tab.resize(width, height)
+  watch_train(tab)
+  uncover(tab)
+  expect not tab.overflows_horizontally(css("html"))
+  for box in [tab.bounding_box(stage), tab.bounding_box("Next train")] {
+    expect box.y >= 0.0 and box.y + box.height <= F64(height)
+  }
+}
+
+test "a whole train can be played from the keyboard, and a held key goes only one step" {
+  tab = open_game()
+  tab.press("enter")
+  wait(9s)
+  tab.press("up")
+  tab.key_down("enter")
+  wait(2s)
+  tab.key_repeat("enter")
+  tab.key_up("enter")
+  expect tab.is_focused("Next train")
+  tab.press("enter")
+  expect tab.is_visible("Train 2 of 9")
+}
+
+test "clicking about at random breaks nothing" {
+  set_time_limit(120s)
+  tab = open_game()
+  watch_train(tab)
+  tab.run_random_steps(40)
+}

@@ -1,5 +1,6 @@
 // The state of the player's drawing, and the controls that change it.
 import icons { Icon }
+import widgets/dialog
 import widgets/shortcuts { Command }
 import ./rules/layout { Spot }
 import ./rules/outline { Outline, meters }
@@ -91,8 +92,20 @@ pub view Tools() {
     "Point {@sketch.selected + 1} of {@sketch.outline.shape.points.size} is {meters(@sketch.selected_point().height)} high. "
     <span>"The outline is {meters(@sketch.outline.length)} long."</span>
   </p>
-  <details class="keys wide-only">
-    <summary>"Draw with the keyboard"</summary>
-    <shortcuts.Sheet commands={commands}/>
-  </details>
+  <KeyHelp/>
+}
+
+view KeyHelp() {
+  var is_open = false
+
+  <button class="ghost small keys wide-only" on.click={@is_open = true}>
+    <Icon name={icons.keyboard}/>"Draw with the keyboard"
+  </button>
+  if @is_open {
+    <dialog.Dialog aria-label="Keys" on.close={@is_open = false}>
+      <h2>"Keys"</h2>
+      <shortcuts.Sheet commands={commands}/>
+      <footer><button on.click={@is_open = false}>"Close"</button></footer>
+    </dialog.Dialog>
+  }
 }

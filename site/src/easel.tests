@@ -86,3 +86,12 @@ test "on a phone, a finger drags a point, and an interrupted drag is put back" {
   tab.cancel_touch()
   expect readout(tab) == untouched
 }
+
+test "the keys are listed in a dialog, and don't draw while it's open" {
+  tab = ready_to_draw()
+  tab.click("Draw with the keyboard")
+  expect tab.is_visible("Raise it")
+  tab.press("up")
+  tab.press("escape")
+  expect not tab.is_visible("Raise it") and readout(tab) == untouched
+}

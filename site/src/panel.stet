@@ -2,7 +2,7 @@
 import ./easel
 import ./game
 import ./report { Report }
-import ./rules/passage { Plan }
+import ./rules/passage { Pace, Plan }
 import ./rules/shift { train_count }
 import ./verdict { Verdict }
 
@@ -60,11 +60,19 @@ view Watching(plan: Plan, is_sent: Bool) {
   <p class="muted">
     "Keep your eyes on the crack, because the load goes by only once. The wheels will tell you which way it’s going, and how fast."
   </p>
+  <p class="tip">{tip_for(plan.pace)}</p>
+  <p class="aside sideways muted">"Turn your phone on its side for a bigger wall."</p>
   if not is_sent {
     <Proceed on.proceed={game.send_train()}>"Send the train"</Proceed>
   } else {
     <p class="cue" role="status">"Here it comes…"</p>
   }
+}
+
+table tip_for(pace: Pace) -> Str {
+  :slow   => "A load has four parts. Count them as they come, and notice which is the tallest."
+  :fast   => "This one is over in a blink, but that doesn’t make it short."
+  :rising => "This one gathers speed, so its tail goes by much faster than its nose."
 }
 
 view Drawing() {

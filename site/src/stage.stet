@@ -12,6 +12,10 @@ import ./rules/shift { Entry }
 // A hidden tab gets no frames, so a long pause counts as a short one.
 const longest_frame = 250_000
 
+// On a stage that's narrower than this, the handles are enlarged so that a finger can find them.
+const full_size_width = 640.0
+const largest_zoom = 1.7
+
 type Picture = demonstration(Demonstration) | round(Scene) | gallery(List<Entry>)
 
 live picture: Picture = match game.screen {
@@ -60,15 +64,16 @@ fn describe(screen: game.Screen) -> Str {
 // in the gap was on the screen.
 fn animate(canvas: HTMLCanvasElement) {
   pen = canvas.get_context("2d") else return
-  var painted: Picture? = none
+  var painted: (Picture, Int)? = none
   var last_frame = await Window.next_frame()
   loop {
     now = await Window.next_frame()
     game.advance(((now - last_frame) * 1000.0).to_int_clamped(0, longest_frame))
     last_frame = now
-    if fit_to_screen(canvas, pen) or painted != @picture {
+    frame = (@picture, canvas.client_width)
+    if fit_to_screen(canvas, pen) or painted != frame {
       paint(pen, F64(canvas.client_width))
-      painted = @picture
+      painted = frame
     }
   }
 }
@@ -76,7 +81,7 @@ fn animate(canvas: HTMLCanvasElement) {
 fn paint(pen: Pen, screen_width: F64) {
   match @picture {
     :demonstration(demonstration) => demonstration.paint(pen)
-    :round(scene) => scene.paint(pen, (640.0 / screen_width).clamp(1.0, 1.7))
+    :round(scene) => scene.paint(pen, (full_size_width / screen_width).clamp(1.0, largest_zoom))
     :gallery(entries) => paint_gallery(pen, entries)
   }
 }

@@ -22,7 +22,7 @@ pub fn paint_wall(pen: Pen, gap: Gap, camera: Int, is_signal_clear: Bool) {
     paint_broken_edges(pen, crack_x, F64(gap.columns) / 2.0)
     glow(pen, "255 180 90", 0.16, crack_x, 270.0, 300.0)
     paint_beam(pen, camera)
-    paint_signal(pen, crack_x + 400.0, is_signal_clear)
+    paint_signal(pen, crack_x + 130.0, is_signal_clear)
   })
 }
 
