@@ -1,6 +1,6 @@
 // A blank outline runs from x = 200 to 760 at y = 366, with a point every 70 columns.
 import test_tabs { BrowserTab, css, open_blank_tab, wait }
-import ./playing { open_game, paint_at, pull, stage, watch_train }
+import ./playing { first_round, open_game, paint_at, pull, stage, watch_train }
 
 with test_tabs
 
@@ -59,6 +59,13 @@ test "the keyboard can do all that the pointer can" {
   expect readout(tab).starts_with("Point 3 of 9 ")
   tab.press("ctrl+z")
   expect readout(tab).starts_with("Point 3 of 10 ")
+  tab.press("ctrl+shift+z")
+  expect readout(tab).starts_with("Point 3 of 9 ")
+
+  // That leaves the third point 10 steps to the left, at x = 195 + 570 × 110 / 480.
+  for key in ["shift+left", "shift+left", "shift+left", "shift+right"] { tab.press(key) }
+  wait(100ms)
+  expect paint_at(tab, 326, 366) == :light and paint_at(tab, 338, 366) != :light
 }
 
 test "nothing can be drawn before the load has gone by" {
@@ -94,4 +101,10 @@ test "the keys are listed in a dialog, and don't draw while it's open" {
   tab.press("up")
   tab.press("escape")
   expect not tab.is_visible("Raise it") and readout(tab) == untouched
+}
+
+test "the arrow on the wall points the way that the train went" {
+  tab = ready_to_draw()
+  expect first_round().passage.plan.heading == :leftward
+  expect paint_at(tab, 363, 50) == :chalk and paint_at(tab, 596, 50) == :dark
 }

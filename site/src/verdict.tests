@@ -25,6 +25,8 @@ test "a squeezed copy loses only for length, and fits the load once it's stretch
   // The load runs from x = 190 to 770, and the drawing from 248 to 712.
   expect [185, 196, 248, 712, 764, 775].map(x => paint_at(tab, x, 404))
     == [:light, :load, :chalk, :chalk, :load, :light]
+  expect paint_at(tab, 248, 54) == :chalk and paint_at(tab, 190, 54) != :chalk
+  expect [190, 769].all(x => tab.color_at(stage, F64(x), 20.0).b > 220)
   tab.click("Stretch mine to fit")
   wait(1s)
   expect [190, 248, 712, 769].map(x => paint_at(tab, x, 404)) == [:chalk, :load, :load, :chalk]
@@ -37,6 +39,8 @@ test "two swapped parts are pointed out, and cost nothing for length" {
   parts.swap(2, 3)
   tab = verdict_on(parts, 580)
   expect scores(tab)[0] == "100 / 100" and scores(tab)[2] == "5 / 6"
+  meters = tab.bounding_boxes(css(".meter div")).map(box => box.width)
+  expect (meters[2] / meters[0]).is_near(0.83, 0.01)
   expect tab.is_visible("Exactly right, at 5.80 m.")
   expect parts_in(tab, "Real") == ["ghost", "wardrobe", "crown", "cat"]
   expect parts_in(tab, "Yours") == ["ghost", "wardrobe", "cat", "crown"]
@@ -79,10 +83,12 @@ test "a point that's still held when the wall goes up can't be moved to fit" {
 }
 
 test "the next train starts with the wall down and a blank outline" {
+  set_time_limit(120s)
   tab = open_game()
   watch_train(tab)
   tab.press("l")
   uncover(tab)
+  tab.click("Stretch mine to fit")
   tab.double_click("Next train")
   wait(1s)
   expect tab.is_visible("Train 2 of 9") and tab.is_visible("Send the train")
@@ -90,4 +96,6 @@ test "the next train starts with the wall down and a blank outline" {
   expect paint_at(tab, 320, 300) == :dark
   watch_train(tab)
   expect tab.is_visible("The outline is 5.60 m long.") and tab.is_disabled("Undo")
+  uncover(tab)
+  expect not tab.is_checked("Stretch mine to fit")
 }

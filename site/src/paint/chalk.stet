@@ -63,11 +63,10 @@ fn paint_grip(pen: Pen, spot: Spot, zoom: F64) {
 
 // The wheels have stopped by now, so this says which end of the load came first.
 pub fn paint_heading(pen: Pen, heading: Heading) {
-  words = if heading == :rightward {
-    "the train went this way  →"
-  } else {
-    "←  the train went this way"
-  }
-
-  label(pen, faint_chalk, 22, words, middle, 44.0)
+  label(pen, faint_chalk, 20, "the train went this way", middle, 32.0)
+  arrow = [(-130.0, 0.0), (130.0, 0.0), (114.0, -9.0), (130.0, 0.0), (114.0, 9.0)]
+  line(pen, chalk, 3.0, arrow.map(((x, y)) => Spot {
+    x: middle + x * F64(heading.sign),
+    y: 58.0 + y,
+  }))
 }

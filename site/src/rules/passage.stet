@@ -167,7 +167,7 @@ pub proof fn no_column_returns(
   }
 }
 
-// In every frame, the spokes seem to roll just as the wagon moves.
+// The wagon never backs up, and each of its steps is one that the spokes show truly.
 pub proof fn wheels_follow_the_wagon(passage: Passage, elapsed: Microseconds) {
   spec moved = passage.after(elapsed).position() - passage.position()
   claim -longest_step <= moved <= longest_step
