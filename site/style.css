@@ -6,7 +6,7 @@
   color-scheme: dark;
   --font-heading: "Iowan Old Style", "Palatino Linotype", Palatino, Georgia, "Liberation Serif", serif;
   --font-size: 15px;
-  --background: #0b0c12;
+  --background: light-dark(#fff, #0b0c12);
   --lamp: #ffc86e;
   --chalk: #f3f1ea;
   --load: #4fbfc0;
