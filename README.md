@@ -24,7 +24,7 @@ It's written in Stet, whose pages are experimental. It has been tried only in Ch
 | Mark | How it's worked out |
 |-|-|
 | Length | 100, less two for each percent too long or too short. |
-| Shape | The area between the two skylines once they're the same length, against the area that the best flat line would leave: 100 × (1 − ratio²). |
+| Shape | The area between the two skylines once they're the same length, against the area that would be left if your heights were shuffled: 100 × (1 − ratio²). |
 | Order | A load has four parts. The arrangement of them that's most like your drawing is found, and each of its six pairs counts if it's the right way round. A drawing that's like no arrangement gets 0. |
 
 ## The rules, and how they're kept

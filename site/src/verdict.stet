@@ -75,7 +75,7 @@ table shape_words(score: Int) -> Str {
   70..=89  => "Length aside, it’s a good likeness."
   35..=69  => "Length aside, there’s a resemblance."
   1..=34   => "Length aside, it’s a distant cousin."
-  else     => "Length aside, a flat line comes as near."
+  else     => "Length aside, it’s no nearer than chance."
 }
 
 fn order_words(marks: Marks) -> Text {

@@ -1,6 +1,6 @@
 // The scores for length and for shape. Neither function is given what the other one scores.
 import ./outline { Length }
-import ./shape { Shape, span, tallest }
+import ./shape { Shape, span }
 
 // The drawn length as a percentage of the real one, to the nearest. Under 100 is a squeeze.
 pub fn percent_of_length(real: Length, drawn: Length) -> Int {
@@ -34,36 +34,41 @@ pub fn area_between(first: [Int], second: [Int]) -> Int {
   area
 }
 
-// The area by which the best of all flat lines misses a skyline.
-fn flat_miss(profile: [Int]) -> Int {
-  claim every level in 0..=tallest {
-    result <= area_between(profile, List.filled(profile.size, level))
+// The area that a drawing would miss by if its heights were shuffled, on average.
+fn miss_by_chance(real: [Int], drawn: [Int]) -> Int {
+  require real.size == drawn.size and real.size > 0
+
+  // Shuffling a flat line changes nothing.
+  claim if drawn == List.filled(real.size, drawn[0]) { result == area_between(real, drawn) }
+
+  var total = 0
+  for i, height in drawn {
+    invariant if drawn == List.filled(real.size, drawn[0]) {
+      total == i * area_between(real, drawn)
+    }
+
+    total += area_between(real, List.filled(real.size, height))
   }
 
-  var least = Int.max_value()
-  for level in 0..=tallest {
-    least = min(least, area_between(profile, List.filled(profile.size, level)))
-  }
-
-  least
+  total / real.size
 }
 
-// This is 100 for an exact match, and 0 for a drawing that's no nearer than a flat line. Squaring
-// the miss forgives the small slips that any hand makes.
+// This is 100 for an exact match, and 0 for a drawing that's no nearer than chance. Squaring the
+// miss forgives the small slips that any hand makes.
 pub fn shape_score(real: Shape, drawn: Shape) -> Int {
   claim 0 <= result <= 100
   claim (result == 100) == (real.profile() == drawn.profile())
 
   miss = area_between(real.profile(), drawn.profile())
   if miss == 0 { return 100 }
-  flat = flat_miss(real.profile())
-  if miss >= flat { return 0 }
-  100 - (100 * miss * miss).ceil_div(flat * flat)
+  chance = miss_by_chance(real.profile(), drawn.profile())
+  if miss >= chance { return 0 }
+  100 - (100 * miss * miss).ceil_div(chance * chance)
 }
 
 // Nobody earns points for shape by drawing a flat line, at any height.
 pub proof fn flat_lines_score_nothing(real: Shape, drawn: Shape, level: Int) {
-  require 0 <= level <= tallest and drawn.profile() == List.filled(span + 1, level)
+  require drawn.profile() == List.filled(span + 1, level)
   require real.profile() != drawn.profile()
   claim shape_score(real, drawn) == 0
 }
