@@ -33,14 +33,20 @@ fn orders_of(count: Size) -> List<Order> {
   orders
 }
 
-// Someone who draws a load back to front turns each of its parts round too.
-data Arrangement { order: Order, is_mirrored: Bool }
+// Someone who draws a load back to front turns each of its parts round too. Someone who hasn't
+// noticed how wide the parts were spaces them evenly.
+data Arrangement { order: Order, is_mirrored: Bool = false, is_even: Bool = false }
 
-const arrangements = orders_of(part_count)
-  .flat_map(order => [false, true].map(is_mirrored => Arrangement { order, is_mirrored }))
+const arrangements = orders_of(part_count).flat_map(order => [
+  Arrangement { order },
+  Arrangement { order, is_mirrored: true },
+  Arrangement { order, is_even: true },
+  Arrangement { order, is_mirrored: true, is_even: true },
+])
 
 fn Arrangement.shape(self, load: Load) -> Shape {
-  shape_of(@order.map(i => if @is_mirrored { load.parts[i].flipped() } else { load.parts[i] }))
+  parts = @order.map(i => if @is_mirrored { load.parts[i].flipped() } else { load.parts[i] })
+  shape_of(if @is_even { parts.map(part => Part { ..part, share: 5 }) } else { parts })
 }
 
 // The skyline as a percentage of its own range of heights, so that a drawing that's too low or too

@@ -70,3 +70,18 @@ test "one spike isn't enough to show an order" {
   spike = shape_through([(0, 100), (180, 100), (240, 280), (300, 100), (480, 100)])
   expect remembered_order(sample_load(), spike) is none
 }
+
+test "evenly spaced peaks are matched by height to parts of uneven widths" {
+  parts: List<Part> = [
+    Part { prop: :cat, share: 4, rise: 125 },
+    Part { prop: :boot, share: 5, rise: 170 },
+    Part { prop: :bottle, share: 4, rise: 215 },
+    Part { prop: :rocket, share: 6, rise: 80 },
+  ]
+
+  drawn = shape_through([
+    (0, 44), (60, 210), (120, 44), (180, 160), (240, 44), (300, 250), (360, 44), (420, 130),
+    (480, 44),
+  ])
+  expect remembered_order(Load { parts, length: 642 }, drawn) == [1, 0, 2, 3]
+}
