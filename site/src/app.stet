@@ -1,3 +1,4 @@
+// The page: a stage, the panel beside it, and the logbook below.
 import widgets/shortcuts
 import ./easel
 import ./game
