@@ -38,8 +38,11 @@ pub fn pull(tab: BrowserTab, from: (Int, Int), to: (Int, Int)) {
 pub type Paint = chalk | load | red | light | dark | other
 
 // What's on the stage at one pixel.
-pub fn paint_at(tab: BrowserTab, x: Int, y: Int) -> Paint {
-  color = tab.color_at(stage, F64(x), F64(y))
+pub fn paint_at(tab: BrowserTab, x: Int, y: Int) -> Paint { paint_on(tab, F64(x), F64(y)) }
+
+// The same between whole columns, where a dense screen has pixels too.
+pub fn paint_on(tab: BrowserTab, x: F64, y: F64) -> Paint {
+  color = tab.color_at(stage, x, y)
   if min(color.r, color.b) > 220 { return :chalk }
   if color.r < 30 and color.g > 70 { return :load }
   if color.r > 200 and color.g < 60 { return :red }

@@ -1,0 +1,102 @@
+// These check that the painted crack shows just the columns that the proofs say are in the gap.
+import test_tabs { BrowserTab }
+import ./filming { Film, shift_at }
+import ./playing { Paint, paint_at, paint_on, stage }
+import ./rules/passage { Gap, Heading, Pace }
+import ./rules/round { Round }
+
+with test_tabs
+
+// The column of the load that's `x` columns right of the crack's middle. It may be beyond an end.
+fn column_at(round: Round, x: Int) -> Int { x - round.passage.position() + round.load.length / 2 }
+
+fn expected_at_plinth(round: Round, x: Int) -> Paint {
+  half_gap = round.passage.plan.gap.columns / 2
+  if not (-half_gap <= x < half_gap) { return :dark }
+  column = column_at(round, x)
+  is_shown =
+    0 <= column < round.load.length and round.passage.place_of(round.load.length, column) == :in_gap
+  if is_shown { :load } else { :light }
+}
+
+// Reads every pixel across the crack and a little wall on each side, at the height of the plinth.
+// Returns the columns of the load that showed.
+fn read_crack(tab: BrowserTab, round: Round, is_dense: Bool) -> List<Int> {
+  half_gap = round.passage.plan.gap.columns / 2
+  insets: List<F64> = if is_dense { [0.25, 0.75] } else { [0.5] }
+  var shown = List<Int>()
+  for x in -half_gap - 2..half_gap + 2 {
+    paints = insets.map(inset => paint_on(tab, 480.0 + F64(x) + inset, 404.0))
+    expect (x, paints) == (x, List.filled(insets.size, expected_at_plinth(round, x)))
+    if paints[0] == :load { shown.push(column_at(round, x)) }
+  }
+
+  for x in [-half_gap, 0, half_gap - 1] { expect_skyline(tab, round, x) }
+  shown
+}
+
+// A column has the load up to its height there, and light from that to above the tallest load.
+fn expect_skyline(tab: BrowserTab, round: Round, x: Int) {
+  expect paint_at(tab, 480 + x, 140) == :light
+  along = column_at(round, x) * 480 / round.load.length
+  if not (2 <= along <= 478) { return }
+  nearby = round.load.outline().shape.profile()[along - 2..along + 3]
+  expect paint_at(tab, 480 + x, 408 - (nearby.max() else 0)) == :light
+  expect paint_at(tab, 480 + x, 412 - (nearby.min() else 0)) is not :light | :dark
+}
+
+fn watch_crack(gap: Gap, pace: Pace, heading: Heading, frame_ms: Int, is_dense: Bool) {
+  var film =
+    Film(shift_at(gap, pace, round => round.passage.plan.heading == heading), is_dense: is_dense)
+  expect film.tab.attribute(stage, "width") == if is_dense { "1920" } else { "960" }
+  film.send(frame_ms)
+  var seen = Set<Int>()
+  while film.round.phase == :passing {
+    for column in read_crack(film.tab, film.round, is_dense) { seen.add(column) }
+    film.next_frame()
+  }
+
+  expect seen.size == film.round.load.length
+  expect film.tab.is_visible("Draw what went by")
+}
+
+// Between them, the next two tests have all nine trains, and each gap in both directions on both
+// kinds of screen. At 250 ms a frame, a train takes its longest steps.
+test "each crack shows every column, and nothing beside it" {
+  set_time_limit(10m)
+  (gap, pace, heading, frame_ms) = each(
+    (Gap.wide, Pace.slow, Heading.rightward, 50),
+    (Gap.wide, Pace.fast, Heading.leftward, 250),
+    (Gap.narrow, Pace.fast, Heading.rightward, 250),
+    (Gap.narrow, Pace.rising, Heading.leftward, 40),
+    (Gap.hairline, Pace.fast, Heading.leftward, 20),
+    (Gap.hairline, Pace.slow, Heading.rightward, 250),
+  )
+  watch_crack(gap, pace, heading, frame_ms, false)
+}
+
+test "each crack does the same on a dense screen, where a column is two pixels" {
+  set_time_limit(10m)
+  (gap, pace, heading) = each(
+    (Gap.wide, Pace.rising, Heading.rightward),
+    (Gap.wide, Pace.slow, Heading.leftward),
+    (Gap.narrow, Pace.slow, Heading.rightward),
+    (Gap.narrow, Pace.fast, Heading.leftward),
+    (Gap.hairline, Pace.fast, Heading.rightward),
+    (Gap.hairline, Pace.rising, Heading.leftward),
+  )
+  watch_crack(gap, pace, heading, 250, true)
+}
+
+// Changing the number of pixels wipes the canvas.
+test "no column is lost if the window moves between a plain screen and a dense one" {
+  set_time_limit(3m)
+  var film = Film(shift_at(:narrow, :fast, _ => true))
+  film.send(250)
+  while film.round.passage.traveled < 450 { film.next_frame() }
+  for is_dense in [true, true, false, false, true] {
+    film.set_dense(is_dense)
+    film.next_frame()
+    expect read_crack(film.tab, film.round, is_dense).size == 20
+  }
+}
