@@ -31,7 +31,8 @@ pub fn Film.set_dense(self, is_dense: Bool) {
 }
 
 // Sends the train, on a screen that shows a frame every `frame_ms`. A wait that ends between two
-// frames gets an extra one, so that has to divide a second, and other waits have to be whole seconds.
+// frames gets an extra one, so that has to divide a second, and other waits have to be whole
+// seconds.
 pub fn Film.send(edit self, frame_ms: Int) {
   @frame_ms = frame_ms
   @tab.set_frame_rate(1000 / frame_ms)

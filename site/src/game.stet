@@ -16,6 +16,8 @@ pub var motion = Motion {}
 pub var is_fitted = false
 var likes_stillness = Window.matches_media("(prefers-reduced-motion: reduce)")
 
+tested claim if @screen is :playing(round) { @motion.is_fair_to(round) }
+
 // Each tab has a shift of its own, which outlasts a reload.
 live saved = storage.slot<Shift?>("shift", none, area: :session)
 live attempts = @saved.value?.attempts else []

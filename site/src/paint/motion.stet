@@ -9,7 +9,16 @@ const fit_seconds = 0.6
 // `lift` raises the wall, and `fit` stretches the drawing over the load.
 pub data Motion { pan: F64 = 0.0, lift: F64 = 0.0, fit: F64 = 0.0 }
 
+// The view stays on the crack until the load has gone by, and the wall stays down until the drawing
+// has been handed in.
+pub fn Motion.is_fair_to(self, round: Round) -> Bool {
+  (@pan == 0.0 or round.phase is :drawing | :comparing)
+    and (@lift == 0.0 or round.phase == :comparing)
+}
+
 pub fn Motion.advance(edit self, round: Round, is_fitted: Bool, seconds: F64) {
+  claim if seconds >= 0.0 and (old self).is_fair_to(round) { @is_fair_to(round) }
+
   has_arrived = round.passage.has_stopped() and @pan == 1.0
   @pan = approach(@pan, round.phase is :drawing | :comparing, seconds / pan_seconds)
   @lift = approach(@lift, round.phase == :comparing and has_arrived, seconds / lift_seconds)

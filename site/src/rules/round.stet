@@ -17,9 +17,16 @@ pub type Round {
   // Nobody draws, and the wall doesn't move, until every column has gone by.
   claim if @phase is :drawing | :comparing { @passage.has_cleared(@load.length) }
 
-pub fn Round.new(take load: Load, plan: Plan) -> Round { Round { load, passage: Passage(plan) } }
+pub fn Round.new(take load: Load, plan: Plan) -> Round {
+  claim result.phase == :waiting and result.load == load and result.passage == Passage(plan)
+
+  Round { load, passage: Passage(plan) }
+}
 
 pub fn Round.send(edit self) {
+  claim identical(self, Round { ..old self, phase: @phase })
+  claim @phase == if old @phase == :waiting { :passing } else { old @phase }
+
   if @phase == :waiting { @phase = :passing }
 }
 
@@ -29,6 +36,14 @@ pub fn Round.advance(edit self, elapsed: Microseconds) {
   claim @passage
     == if old @phase == :waiting { old @passage } else { (old @passage).after(elapsed) }
   claim Int(@phase) >= Int(old @phase)
+
+  // Drawing begins as soon as the load has gone by, and time alone never uncovers it.
+  claim @phase
+    == if old @phase == :passing and @passage.has_cleared(@load.length) {
+      :drawing
+    } else {
+      old @phase
+    }
 
   if @phase == :waiting { return }
   if @phase == :passing and @passage.is_held_back_by(elapsed) { @late_frames += 1 }
@@ -42,6 +57,7 @@ pub fn Round.was_held_back(self) -> Bool { @late_frames > forgivable_frames }
 // Returns false unless there's a drawing to compare.
 pub fn Round.uncover(edit self) -> Bool {
   claim result == (old @phase == :drawing)
+  claim identical(self, Round { ..old self, phase: if result { :comparing } else { old @phase } })
 
   if @phase != :drawing { return false }
   @phase = :comparing
