@@ -1,5 +1,6 @@
 // Steps for the tests that read the canvas a frame at a time.
 import test_tabs { BrowserTab, wait }
+import ./paint/motion { Motion, eased }
 import ./playing { open_game, shift_drawn_at }
 import ./rules/passage { Gap, Heading, Pace }
 import ./rules/round { Round }
@@ -17,7 +18,7 @@ pub fn shift_at(gap: Gap, pace: Pace, is_wanted: fn(Round) -> Bool) -> Shift {
 fn round_of(shift: Shift) -> Round { shift.next_round() else panic("the shift isn't over") }
 
 // A page, and beside it the round that the rules say it should be showing.
-pub type Film { pub readonly tab: BrowserTab, pub readonly round: Round, frame_ms: Int = 50 }
+pub type Film { pub readonly tab: BrowserTab, pub readonly round: Round, motion: Motion = Motion {}, frame_ms: Int = 50 }
 
 // On a dense screen, a column is two pixels.
 pub fn Film.new(shift: Shift, is_dense: Bool = false) -> Film {
@@ -44,4 +45,10 @@ pub fn Film.send(edit self, frame_ms: Int) {
 pub fn Film.next_frame(edit self) {
   wait(Duration.from_ms(@frame_ms))
   @round.advance(1000 * @frame_ms)
+  @motion.advance(@round, false, F64(@frame_ms) / 1000.0)
+}
+
+// How far the view has followed the wagon to the right of the crack.
+pub fn Film.camera(self) -> Int {
+  @round.passage.plan.heading.sign * (520.0 * eased(@motion.pan)).to_int_clamped()
 }

@@ -17,6 +17,8 @@ pub data Scene { round: Round, drawing: Outline, selected: Int, motion: Motion }
 
 // `zoom` enlarges what has to be touched, for a small screen.
 pub fn Scene.paint(self, pen: Pen, zoom: F64) {
+  claim paint_wagons(_, @round.passage.position(), _) called
+
   (load, passage) = (@round.load, @round.passage)
   camera = passage.plan.heading.sign * (F64(reach) * eased(@motion.pan)).to_int_clamped(0, reach)
   paint_train(pen, load, passage.position(), camera)

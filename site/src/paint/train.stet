@@ -2,7 +2,9 @@
 import browser
 import math { tau }
 import ../rules/layout { Spot, deck, height, middle, rail, wall_foot, width }
-import ../rules/wheels { axles, circumference, spokes, turn, wagon_pitch, wagons_in_view }
+import ../rules/wheels {
+  axles, circumference, spoke_pitch, spokes, turn, wagon_pitch, wagons_in_view,
+}
 import ./pen { Pen, box, disc, isolated, line, ring, speckle, trace_line }
 
 const iron = "#1c1719"
@@ -60,11 +62,16 @@ pub fn paint_track(pen: Pen, camera: Int) {
 
 // `position` is where the loaded wagon is, from the crack. The others are empty.
 pub fn paint_wagons(pen: Pen, position: Int, camera: Int) {
-  angle = tau * F64(turn(position)) / F64(circumference)
+  // The wheels that are painted are the ones that the proofs in rules/wheels are about.
+  claim every wagon in wagons_in_view(position - camera) {
+    every axle in axles { paint_wheel(_, wagon + axle, _) called }
+  }
+
+  claim before paint_wheel(_, _, rolled) { rolled == turn(position) }
+
   for wagon in wagons_in_view(position - camera) {
-    x = middle + F64(wagon)
-    paint_frame(pen, x)
-    for axle in axles { paint_wheel(pen, x + F64(axle), angle) }
+    paint_frame(pen, middle + F64(wagon))
+    for axle in axles { paint_wheel(pen, wagon + axle, turn(position)) }
   }
 }
 
@@ -96,19 +103,30 @@ fn paint_bogie(pen: Pen, x: F64) {
   pen.fill()
 }
 
-// One spoke is painted red, to give the eye something to follow.
-fn paint_wheel(pen: Pen, x: F64, angle: F64) {
-  isolated(pen, () => {
-    pen.translate(x, axle_y)
-    pen.rotate(angle)
-    disc(pen, "#f7e3b8", 0.0, 0.0, wheel_radius - 2.0)
-    for spoke in 0..spokes {
-      (color, thickness) = if spoke == 0 { ("#d42a1e", 9.0) } else { (iron, 4.0) }
-      line(pen, color, thickness, [Spot { x: 0.0, y: 0.0 }, Spot { x: wheel_radius - 7.0, y: 0.0 }])
-      pen.rotate(tau / F64(spokes))
-    }
+// `offset` is in columns from the middle of the view. One spoke is painted red, to give the eye
+// something to follow.
+fn paint_wheel(pen: Pen, offset: Int, rolled: Int) {
+  claim paint_spoke.calls.size == spokes
+  claim before paint_spoke(_, _, along_rim, _) {
+    along_rim == rolled + paint_spoke.calls.size * spoke_pitch
+  }
 
-    ring(pen, iron, 7.0, 0.0, 0.0, wheel_radius - 3.5)
-    disc(pen, iron, 0.0, 0.0, 6.5)
-  })
+  hub = Spot { x: middle + F64(offset), y: axle_y }
+  disc(pen, "#f7e3b8", hub.x, hub.y, wheel_radius - 2.0)
+  for spoke in 0..spokes {
+    paint_spoke(pen, hub, rolled + spoke * spoke_pitch, spoke == 0)
+  }
+
+  ring(pen, iron, 7.0, hub.x, hub.y, wheel_radius - 3.5)
+  disc(pen, iron, hub.x, hub.y, 6.5)
+}
+
+// `along_rim` is how many columns clockwise from the rim's rightmost point the spoke points.
+fn paint_spoke(pen: Pen, hub: Spot, along_rim: Int, is_red: Bool) {
+  angle = tau * F64(along_rim) / F64(circumference)
+  (color, thickness) = if is_red { ("#d42a1e", 9.0) } else { (iron, 4.0) }
+  line(pen, color, thickness, [
+    hub,
+    hub + Spot { x: angle.cos(), y: angle.sin() } * (wheel_radius - 7.0),
+  ])
 }

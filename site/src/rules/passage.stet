@@ -1,7 +1,7 @@
 // One passage of the loaded wagon behind the crack. The wagon is always at a whole column, and
 // positions are counted from the middle of the crack, with right as positive.
 import ./outline { Length }
-import ./wheels { longest_step }
+import ./wheels { apparent_roll, longest_step, turn }
 
 pub table Gap | label: Str | columns: Int {
   wide        | "Wide"     | 44
@@ -172,4 +172,5 @@ pub proof fn wheels_follow_the_wagon(passage: Passage, elapsed: Microseconds) {
   spec moved = passage.after(elapsed).position() - passage.position()
   claim -longest_step <= moved <= longest_step
   claim moved * passage.plan.heading.sign >= 0
+  claim apparent_roll(turn(passage.position()), turn(passage.after(elapsed).position())) == moved
 }

@@ -8,6 +8,10 @@ pub const wagon_pitch = 800
 pub const circumference = 192
 pub const spokes = 6
 
+// The spokes are evenly spaced, this far apart round the rim.
+pub const spoke_pitch = circumference / spokes
+claim spokes * spoke_pitch == circumference
+
 // A wheel reaches no further than this from its axle.
 pub const wheel_reach = 32
 
@@ -21,6 +25,9 @@ pub const longest_step = 15
 // The middles of the wagons that may be in view, given the middle of any one of them. All are in
 // columns from the middle of the view.
 pub fn wagons_in_view(middle: Int) -> List<Int> {
+  // They're coupled to the one that's given, so their wheels move with it.
+  claim every wagon in result { (wagon - middle).floor_mod(wagon_pitch) == 0 }
+
   nearest = (middle + wagon_pitch / 2).floor_mod(wagon_pitch) - wagon_pitch / 2
   [nearest - wagon_pitch, nearest, nearest + wagon_pitch]
 }
@@ -34,9 +41,8 @@ pub fn has_axle_crossed(before: Int, after: Int) -> Bool {
 }
 
 // The eye pairs each spoke with the nearest one in the next frame.
-spec fn apparent_roll(before: Int, after: Int) -> Int {
-  spoke = circumference / spokes
-  (after - before + spoke / 2).floor_mod(spoke) - spoke / 2
+pub spec fn apparent_roll(before: Int, after: Int) -> Int {
+  (after - before + spoke_pitch / 2).floor_mod(spoke_pitch) - spoke_pitch / 2
 }
 
 // The spokes seem to roll just as far as the train has moved, and the same way.
