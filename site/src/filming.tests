@@ -18,7 +18,12 @@ pub fn shift_at(gap: Gap, pace: Pace, is_wanted: fn(Round) -> Bool) -> Shift {
 fn round_of(shift: Shift) -> Round { shift.next_round() else panic("the shift isn't over") }
 
 // A page, and beside it the round that the rules say it should be showing.
-pub type Film { pub readonly tab: BrowserTab, pub readonly round: Round, motion: Motion = Motion {}, frame_ms: Int = 50 }
+pub type Film {
+  pub readonly tab: BrowserTab,
+  pub readonly round: Round,
+  motion: Motion = Motion {},
+  frame_ms: Int = 50,
+}
 
 // On a dense screen, a column is two pixels.
 pub fn Film.new(shift: Shift, is_dense: Bool = false) -> Film {

@@ -14,6 +14,11 @@ pub fn length_score(real: Length, drawn: Length) -> Int {
   claim 0 <= result <= 100
   claim (result == 100) == (drawn == real)
 
+  // Any part of a point that's lost counts as a whole one.
+  claim every points in 1..=100 {
+    (result >= points) == (2 * 100 * (drawn - real).abs() <= (100 - points) * real)
+  }
+
   max(100 - (200 * (drawn - real).abs()).ceil_div(real), 0)
 }
 

@@ -44,12 +44,36 @@ pub fn Shape.highest(self) -> Int {
   @points.map(point => Int(point.height)).max() else panic("a shape has points")
 }
 
+pub proof fn points_ascend(shape: Shape) {
+  claim every later in 0..shape.points.size {
+    every earlier in 0..later { shape.points[earlier].along < shape.points[later].along }
+  }
+}
+
+// Whether the line between two points is at this height, or less than a centimeter above it.
+pub spec fn is_on_line(left: Point, right: Point, along: Int, height: Int) -> Bool {
+  (run, climb) = (right.along - left.along, right.height - left.height)
+  0 <= climb * (along - left.along) - (height - left.height) * run < run
+}
+
 // The height of the straight line between the points on either side, rounded down.
 pub fn Shape.height_at(self, along: Along) -> Int {
+  claim never panics
+  claim every i in 1..@points.size {
+    if @points[i - 1].along <= along <= @points[i].along {
+      is_on_line(@points[i - 1], @points[i], along, result)
+    }
+  }
+
+  proof points_ascend(self)
   for i in 1..@points.size {
+    invariant i == 1 or @points[i - 1].along < along
+
     (left, right) = (@points[i - 1], @points[i])
     if along <= right.along {
       weighted = left.height * (right.along - along) + right.height * (along - left.along)
+      prove is_on_line(left, right, along, weighted / (right.along - left.along))
+      prove if along == right.along { weighted / (right.along - left.along) == right.height }
       return weighted / (right.along - left.along)
     }
   }
@@ -60,6 +84,7 @@ pub fn Shape.height_at(self, along: Along) -> Int {
 // The height at every step, from left to right.
 pub fn Shape.profile(self) -> List<Int> {
   claim result.size == span + 1
+  claim every along in 0..=span { result[along] == @height_at(along) }
 
   List.filled_by(span + 1, along => @height_at(along))
 }
