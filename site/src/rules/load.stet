@@ -3,7 +3,9 @@ import json { Json }
 import random { Rng }
 import ./outline { Length, Outline }
 import ./props { Prop }
-import ./shape { Point, Shape, span, tallest }
+import ./shape { Along, Point, Shape, is_on_line, points_ascend, span, tallest }
+
+part proofs/load
 
 pub const part_count = 4
 
@@ -23,7 +25,18 @@ pub Part is Json
 pub data Load { parts: List<Part>, length: Length } where parts.size == part_count
 pub Load is Json
 
+// Whether the parts have one of those heights each, as in every load that a shift sends.
+pub spec fn is_varied(parts: [Part]) -> Bool {
+  parts.size == part_count
+    and (every part in parts { rises.has(part.rise) })
+    and every later in 0..part_count {
+      every earlier in 0..later { parts[earlier].rise != parts[later].rise }
+    }
+}
+
 pub fn Load.drawn_from(edit rng: Rng, length: Length) -> Load {
+  claim is_varied(result.parts)
+
   props = rng.sample(Prop.all, part_count)
   heights = rng.sample(rises, part_count)
   var parts = List<Part>()
@@ -43,16 +56,52 @@ pub fn Load.outline(self) -> Outline { Outline { shape: shape_of(@parts), length
 
 pub fn Part.flipped(self) -> Part { Part { ..self, is_flipped: not @is_flipped } }
 
+// The step at which this many of the parts have ended.
+pub spec fn edge(parts: [Part], count: Int) -> Int {
+  opaque
+  span * parts[..count].sum(part => part.share) / parts.sum(part => part.share)
+}
+
 // The steps at which one of the parts begins and ends.
 pub fn bounds_of(parts: [Part], index: Size) -> (Int, Int) {
+  claim result == (edge(parts, index), edge(parts, index + 1))
+
   whole = parts.sum(part => part.share)
   before = parts[..index].sum(part => part.share)
   (span * before / whole, span * (before + parts[index].share) / whole)
 }
 
+// Whether the points leave the plinth at one step, reach this rise, and are back on the plinth at
+// another step and not before.
+pub spec fn has_hump(points: [Point], rise: Int, from: Int, to: Int) -> Bool {
+  (any point in points { point.along == from and point.height == plinth })
+    and (any point in points { point.along == to and point.height == plinth })
+    and (any point in points { from <= point.along <= to and point.height == plinth + rise })
+    and every point in points {
+      if from < point.along < to { rise * 24 / 100 <= point.height - plinth <= rise }
+    }
+}
+
+pub spec fn has_parts(shape: Shape, parts: [Part]) -> Bool {
+  every i, part in parts {
+    has_hump(shape.points, part.rise, edge(parts, i), edge(parts, i + 1))
+  }
+}
+
 pub fn shape_of(parts: [Part]) -> Shape {
+  claim if parts.size == part_count { has_parts(result, parts) }
+
+  proof edges_are_spread(parts)
   var points: List<Point> = [Point { along: 0, height: plinth }]
   for i, part in parts {
+    invariant if parts.size == part_count {
+      (any point in points { point.along == edge(parts, i) and point.height == plinth })
+        and (every point in points { point.along <= edge(parts, i) })
+        and every done in 0..i {
+          has_hump(points, parts[done].rise, edge(parts, done), edge(parts, done + 1))
+        }
+    }
+
     (from, to) = bounds_of(parts, i)
     points.append(part.points_between(from, to))
     points.push(Point { along: to, height: plinth })
@@ -62,6 +111,13 @@ pub fn shape_of(parts: [Part]) -> Shape {
 }
 
 fn Part.points_between(self, from: Int, to: Int) -> List<Point> {
+  claim every point in result {
+    if from <= to { from <= point.along <= to }
+  }
+
+  claim every point in result { plinth + @rise * 24 / 100 <= point.height <= plinth + @rise }
+  claim any point in result { point.height == plinth + @rise }
+
   points = @prop.corners().map(((across, up)) => {
     inset = (to - from) * across / 100
     Point {

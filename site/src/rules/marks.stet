@@ -1,6 +1,9 @@
 // The marks that a drawing earns.
-import ./load { Load }
-import ./order { Order, pair_count, pairs_in_order, remembered_order }
+import ./load { Load, is_varied, shape_of }
+import ./order {
+  Order, every_order_is_recognized, is_order, pair_count, pairs_in_order, rearranged,
+  remembered_order,
+}
 import ./outline { Length, Outline }
 import ./score { length_score, percent_of_length, shape_score }
 import ./shape { Shape }
@@ -13,6 +16,7 @@ pub fn Marks.of(load: Load, drawing: Outline) -> Marks {
   claim result.length == length_score(load.length, drawing.length)
   claim result.percent_of_length == percent_of_length(load.length, drawing.length)
   claim result.shape == shape_score(load.outline().shape, drawing.shape)
+  claim result.order == remembered_order(load, drawing.shape)
 
   Marks {
     percent_of_length: percent_of_length(load.length, drawing.length),
@@ -25,7 +29,32 @@ pub fn Marks.of(load: Load, drawing: Outline) -> Marks {
 // A drawing whose parts can't be made out has no pairs in order.
 pub fn Marks.pairs_in_order(self) -> Int { @order.map(order => pairs_in_order(order)) else 0 }
 
-pub fn Marks.is_in_order(self) -> Bool { @pairs_in_order() == pair_count }
+pub fn Marks.is_in_order(self) -> Bool {
+  // Nobody is told that every part is in its place when one isn't.
+  claim if @order is some(order) and is_order(order) { result == (order == [0, 1, 2, 3]) }
+  claim if @order is none { not result }
+
+  @pairs_in_order() == pair_count
+}
+
+// An exact copy has all six pairs in order, at whatever length it's drawn.
+pub proof fn a_copy_is_in_order(load: Load, drawing: Outline) {
+  require drawing.shape == load.outline().shape
+  claim if Marks.of(load, drawing) returns marks {
+    marks.pairs_in_order() == 6 and marks.is_in_order()
+  }
+}
+
+// The mirror image is recognized as being back to front, and has no pairs in order.
+pub proof fn a_mirror_image_is_back_to_front(load: Load, drawing: Outline) {
+  require is_varied(load.parts)
+  require drawing.shape == shape_of(rearranged(load, [3, 2, 1, 0], true))
+  claim if Marks.of(load, drawing) returns marks {
+    marks.order == [3, 2, 1, 0] and marks.pairs_in_order() == 0 and not marks.is_in_order()
+  }
+
+  every_order_is_recognized(load, [3, 2, 1, 0], true, drawing.shape)
+}
 
 // An error of length costs nothing for shape or for order.
 pub proof fn length_leaves_shape_alone(load: Load, shape: Shape, one: Length, other: Length) {

@@ -1,8 +1,13 @@
 // Whether a load's parts were remembered in order. Every way of arranging the parts is tried, and
 // the one that's most like the drawing is taken as what the player remembered.
-import ./load { Load, Part, part_count, shape_of }
+import ./load {
+  Load, Part, alike_parts_are_as_tall, are_alike, is_varied, part_count, plinth, shape_of,
+  skyline_is_above_lowest, varied_parts_span_the_same_heights,
+}
 import ./score { area_between }
-import ./shape { Shape }
+import ./shape { Along, Shape, span }
+
+part proofs/order
 
 pub const pair_count = part_count * (part_count - 1) / 2
 
@@ -44,14 +49,32 @@ const arrangements = orders_of(part_count).flat_map(order => [
   Arrangement { order, is_mirrored: true, is_even: true },
 ])
 
-fn Arrangement.shape(self, load: Load) -> Shape {
+pub spec fn is_order(order: [Size]) -> Bool {
+  order.size == part_count
+    and every i, index in order { index < part_count and not order[..i].has(index) }
+}
+
+fn Arrangement.shape(self, load: Load) -> Shape { shape_of(@parts(load)) }
+
+fn Arrangement.parts(self, load: Load) -> List<Part> {
+  claim result.size == @order.size
+  claim every i, part in result { part.rise == load.parts[@order[i]].rise }
+  claim if is_order(@order) and not @is_even { result == rearranged(load, @order, @is_mirrored) }
+
   parts = @order.map(i => if @is_mirrored { load.parts[i].flipped() } else { load.parts[i] })
-  shape_of(if @is_even { parts.map(part => Part { ..part, share: 5 }) } else { parts })
+  if @is_even { parts.map(part => Part { ..part, share: 5 }) } else { parts }
 }
 
 // The skyline as a percentage of its own range of heights, so that a drawing that's too low or too
 // tall all over still shows its order.
 fn relief_of(shape: Shape) -> List<Int> {
+  claim result.size == span + 1
+  claim if shape.highest() - shape.lowest() == 215 {
+    every along: Along {
+      result[along] == 100 * (shape.height_at(along) - shape.lowest()) / 215
+    }
+  }
+
   low = shape.lowest()
   shape.profile().map(height => 100 * (height - low) / max(shape.highest() - low, least_relief))
 }
@@ -59,6 +82,8 @@ fn relief_of(shape: Shape) -> List<Int> {
 // What orders are told apart by: the relief, and then the highest ground near each place. The
 // second lets a plain peak stand for a bulky part of the same height.
 fn signature_of(shape: Shape) -> List<Int> {
+  claim result[..span + 1] == relief_of(shape)
+
   relief = relief_of(shape)
   crests = List.filled_by(relief.size, at => {
     relief[max(at - crest_reach, 0)..min(at + crest_reach + 1, relief.size)].max() else 0
@@ -70,16 +95,77 @@ fn signature_of(shape: Shape) -> List<Int> {
 // Returns none if the drawing isn't enough like any arrangement to tell. A tie goes to the true
 // order.
 pub fn remembered_order(load: Load, drawn: Shape) -> Order? {
+  claim if result is some(order) { is_order(order) }
+  claim if drawn == load.outline().shape { result == [0, 1, 2, 3] }
+  claim if is_varied(load.parts) {
+    every arrangement in arrangements {
+      if arrangement.shape(load) returns shape {
+        if drawn == shape { result == arrangement.order }
+      }
+    }
+  }
+
   signature = signature_of(drawn)
   misses = arrangements.map(each => area_between(signature_of(each.shape(load)), signature))
   least = try misses.min()
+  proof arrangements_are_orders()
+  prove arrangements[0].parts(load) == load.parts
+  prove every i, arrangement in arrangements {
+    if drawn == arrangement.shape(load) { misses[i] == 0 and least == 0 }
+  }
+
+  prove if drawn == load.outline().shape { misses[0] == 0 and least == 0 }
   if least > largest_miss * signature.size { return none }
-  arrangements[try misses.find(least)].order
+  nearest = arrangements[try misses.find(least)]
+  prove every i, arrangement in arrangements {
+    if is_varied(load.parts) and drawn == arrangement.shape(load) {
+      nearest.order == arrangement.order
+    }
+  } by {
+    prove misses[i] == 0
+    prove least == 0
+    prove signature_of(nearest.shape(load)) == signature
+    look_alikes_have_one_order(load, nearest, arrangement)
+  }
+
+  nearest.order
+}
+
+// The load's own parts in another order, and perhaps with each of them turned round.
+pub spec fn rearranged(load: Load, order: [Size], is_turned: Bool) -> [Part] {
+  require is_order(order)
+
+  order.map(i => Part { ..load.parts[i], is_flipped: load.parts[i].is_flipped != is_turned })
+}
+
+// An exact drawing of the parts in any order is found to be in that order.
+pub proof fn every_order_is_recognized(load: Load, order: Order, is_turned: Bool, drawn: Shape) {
+  require is_varied(load.parts) and is_order(order)
+  require drawn == shape_of(rearranged(load, order, is_turned))
+  claim if remembered_order(load, drawn) returns found { found == order }
+
+  spec arrangement = Arrangement { order, is_mirrored: is_turned }
+  every_order_is_tried(order, is_turned)
+  prove if arrangement.parts(load) returns parts { parts == rearranged(load, order, is_turned) }
+  prove if arrangement.shape(load) returns shape { shape == drawn }
 }
 
 // How many pairs of parts are the right way round.
 pub fn pairs_in_order(order: [Size]) -> Int {
+  claim if order is [a, b, c, d] {
+    result == [a < b, a < c, a < d, b < c, b < d, c < d].count(is_right => is_right)
+  }
+
   var pairs = 0
-  for i, earlier in order { pairs += order[i + 1..].count(later => earlier < later) }
+  for i, earlier in order {
+    invariant if order is [a, b, c, d] {
+      pairs == [a < b, a < c, a < d, b < c, b < d, c < d][..[0, 3, 5, 6, 6][i]].count(
+        is_right => is_right
+      )
+    }
+
+    pairs += order[i + 1..].count(later => earlier < later)
+  }
+
   pairs
 }

@@ -18,6 +18,9 @@ pub Prop is Json
 
 // The corners of a prop's skyline from left to right, each as percentages of its width and height.
 pub fn Prop.corners(self) -> List<(Int, Int)> {
+  claim every corner in result { 0 < corner.0 < 100 and 24 <= corner.1 <= 100 }
+  claim any corner in result { corner.1 == 100 }
+
   match self {
     :cat => [(8, 45), (16, 100), (38, 66), (62, 66), (84, 100), (92, 45)]
     :rocket => [(28, 24), (33, 72), (50, 100), (67, 72), (72, 24)]

@@ -1,7 +1,7 @@
 // A shift is nine trains: one at each pace through each gap, from the widest to the narrowest.
 import json { Json }
 import random
-import ./load { Load }
+import ./load { Load, is_varied }
 import ./marks { Marks }
 import ./outline { Outline }
 import ./passage { Gap, Heading, Pace, Plan }
@@ -42,6 +42,8 @@ pub fn Shift.next_slot(self) -> Slot? { Slot.of(@attempts.size) }
 
 // Every train that's sent has a load of its own, so a reload doesn't give a second look at one.
 pub fn Shift.next_round(self) -> Round? {
+  claim if result is some(round) { is_varied(round.load.parts) }
+
   slot = try @next_slot()
   var rng = random.stream(@seed, @sent)
   length = least_lengths[(slot / 3 + slot + Int(@seed)) % 3] + rng.below(length_spread)

@@ -1,0 +1,147 @@
+// Why two rows of parts can't have nearly the same skyline unless their heights are in the same
+// order.
+part of load
+
+// However the shares fall, each edge between parts keeps to a stretch of its own.
+proof fn edges_are_spread(parts: [Part]) {
+  claim if parts.size == part_count {
+    edge(parts, 0) == 0
+      and 87 <= edge(parts, 1) <= 160
+      and 192 <= edge(parts, 2) <= 288
+      and 320 <= edge(parts, 3) <= 393
+      and edge(parts, 4) == span
+  }
+}
+
+// The line that a step is on, as the index of its right end.
+spec fn line_at(shape: Shape, along: Along) -> Int {
+  claim 1 <= result < shape.points.size
+  claim shape.points[result - 1].along <= along <= shape.points[result].along
+  claim along == 0 or shape.points[result - 1].along < along
+
+  max(shape.points.find_where(point => along <= point.along) else 1, 1)
+}
+
+proof fn skyline_meets_point(shape: Shape, index: Size) {
+  require index < shape.points.size
+  claim shape.height_at(shape.points[index].along) == shape.points[index].height
+
+  prove is_on_line(
+    shape.points[max(index, 1) - 1],
+    shape.points[max(index, 1)],
+    shape.points[index].along,
+    shape.height_at(shape.points[index].along),
+  )
+}
+
+pub proof fn skyline_is_above_lowest(shape: Shape, along: Along) {
+  claim shape.height_at(along) >= shape.lowest()
+
+  spec (left, right) =
+    (shape.points[line_at(shape, along) - 1], shape.points[line_at(shape, along)])
+  prove left.height >= shape.lowest() and right.height >= shape.lowest()
+  prove is_on_line(left, right, along, shape.height_at(along))
+}
+
+proof fn hump_is_no_higher_than_its_rise(
+  shape: Shape,
+  rise: Rise,
+  from: Along,
+  to: Along,
+  along: Along,
+) {
+  require has_hump(shape.points, rise, from, to) and from < along <= to
+  claim shape.height_at(along) <= plinth + rise
+
+  points_ascend(shape)
+  spec (left, right) =
+    (shape.points[line_at(shape, along) - 1], shape.points[line_at(shape, along)])
+  prove from <= left.along and right.along <= to
+  prove left.height <= plinth + rise and right.height <= plinth + rise
+  prove is_on_line(left, right, along, shape.height_at(along))
+}
+
+// From a hump's peak until 32 steps before either end, the skyline is at least 3 cm over the
+// plinth.
+proof fn hump_stays_up(
+  shape: Shape,
+  rise: Rise,
+  from: Along,
+  to: Along,
+  peak: Point,
+  along: Along,
+) {
+  require has_hump(shape.points, rise, from, to) and rise >= 80 and to - from <= 201
+  require shape.points.has(peak) and from < peak.along < to
+  require from + 32 <= along <= peak.along or peak.along < along <= to - 32
+  claim shape.height_at(along) >= plinth + 3
+
+  points_ascend(shape)
+  spec (left, right) =
+    (shape.points[line_at(shape, along) - 1], shape.points[line_at(shape, along)])
+  prove from <= left.along and right.along <= to
+  prove left.height >= plinth + 19
+    or (left.height == plinth and along - left.along >= 32 and right.height >= plinth + 19)
+  prove right.height >= plinth + 19
+    or (right.height == plinth and right.along - along >= 32 and left.height >= plinth + 19)
+  prove is_on_line(left, right, along, shape.height_at(along))
+}
+
+pub spec fn are_alike(one: Shape, other: Shape) -> Bool {
+  every along: Along { (one.height_at(along) - other.height_at(along)).abs() <= 2 }
+}
+
+// The other skyline is on the plinth at its own edges, so those can't cut off this part's peak. The
+// peak is therefore within the other's part, which has to be about as tall.
+pub proof fn alike_parts_are_as_tall(
+  one: Shape,
+  parts: [Part],
+  other: Shape,
+  other_parts: [Part],
+  index: Size,
+) {
+  require is_varied(parts) and is_varied(other_parts) and index < part_count
+  require has_parts(one, parts) and has_parts(other, other_parts) and are_alike(one, other)
+  claim parts[index].rise <= other_parts[index].rise
+
+  edges_are_spread(parts)
+  edges_are_spread(other_parts)
+  points_ascend(one)
+  spec (rise, from, to) = (parts[index].rise, edge(parts, index), edge(parts, index + 1))
+  spec (other_rise, other_from, other_to) =
+    (other_parts[index].rise, edge(other_parts, index), edge(other_parts, index + 1))
+  prove has_hump(one.points, rise, from, to)
+    and has_hump(other.points, other_rise, other_from, other_to)
+  prove every i in 0..one.points.size {
+    one.height_at(one.points[i].along) == one.points[i].height
+  } by {
+    skyline_meets_point(one, i)
+  }
+
+  prove every i in 0..other.points.size {
+    other.height_at(other.points[i].along) == other.points[i].height
+  } by {
+    skyline_meets_point(other, i)
+  }
+
+  prove other.height_at(other_from) == plinth and other.height_at(other_to) == plinth
+  prove one.height_at(other_from) <= plinth + 2 and one.height_at(other_to) <= plinth + 2
+  if one.points.first_where(point => from <= point.along <= to and point.height == plinth + rise)
+      is some(peak) {
+    prove from < peak.along < to
+    prove other.height_at(peak.along) >= plinth + rise - 2
+    if peak.along < other_from { hump_stays_up(one, rise, from, to, peak, other_from) }
+    if peak.along > other_to { hump_stays_up(one, rise, from, to, peak, other_to) }
+    hump_is_no_higher_than_its_rise(other, other_rise, other_from, other_to, peak.along)
+  }
+}
+
+pub proof fn varied_parts_span_the_same_heights(shape: Shape, parts: [Part]) {
+  require is_varied(parts) and has_parts(shape, parts)
+  claim shape.lowest() == plinth and shape.highest() == plinth + 215
+
+  edges_are_spread(parts)
+  points_ascend(shape)
+  prove every point in shape.points { plinth <= point.height <= plinth + 215 }
+  prove any part in parts { part.rise == 215 }
+}

@@ -1,0 +1,59 @@
+// Why an exact drawing of one arrangement is never taken for one that's in another order.
+part of order
+
+proof fn arrangements_are_orders() {
+  claim every arrangement in arrangements { is_order(arrangement.order) }
+}
+
+spec fn is_tried(a: Size, b: Size, c: Size, d: Size) -> Bool {
+  opaque
+  arrangements.has(Arrangement { order: [a, b, c, d] })
+    and arrangements.has(Arrangement { order: [a, b, c, d], is_mirrored: true })
+}
+
+proof fn every_order_is_tried(order: Order, is_mirrored: Bool) {
+  require is_order(order)
+  claim arrangements.has(Arrangement { order, is_mirrored })
+
+  prove every a in 0..4 {
+    every b in 0..4 {
+      every c in 0..4 {
+        every d in 0..4 {
+          a == b or a == c or a == d or b == c or b == d or c == d or is_tried(a, b, c, d)
+        }
+      }
+    }
+  }
+
+  prove order == [order[0], order[1], order[2], order[3]]
+  prove is_tried(order[0], order[1], order[2], order[3])
+
+  unfold is_tried(order[0], order[1], order[2], order[3])
+}
+
+proof fn look_alikes_have_one_order(load: Load, one: Arrangement, other: Arrangement) {
+  require is_varied(load.parts) and is_order(one.order) and is_order(other.order)
+  require signature_of(one.shape(load)) == signature_of(other.shape(load))
+  claim one.order == other.order
+
+  spec (parts, other_parts) = (one.parts(load), other.parts(load))
+  spec (shape, other_shape) = (shape_of(parts), shape_of(other_parts))
+  prove is_varied(parts) and is_varied(other_parts)
+  varied_parts_span_the_same_heights(shape, parts)
+  varied_parts_span_the_same_heights(other_shape, other_parts)
+  prove relief_of(shape) == relief_of(other_shape)
+  prove every along: Along {
+    (shape.height_at(along) - other_shape.height_at(along)).abs() <= 2
+  } by {
+    prove relief_of(shape)[along] == 100 * (shape.height_at(along) - plinth) / 215
+    prove relief_of(other_shape)[along] == 100 * (other_shape.height_at(along) - plinth) / 215
+    skyline_is_above_lowest(shape, along)
+    skyline_is_above_lowest(other_shape, along)
+  }
+
+  prove are_alike(shape, other_shape) and are_alike(other_shape, shape)
+  prove every i in 0..part_count { one.order[i] == other.order[i] } by {
+    alike_parts_are_as_tall(shape, parts, other_shape, other_parts, i)
+    alike_parts_are_as_tall(other_shape, other_parts, shape, parts, i)
+  }
+}
