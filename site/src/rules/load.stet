@@ -13,7 +13,8 @@ pub const part_count = 4
 pub const plinth = 44
 
 // A load's parts have one of these heights each, which keeps any two from looking alike.
-const rises = [80, 125, 170, 215]
+const rises = [80, 125, 170, greatest_rise]
+pub const greatest_rise = 215
 
 pub type Share = Int where 4 <= it <= 6
 pub type Rise = Int where 1 <= it <= tallest - plinth
@@ -91,7 +92,6 @@ pub spec fn has_parts(shape: Shape, parts: [Part]) -> Bool {
 pub fn shape_of(parts: [Part]) -> Shape {
   claim if parts.size == part_count { has_parts(result, parts) }
 
-  proof edges_are_spread(parts)
   var points: List<Point> = [Point { along: 0, height: plinth }]
   for i, part in parts {
     invariant if parts.size == part_count {

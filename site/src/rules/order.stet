@@ -1,7 +1,7 @@
 // Whether a load's parts were remembered in order. Every way of arranging the parts is tried, and
 // the one that's most like the drawing is taken as what the player remembered.
 import ./load {
-  Load, Part, alike_parts_are_as_tall, are_alike, is_varied, part_count, plinth, shape_of,
+  Load, Part, alike_parts_are_as_tall, greatest_rise, is_varied, part_count, shape_of,
   skyline_is_above_lowest, varied_parts_span_the_same_heights,
 }
 import ./score { area_between }
@@ -49,6 +49,7 @@ const arrangements = orders_of(part_count).flat_map(order => [
   Arrangement { order, is_mirrored: true, is_even: true },
 ])
 
+// Whether each part is there just once.
 pub spec fn is_order(order: [Size]) -> Bool {
   order.size == part_count
     and every i, index in order { index < part_count and not order[..i].has(index) }
@@ -69,9 +70,9 @@ fn Arrangement.parts(self, load: Load) -> List<Part> {
 // tall all over still shows its order.
 fn relief_of(shape: Shape) -> List<Int> {
   claim result.size == span + 1
-  claim if shape.highest() - shape.lowest() == 215 {
+  claim if shape.highest() - shape.lowest() == greatest_rise {
     every along: Along {
-      result[along] == 100 * (shape.height_at(along) - shape.lowest()) / 215
+      result[along] == 100 * (shape.height_at(along) - shape.lowest()) / greatest_rise
     }
   }
 
@@ -97,6 +98,8 @@ fn signature_of(shape: Shape) -> List<Int> {
 pub fn remembered_order(load: Load, drawn: Shape) -> Order? {
   claim if result is some(order) { is_order(order) }
   claim if drawn == load.outline().shape { result == [0, 1, 2, 3] }
+
+  // An exact drawing of one arrangement never ties with one that's in another order.
   claim if is_varied(load.parts) {
     every arrangement in arrangements {
       if arrangement.shape(load) returns shape {
@@ -110,10 +113,6 @@ pub fn remembered_order(load: Load, drawn: Shape) -> Order? {
   least = try misses.min()
   proof arrangements_are_orders()
   prove arrangements[0].parts(load) == load.parts
-  prove every i, arrangement in arrangements {
-    if drawn == arrangement.shape(load) { misses[i] == 0 and least == 0 }
-  }
-
   prove if drawn == load.outline().shape { misses[0] == 0 and least == 0 }
   if least > largest_miss * signature.size { return none }
   nearest = arrangements[try misses.find(least)]
@@ -123,8 +122,6 @@ pub fn remembered_order(load: Load, drawn: Shape) -> Order? {
     }
   } by {
     prove misses[i] == 0
-    prove least == 0
-    prove signature_of(nearest.shape(load)) == signature
     look_alikes_have_one_order(load, nearest, arrangement)
   }
 
@@ -146,7 +143,6 @@ pub proof fn every_order_is_recognized(load: Load, order: Order, is_turned: Bool
 
   spec arrangement = Arrangement { order, is_mirrored: is_turned }
   every_order_is_tried(order, is_turned)
-  prove if arrangement.parts(load) returns parts { parts == rearranged(load, order, is_turned) }
   prove if arrangement.shape(load) returns shape { shape == drawn }
 }
 

@@ -67,8 +67,6 @@ pub fn Shape.height_at(self, along: Along) -> Int {
 
   proof points_ascend(self)
   for i in 1..@points.size {
-    invariant i == 1 or @points[i - 1].along < along
-
     (left, right) = (@points[i - 1], @points[i])
     if along <= right.along {
       weighted = left.height * (right.along - along) + right.height * (along - left.along)

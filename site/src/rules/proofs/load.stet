@@ -22,16 +22,8 @@ spec fn line_at(shape: Shape, along: Along) -> Int {
   max(shape.points.find_where(point => along <= point.along) else 1, 1)
 }
 
-proof fn skyline_meets_point(shape: Shape, index: Size) {
-  require index < shape.points.size
-  claim shape.height_at(shape.points[index].along) == shape.points[index].height
-
-  prove is_on_line(
-    shape.points[max(index, 1) - 1],
-    shape.points[max(index, 1)],
-    shape.points[index].along,
-    shape.height_at(shape.points[index].along),
-  )
+proof fn skyline_meets_points(shape: Shape) {
+  claim every point in shape.points { shape.height_at(point.along) == point.height }
 }
 
 pub proof fn skyline_is_above_lowest(shape: Shape, along: Along) {
@@ -40,7 +32,6 @@ pub proof fn skyline_is_above_lowest(shape: Shape, along: Along) {
   spec (left, right) =
     (shape.points[line_at(shape, along) - 1], shape.points[line_at(shape, along)])
   prove left.height >= shape.lowest() and right.height >= shape.lowest()
-  prove is_on_line(left, right, along, shape.height_at(along))
 }
 
 proof fn hump_is_no_higher_than_its_rise(
@@ -57,12 +48,10 @@ proof fn hump_is_no_higher_than_its_rise(
   spec (left, right) =
     (shape.points[line_at(shape, along) - 1], shape.points[line_at(shape, along)])
   prove from <= left.along and right.along <= to
-  prove left.height <= plinth + rise and right.height <= plinth + rise
-  prove is_on_line(left, right, along, shape.height_at(along))
 }
 
 // From a hump's peak until 32 steps before either end, the skyline is at least 3 cm over the
-// plinth.
+// plinth. The stretches of the edges are 32 apart, and no corner is less than 19 cm up.
 proof fn hump_stays_up(
   shape: Shape,
   rise: Rise,
@@ -79,14 +68,13 @@ proof fn hump_stays_up(
   points_ascend(shape)
   spec (left, right) =
     (shape.points[line_at(shape, along) - 1], shape.points[line_at(shape, along)])
-  prove from <= left.along and right.along <= to
   prove left.height >= plinth + 19
     or (left.height == plinth and along - left.along >= 32 and right.height >= plinth + 19)
   prove right.height >= plinth + 19
     or (right.height == plinth and right.along - along >= 32 and left.height >= plinth + 19)
-  prove is_on_line(left, right, along, shape.height_at(along))
 }
 
+// Skylines with the same relief are within 2 cm of each other, since it's in whole percents.
 pub spec fn are_alike(one: Shape, other: Shape) -> Bool {
   every along: Along { (one.height_at(along) - other.height_at(along)).abs() <= 2 }
 }
@@ -106,29 +94,17 @@ pub proof fn alike_parts_are_as_tall(
 
   edges_are_spread(parts)
   edges_are_spread(other_parts)
-  points_ascend(one)
   spec (rise, from, to) = (parts[index].rise, edge(parts, index), edge(parts, index + 1))
   spec (other_rise, other_from, other_to) =
     (other_parts[index].rise, edge(other_parts, index), edge(other_parts, index + 1))
   prove has_hump(one.points, rise, from, to)
     and has_hump(other.points, other_rise, other_from, other_to)
-  prove every i in 0..one.points.size {
-    one.height_at(one.points[i].along) == one.points[i].height
-  } by {
-    skyline_meets_point(one, i)
-  }
-
-  prove every i in 0..other.points.size {
-    other.height_at(other.points[i].along) == other.points[i].height
-  } by {
-    skyline_meets_point(other, i)
-  }
-
+  skyline_meets_points(one)
+  skyline_meets_points(other)
   prove other.height_at(other_from) == plinth and other.height_at(other_to) == plinth
   prove one.height_at(other_from) <= plinth + 2 and one.height_at(other_to) <= plinth + 2
   if one.points.first_where(point => from <= point.along <= to and point.height == plinth + rise)
       is some(peak) {
-    prove from < peak.along < to
     prove other.height_at(peak.along) >= plinth + rise - 2
     if peak.along < other_from { hump_stays_up(one, rise, from, to, peak, other_from) }
     if peak.along > other_to { hump_stays_up(one, rise, from, to, peak, other_to) }
@@ -138,10 +114,10 @@ pub proof fn alike_parts_are_as_tall(
 
 pub proof fn varied_parts_span_the_same_heights(shape: Shape, parts: [Part]) {
   require is_varied(parts) and has_parts(shape, parts)
-  claim shape.lowest() == plinth and shape.highest() == plinth + 215
+  claim shape.lowest() == plinth and shape.highest() == plinth + greatest_rise
 
   edges_are_spread(parts)
   points_ascend(shape)
-  prove every point in shape.points { plinth <= point.height <= plinth + 215 }
-  prove any part in parts { part.rise == 215 }
+  prove every point in shape.points { plinth <= point.height <= plinth + greatest_rise }
+  prove any part in parts { part.rise == greatest_rise }
 }

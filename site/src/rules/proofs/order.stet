@@ -25,10 +25,7 @@ proof fn every_order_is_tried(order: Order, is_mirrored: Bool) {
     }
   }
 
-  prove order == [order[0], order[1], order[2], order[3]]
   prove is_tried(order[0], order[1], order[2], order[3])
-
-  unfold is_tried(order[0], order[1], order[2], order[3])
 }
 
 proof fn look_alikes_have_one_order(load: Load, one: Arrangement, other: Arrangement) {
@@ -38,20 +35,15 @@ proof fn look_alikes_have_one_order(load: Load, one: Arrangement, other: Arrange
 
   spec (parts, other_parts) = (one.parts(load), other.parts(load))
   spec (shape, other_shape) = (shape_of(parts), shape_of(other_parts))
-  prove is_varied(parts) and is_varied(other_parts)
   varied_parts_span_the_same_heights(shape, parts)
   varied_parts_span_the_same_heights(other_shape, other_parts)
   prove relief_of(shape) == relief_of(other_shape)
   prove every along: Along {
     (shape.height_at(along) - other_shape.height_at(along)).abs() <= 2
   } by {
-    prove relief_of(shape)[along] == 100 * (shape.height_at(along) - plinth) / 215
-    prove relief_of(other_shape)[along] == 100 * (other_shape.height_at(along) - plinth) / 215
     skyline_is_above_lowest(shape, along)
-    skyline_is_above_lowest(other_shape, along)
   }
 
-  prove are_alike(shape, other_shape) and are_alike(other_shape, shape)
   prove every i in 0..part_count { one.order[i] == other.order[i] } by {
     alike_parts_are_as_tall(shape, parts, other_shape, other_parts, i)
     alike_parts_are_as_tall(other_shape, other_parts, shape, parts, i)
