@@ -32,3 +32,17 @@ test "a load can't be sent again, or uncovered twice" {
   expect round.uncover()
   expect not round.uncover()
 }
+
+test "the screen is blamed only if more than ten frames were late while the load was passing" {
+  var round = sample_round()
+  round.advance(1_000_000)
+  round.send()
+  for _ in 0..10 { round.advance(1_000_000) }
+  var forgiven = copy round
+  round.advance(1_000_000)
+  expect round.was_held_back()
+
+  while forgiven.phase == :passing { forgiven.advance(20_000) }
+  while not forgiven.passage.has_stopped() { forgiven.advance(1_000_000) }
+  expect not forgiven.was_held_back()
+}
