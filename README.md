@@ -10,7 +10,7 @@ the loads at each gap and each speed.
 It's written in Stet, whose pages are experimental. It has been tried only in Chromium.
 
     stet run --watch    # serves it at http://127.0.0.1:8080
-    stet test           # needs Chromium, since the tests read the canvas
+    stet test           # takes a few minutes, and needs Chromium to read the canvas
     stet prove
 
 ## How to play
@@ -29,35 +29,60 @@ It's written in Stet, whose pages are experimental. It has been tried only in Ch
 
 ## The rules, and how they're kept
 
+The proofs cover calls that return, and don't rule out a panic. None of them reaches the pixels, so
+tests read those. They read the canvas's own pixels, and not how the browser scales it to fit.
+
 **Every column of the load passes the gap once, and none is skipped between frames.** The train
 moves by whole columns, and never further in one frame than the gap is wide. A slow screen slows
-the train, and the page says so.
+the train, and the page says so if more than ten frames were late.
 
 - Proved, however the frames are timed: no column is in the gap at the start, and all are past it
-  at the end. A column that has gone by was in the gap in some frame, and it never comes back. A
-  round can't reach drawing or comparing until the whole load has gone by.
+  at the end. A column that has gone by was in the gap in some frame, and it never comes back.
+  Drawing begins when the whole load has gone by, and no sooner. A round can't be sent twice.
 - Only tested: that each step is painted, and that the painted crack shows those columns and no
-  others. A test counts the load's pixels in the crack at four frames a second. The train's speeds
-  are only tested too.
+  others. crack.tests reads right across the crack in every frame, and the skyline in three of its
+  columns. It does that for all nine trains, and for each gap in both directions, on a plain screen
+  and on a dense one. The train's speeds are only tested too.
+
+**Only the crack shows the load, until the player slides the wall away.**
+
+- Proved: time alone never ends the drawing. No frame moves the view off the crack before the load
+  has gone by, or starts to lift the wall before the drawing is handed in.
+- Only tested: that each round starts with the wall down, and that the wall is solid. hiding.tests
+  plays a short load and a long one, and expects the same words and the same grid of pixels while
+  they wait, pass, are followed and are drawn. A hole that's finer than the grid could be missed.
 
 **Errors of length are scored separately from errors of shape.** An outline is stored as a shape
 with no length, and a length.
 
 - Proved: a drawing's length has no effect on its marks for shape and order, and its shape has none
-  on its mark for length. Each of those two scores is 100 just when it's exactly right, which for
-  shape means to the centimeter at 481 places. A nearer length never scores less, and a flat line
-  scores nothing for the shape of a load that isn't flat. These cover calls that return, and don't
-  rule out a panic.
-- Only tested: the scores in between, finding the order of the parts, the report's averages, and
-  that the page shows all of these. Finding the order is a best guess, and can be wrong about a
-  very rough drawing.
+  on its mark for length. The mark for length is the one in the table, rounded down and never
+  negative. The mark for shape is 100 just when the two outlines are as high as each other, to the
+  centimeter, at 481 places. A flat line scores nothing for the shape of a load that isn't flat.
+- Only tested: the marks for shape in between, the report's averages, and that the page shows all
+  of these.
+
+**The mark for order says whether the parts were remembered in order.**
+
+- Proved, for every load that a shift can send: an exact copy gets 6 of 6, and the mirror image gets
+  none. An exact drawing of the parts in any other order, with none or all of them turned round, is
+  found to be in that order. The mark counts the pairs that are the right way round in the order
+  that was found.
+- Only tested: the order that's found in a drawing that isn't exact, which is a best guess and can
+  be wrong about a very rough one. The proof's mirror image is the parts reversed and each turned
+  round. Reflecting the outline's points can differ from that by a 480th of the length, and is only
+  tested.
 
 **The wheels always show the train's direction and speed.** The wall ends above them, and their turn
 is worked out from the train's position.
 
-- Proved: wherever the train is, at least four whole wheels are within the stage's width. It never
-  moves so far in one frame that the spokes seem to stop, slow down or turn backward.
-- Only tested: that the wheels are painted at those places and angles.
+- Proved: wherever the train is, at least four whole wheels are within the stage's width, and they
+  move with the load. The train never moves so far in one frame that the spokes seem to stop, slow
+  down or turn backward. A round's painting asks for every one of those wheels, at the train's turn,
+  and for the evenly spaced spokes that this proof assumes.
+- Only tested: that those strokes land in the right places, and that nothing covers them.
+  rolling.tests finds every whole wheel in every frame of two journeys, one each way, and counts the
+  spokes of one wheel in each frame.
 
 It's also proved that an outline's points never cross. Dragging, undo, the keys, saving and the
 layout are tested. Nothing checks how the sound comes out, and nobody has listened to it.
@@ -75,7 +100,8 @@ layout are tested. Nothing checks how the sound comes out, and nobody has listen
 
 ## The code
 
-- site/src/rules has the rules and their claims, with no vars or views.
+- site/src/rules has the rules and their claims, with no vars or views. The lemmas behind the mark
+  for order are in its proofs/.
 - site/src/paint draws on the canvas.
 - site/src has the state, in game.stet and easel.stet, and the views.
 
