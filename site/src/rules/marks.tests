@@ -33,3 +33,11 @@ test "a load's points, reflected from left to right, are marked as back to front
     expect (point.along - reflected.points[i].along).abs() <= 1
   }
 }
+
+test "a drawing that leaves a part out isn't told that every part is in its place" {
+  points = sample_load().outline().shape.points.filter(point => not (240 < point.along < 360))
+  shape = Shape.of(points) else panic("the ends are still there")
+  marks = Marks.of(sample_load(), Outline { shape, length: 600 })
+  expect not marks.is_in_order()
+  expect marks.order == [0, 1, 3] and marks.pairs_in_order() == 3
+}
