@@ -1,5 +1,6 @@
 import random
 import ./helpers { sample_load, shape_through }
+import ./load { bounds_of }
 
 test "the right shape at the wrong length loses only for length" {
   marks = Marks.of(sample_load(), Outline { ..sample_load().outline(), length: 420 })
@@ -40,4 +41,36 @@ test "a drawing that leaves a part out isn't told that every part is in its plac
   marks = Marks.of(sample_load(), Outline { shape, length: 600 })
   expect not marks.is_in_order()
   expect marks.order == [0, 1, 3] and marks.pairs_in_order() == 3
+}
+
+// Draws the parts in this order, but only the ones that are kept. The others leave bare plinth, or
+// no room at all.
+fn drawing_of(load: Load, order: [Size], kept: [Size], is_closed_up: Bool) -> Shape {
+  if is_closed_up { return shape_of(kept.map(i => load.parts[i])) }
+  parts = order.map(i => load.parts[i])
+  var points = copy shape_of(parts).points
+  for place, index in order {
+    (from, to) = bounds_of(parts, place)
+    if not kept.has(index) { points.retain(point => not (from < point.along < to)) }
+  }
+
+  Shape.of(points) else panic("the ends are still there")
+}
+
+test "a drawing of some of the parts earns just the pairs that it has the right way round" (
+  seed: u32,
+  is_closed_up: Bool,
+) {
+  var rng = random.new(seed)
+  load = Load.drawn_from(edit rng, 600)
+  var order: List<Size> = [0, 1, 2, 3]
+  if rng.chance(0.5) { rng.shuffle(edit order) }
+  forgotten = rng.sample(order, 1 + rng.below(3))
+  kept = order.filter(index => not forgotten.has(index))
+  shape = drawing_of(load, order, kept, is_closed_up)
+  marks = Marks.of(load, Outline { shape, length: 600 })
+  expect not marks.is_in_order()
+  expect marks.order == if kept.size > 1 { some(copy kept) } else { none }
+  rising_pairs = List.filled_by(kept.size, i => kept[..i].count(earlier => earlier < kept[i]))
+  expect marks.pairs_in_order() == rising_pairs.sum()
 }
