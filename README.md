@@ -25,7 +25,7 @@ It's written in Stet, whose pages are experimental. It has been tried only in Ch
 |-|-|
 | Length | 100, less two for each percent too long or too short. |
 | Shape | The area between the two skylines once they're the same length, against the area that would be left if your heights were shuffled: 100 × (1 − ratio²). |
-| Order | A load has four parts. The arrangement of them that's most like your drawing is found, and each of its six pairs counts if it's the right way round. A drawing that's like no arrangement gets 0. |
+| Order | A load has four parts. The arrangement of them that's most like your drawing is found, and each of its six pairs counts if it's the right way round. If the drawing is clearly more like just some of the parts, only their pairs count. A drawing that's like no arrangement gets 0. |
 
 ## The rules, and how they're kept
 
@@ -67,11 +67,11 @@ with no length, and a length.
 - Proved, for every load that a shift can send: an exact copy gets 6 of 6, and the mirror image gets
   none. An exact drawing of the parts in any other order, with none or all of them turned round, is
   found to be in that order. The mark counts the pairs that are the right way round in the order
-  that was found.
-- Only tested: the order that's found in a drawing that isn't exact, which is a best guess and can
-  be wrong about a very rough one. The proof's mirror image is the parts reversed and each turned
-  round. Reflecting the outline's points can differ from that by a 480th of the length, and is only
-  tested.
+  that was found, and isn't 6 if that order lacks a part.
+- Only tested: that an exact drawing of some of the parts is found to have just those. So is the
+  order that's found in a drawing that isn't exact, which is a best guess and can be wrong about a
+  rough one. The proof's mirror image is the parts reversed and each turned round. Reflecting the
+  outline's points can differ from that by a 480th of the length, and is only tested.
 
 **The wheels always show the train's direction and speed.** The wall ends above them, and their turn
 is worked out from the train's position.

@@ -1,6 +1,6 @@
 // How one drawing did, for length, for shape and for order.
 import ./game
-import ./rules/load { Load, Part, shape_of }
+import ./rules/load { Load, Part, part_count, shape_of }
 import ./rules/marks { Marks }
 import ./rules/order { pair_count }
 import ./rules/outline { meters }
@@ -47,7 +47,7 @@ view Parts(title: Str, load: Load, order: List<Size>) {
     <ol aria-label={title}>
       for place, index in order key place {
         part = load.parts[index]
-        <li class.misplaced={place != index}>
+        <li class.misplaced={index != order.sorted()[place]}>
           <svg viewBox="0 -260 {span} 230" preserveAspectRatio="none" aria-hidden="true">
             <polygon points="0,0 {skyline_of(part)} {span},0"/>
           </svg>
@@ -79,10 +79,15 @@ table shape_words(score: Int) -> Str {
 }
 
 fn order_words(marks: Marks) -> Text {
-  if marks.order is none { return "The load’s parts can’t be made out in your drawing." }
+  found = marks.order else return "The load’s parts can’t be made out in your drawing."
+  pairs = marks.pairs_in_order().with_noun("pair")
+  if found.size < part_count {
+    return "Only {found.size} parts can be made out, with {pairs} the right way round."
+  }
+
   match marks.pairs_in_order() {
     order.pair_count => "Every part is in its place."
     0 => "You drew it back to front."
-    else => "{marks.pairs_in_order().with_noun("pair")} of parts the right way round."
+    else => "{pairs} of parts the right way round."
   }
 }

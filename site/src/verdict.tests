@@ -47,6 +47,15 @@ test "two swapped parts are pointed out, and cost nothing for length" {
   expect tab.texts(css(".misplaced")) == ["cat", "crown"]
 }
 
+test "a forgotten part costs its pairs, and the others aren't called misplaced" {
+  set_time_limit(120s)
+  tab = verdict_on(first_round().load.parts[1..], 580)
+  expect scores(tab)[2] == "3 / 6"
+  expect tab.is_visible("Only 3 parts can be made out, with 3 pairs the right way round.")
+  expect parts_in(tab, "Yours") == ["wardrobe", "crown", "cat"]
+  expect tab.count(css(".misplaced")) == 0
+}
+
 test "a mirror image is called back to front" {
   set_time_limit(120s)
   tab = verdict_on(first_round().load.parts.reversed().map(part => part.flipped()), 638)

@@ -1,5 +1,5 @@
 // The marks that a drawing earns.
-import ./load { Load, is_varied, shape_of }
+import ./load { Load, is_varied, part_count, shape_of }
 import ./order {
   Order, every_order_is_recognized, is_order, pair_count, pairs_in_order, rearranged,
   remembered_order,
@@ -33,6 +33,7 @@ pub fn Marks.is_in_order(self) -> Bool {
   // Nobody is told that every part is in its place when one isn't.
   claim if @order is some(order) and is_order(order) { result == (order == [0, 1, 2, 3]) }
   claim if @order is none { not result }
+  claim if @order is some(order) and order.size < part_count { not result }
 
   @pairs_in_order() == pair_count
 }

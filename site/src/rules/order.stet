@@ -1,5 +1,5 @@
-// Whether a load's parts were remembered in order. Every way of arranging the parts is tried, and
-// the one that's most like the drawing is taken as what the player remembered.
+// Whether a load's parts were remembered in order. Every way of arranging all or some of the parts
+// is tried, and the one that's most like the drawing is taken as what the player remembered.
 import ./load {
   Load, Part, alike_parts_are_as_tall, greatest_rise, is_varied, part_count, shape_of,
   skyline_is_above_lowest, varied_parts_span_the_same_heights,
@@ -20,7 +20,7 @@ const crest_reach = 40
 // A drawing shows no order if it misses every arrangement by this percentage of its range.
 const largest_miss = 20
 
-// The indexes of a load's parts, from the drawing's left to its right.
+// The indexes of the load's parts that are in a drawing, from its left to its right.
 pub type Order = List<Size>
 
 // Every order of `count` parts, beginning with the true one.
@@ -55,6 +55,34 @@ pub spec fn is_order(order: [Size]) -> Bool {
     and every i, index in order { index < part_count and not order[..i].has(index) }
 }
 
+// Someone who forgets a part either leaves its place bare or spreads the others out. `places` are
+// the parts that have room on the plinth, and `order` the ones that are drawn.
+data Fragment { order: Order, places: Order }
+
+const fragments = all_fragments()
+
+fn all_fragments() -> List<Fragment> {
+  var found = Set<Fragment>()
+  for places in orders_of(part_count) {
+    for kept in 1..(1 << part_count) - 1 {
+      order = places.filter(index => (kept >> index) & 1 == 1)
+      found.add(Fragment { order, places })
+      found.add(Fragment { order, places: order })
+    }
+  }
+
+  found.keys()
+}
+
+// A bare place is a part of the least height.
+fn Fragment.shape(self, load: Load) -> Shape {
+  shape_of(@places.map(i => if @order.has(i) {
+    load.parts[i]
+  } else {
+    Part { ..load.parts[i], rise: 1 }
+  }))
+}
+
 fn Arrangement.shape(self, load: Load) -> Shape { shape_of(@parts(load)) }
 
 fn Arrangement.parts(self, load: Load) -> List<Part> {
@@ -77,7 +105,8 @@ fn relief_of(shape: Shape) -> List<Int> {
   }
 
   low = shape.lowest()
-  shape.profile().map(height => 100 * (height - low) / max(shape.highest() - low, least_relief))
+  range = max(shape.highest() - low, least_relief)
+  shape.profile().map(height => 100 * (height - low) / range)
 }
 
 // What orders are told apart by: the relief, and then the highest ground near each place. The
@@ -93,10 +122,31 @@ fn signature_of(shape: Shape) -> List<Int> {
   relief + crests
 }
 
-// Returns none if the drawing isn't enough like any arrangement to tell. A tie goes to the true
-// order.
+// The order of the fragment that's most like the drawing, if any misses it by less than `limit`.
+fn nearest_fragment(load: Load, drawn: Shape, limit: Int) -> Order? {
+  claim if result is some(order) { limit > 0 and order.size < part_count }
+
+  (relief, signature) = (relief_of(drawn), signature_of(drawn))
+  var least = limit, nearest: Order? = none
+  for fragment in fragments {
+    shape = fragment.shape(load)
+
+    // The relief is the quicker half of a signature, and rules out most fragments by itself.
+    if area_between(relief_of(shape), relief) >= least { continue }
+    miss = area_between(signature_of(shape), signature)
+    if miss < least {
+      least = miss
+      nearest = fragment.order
+    }
+  }
+
+  nearest
+}
+
+// Returns none if the drawing isn't enough like any arrangement to tell, or has only one part. A
+// tie goes to the true order.
 pub fn remembered_order(load: Load, drawn: Shape) -> Order? {
-  claim if result is some(order) { is_order(order) }
+  claim if result is some(order) { is_order(order) or 2 <= order.size < part_count }
   claim if drawn == load.outline().shape { result == [0, 1, 2, 3] }
 
   // An exact drawing of one arrangement never ties with one that's in another order.
@@ -114,6 +164,14 @@ pub fn remembered_order(load: Load, drawn: Shape) -> Order? {
   proof arrangements_are_orders()
   prove arrangements[0].parts(load) == load.parts
   prove if drawn == load.outline().shape { misses[0] == 0 and least == 0 }
+
+  // A rough drawing of all the parts is also a little like a fragment, so one of those has to be
+  // twice as near.
+  limit = min(least / 2, largest_miss * signature.size)
+  if nearest_fragment(load, drawn, limit) is some(order) {
+    return if order.size > 1 { order } else { none }
+  }
+
   if least > largest_miss * signature.size { return none }
   nearest = arrangements[try misses.find(least)]
   prove every i, arrangement in arrangements {
@@ -152,8 +210,24 @@ pub fn pairs_in_order(order: [Size]) -> Int {
     result == [a < b, a < c, a < d, b < c, b < d, c < d].count(is_right => is_right)
   }
 
+  claim if order is [a, b, c] { result == [a < b, a < c, b < c].count(is_right => is_right) }
+  claim if order is [a, b] {
+    result == if a < b { 1 } else { 0 }
+  }
+
+  claim if order.size < 2 { result == 0 }
+
   var pairs = 0
   for i, earlier in order {
+    invariant if order.size < 2 { pairs == 0 }
+    invariant if order is [a, b] {
+      pairs == if i > 0 and a < b { 1 } else { 0 }
+    }
+
+    invariant if order is [a, b, c] {
+      pairs == [a < b, a < c, b < c][..[0, 2, 3, 3][i]].count(is_right => is_right)
+    }
+
     invariant if order is [a, b, c, d] {
       pairs == [a < b, a < c, a < d, b < c, b < d, c < d][..[0, 3, 5, 6, 6][i]].count(
         is_right => is_right

@@ -62,6 +62,15 @@ test "a shaky hand isn't mistaken for a muddled memory" {
   }
 }
 
+test "four rough peaks aren't mistaken for a forgotten part" {
+  var rng = random.new(1)
+  for _ in 0..200 {
+    load = Load.drawn_from(edit rng, 400)
+    tops = load.parts.map(part => 44 + part.rise + rng.below(41) - 20)
+    expect remembered_order(load, peaks(tops[0], tops[1], tops[2], tops[3]))?.size == 4
+  }
+}
+
 test "a drawing that's too low all over still shows its order" {
   expect remembered_order(sample_load(), peaks(110, 150, 80, 130)) == [0, 1, 2, 3]
 }
