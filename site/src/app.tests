@@ -44,6 +44,15 @@ test "a reload keeps the trains that were marked" {
   expect tab.is_visible("Train 1 of 9")
 }
 
+test "a reload keeps the drawing that hasn't been handed in" {
+  tab = open_game()
+  watch_train(tab)
+  for key in ["up", "up", "l"] { tab.press(key) }
+  tab.reload()
+  tab.click("Carry on with train 1")
+  expect tab.texts(css(".readout")) == ["Point 1 of 9 is 0.64 m high. The outline is 5.70 m long."]
+}
+
 test "a reload doesn't give a second look at a load" {
   tab = open_game()
   watch_train(tab)
