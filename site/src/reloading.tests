@@ -1,0 +1,67 @@
+// A reload may come at any time. It mustn't lose what the player has drawn, or show a load again.
+import test_tabs { BrowserTab, css, wait }
+import ./filming { shift_at }
+import ./playing { open_game, paint_at, pull, uncover, watch_train }
+import ./rules/passage { Gap, Heading, Pace }
+
+with test_tabs
+
+fn reload(tab: BrowserTab) {
+  tab.reload()
+  tab.click(css(".proceed"))
+  wait(2s)
+}
+
+type Stroke = pull((Int, Int), (Int, Int)) | key(Text) | button(Text)
+
+fn make(tab: BrowserTab, stroke: Stroke) {
+  match stroke {
+    :pull(from, to) => pull(tab, from, to)
+    :key(name) => tab.press(name)
+    :button(label) => tab.click(label)
+  }
+}
+
+// Each of these ends with another way of changing a drawing, and the first makes no change.
+const sessions: List<List<Stroke>> = [
+  [],
+  [:pull((340, 366), (340, 150))],
+  [:pull((500, 200), (500, 200)), :pull((760, 438), (840, 438))],
+  [:key("right"), :key("up"), :key("a"), :key("shift+left")],
+  [:key("up"), :key("s"), :button("Undo")],
+  [:key("up"), :key("l"), :button("Start over")],
+]
+
+// Draws a train, hands it in and reads all that the page then says, and the arrow before that.
+fn play(gap: Gap, heading: Heading, strokes: [Stroke], is_reloaded: Bool) -> (Text, Bool) {
+  tab = open_game(shift_at(gap, :fast, round => round.passage.plan.heading == heading))
+  watch_train(tab)
+  for stroke in strokes { make(tab, stroke) }
+  if is_reloaded {
+    reload(tab)
+    reload(tab)
+  }
+
+  expect tab.is_visible("Draw what went by")
+  points_left = paint_at(tab, 363, 50) == :chalk
+  uncover(tab)
+  words = tab.screen()
+  tab.close()
+  (words, points_left)
+}
+
+test "a train ends just the same if the page is reloaded while it's being drawn" {
+  set_time_limit(5m)
+  number = each(0..sessions.size)
+  (gap, heading) = (Gap.all[number % 3], Heading.all[number % 2])
+  expect play(gap, heading, sessions[number], true) == play(gap, heading, sessions[number], false)
+}
+
+test "a drawing that has been handed in doesn't come back" {
+  tab = open_game()
+  watch_train(tab)
+  tab.press("l")
+  uncover(tab)
+  reload(tab)
+  expect tab.is_visible("Train 2 of 9") and tab.is_visible("Send the train")
+}
