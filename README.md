@@ -92,8 +92,9 @@ layout are tested. Nothing checks how the sound comes out, and nobody has listen
 - The wheels show through a low opening along the foot of the wall, since through the crack they'd
   be hidden most of the time. Every wagon is the same length, and stops in the same place, so the
   wheels don't give away the load's length.
-- There's no replay. A shift outlasts a reload in the same tab, but a train that wasn't marked is
-  replaced by one with a new load.
+- There's no replay. A shift outlasts a reload in the same tab, and so does a drawing that hasn't
+  been handed in, though its undo steps don't. A train that was still passing is replaced by one
+  with a new load.
 - The first screen's load shows through the wall, to explain the game. It isn't scored.
 - Each gap and each speed gets one short, one middling and one long load. With three trains in each
   group, the report is a hint about you and not a measurement.

@@ -53,9 +53,11 @@ test "a reload keeps the drawing that hasn't been handed in" {
   expect tab.texts(css(".readout")) == ["Point 1 of 9 is 0.64 m high. The outline is 5.70 m long."]
 }
 
-test "a reload doesn't give a second look at a load" {
+test "a reload doesn't give a second look at a load that was passing" {
   tab = open_game()
-  watch_train(tab)
+  tab.click("Send the train")
+  wait(3s)
+  expect paint_at(tab, 480, 404) == :load and tab.is_visible("Here it comes…")
   tab.reload()
   tab.click("Carry on with train 1")
   wait(1s)

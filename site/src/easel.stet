@@ -34,7 +34,7 @@ pub const commands: List<Command<Edit>> = [
   Command { id: :redo, label: "Redo", keys: "mod+shift+z" },
 ]
 
-pub fn start_afresh() { @sketch = Sketch() }
+pub fn start_from(take outline: Outline) { @sketch = Sketch(outline: outline) }
 
 // Lets go of anything that's held, so that the drawing can't change once it has been marked.
 pub fn finish() -> Outline {

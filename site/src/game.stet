@@ -3,9 +3,10 @@ import storage
 import ./easel
 import ./paint/demonstration { Demonstration }
 import ./paint/motion { Motion }
+import ./rules/outline { Outline }
 import ./rules/passage { Microseconds }
 import ./rules/round { Round }
-import ./rules/shift { Attempt, Shift, logbook_of }
+import ./rules/shift { Attempt, Draft, Shift, logbook_of }
 import ./rules/wheels { has_axle_crossed }
 import ./sound
 
@@ -27,18 +28,31 @@ pub live logbook = logbook_of(@attempts)
 pub live is_drawing = @screen is :playing(round) and round.phase == :drawing
 pub live is_uncovered = @motion.lift == 1.0
 
+live draft: Draft? = match @screen {
+  :playing(round) if round.phase == :drawing => Draft.of(round, easel.sketch.outline)
+  else => none
+}
+
+task keep_draft {
+  restart on @draft
+
+  latest = @draft else return
+  @saved.change(it => if edit it is some(shift) { shift.keep(copy latest) })
+}
+
 pub fn start_shift() {
   @saved.set(Shift(u32(Random.below(1 << 32))))
   carry_on()
 }
 
-// Goes to the next train, or to the report if that was the last.
+// Goes back to the train that was being drawn, or else on to the next one or to the report.
 pub fn carry_on() {
   shift = @saved.value else return
-  @screen = if shift.next_round() is some(round) { :playing(round) } else { :report }
+  next = shift.resumed_round() else shift.next_round()
+  @screen = if next is some(round) { :playing(round) } else { :report }
   @motion = Motion {}
   @is_fitted = false
-  easel.start_afresh()
+  easel.start_from(shift.draft?.drawing else Outline.blank())
 }
 
 pub fn send_train() {

@@ -1,5 +1,6 @@
 // One passage of the loaded wagon behind the crack. The wagon is always at a whole column, and
 // positions are counted from the middle of the crack, with right as positive.
+import json { Json }
 import ./outline { Length }
 import ./wheels { apparent_roll, longest_step, turn }
 
@@ -20,6 +21,8 @@ pub table Heading | sign: Int {
   leftward        | -1
   rightward       | 1
 }
+
+pub Heading is Json
 
 pub data Plan { gap: Gap, pace: Pace, heading: Heading }
 
@@ -49,6 +52,7 @@ pub type Passage {
   claim 0 <= @spare < microseconds_a_second
 
 pub fn Passage.new(plan: Plan) -> Passage { Passage { plan } }
+pub fn Passage.finished(plan: Plan) -> Passage { Passage { plan, traveled: journey } }
 
 // Where the middle of the loaded wagon is.
 pub fn Passage.position(self) -> Int { @plan.heading.sign * (@traveled - reach) }

@@ -11,7 +11,7 @@ pub type Round {
   pub readonly load: Load,
   pub readonly passage: Passage,
   pub readonly phase: Phase = :waiting,
-  late_frames: Size = 0,
+  pub readonly late_frames: Size = 0,
 }
   claim if @phase == :waiting { @passage.traveled == 0 }
   // Nobody draws, and the wall doesn't move, until every column has gone by.
@@ -21,6 +21,13 @@ pub fn Round.new(take load: Load, plan: Plan) -> Round {
   claim result.phase == :waiting and result.load == load and result.passage == Passage(plan)
 
   Round { load, passage: Passage(plan) }
+}
+
+// A round whose train went by before the page was reloaded.
+pub fn Round.resumed(take load: Load, plan: Plan, late_frames: Size) -> Round {
+  claim result.phase == :drawing and result.load == load
+
+  Round { load, passage: Passage.finished(plan), phase: :drawing, late_frames }
 }
 
 pub fn Round.send(edit self) {

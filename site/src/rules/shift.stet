@@ -29,8 +29,26 @@ const length_spread = 100
 pub data Attempt { load: Load, drawing: Outline }
 pub Attempt is Json
 
-// `sent` counts the trains that have started, including any that were abandoned by a reload.
-pub type Shift { seed: u32, sent: Size = 0, pub readonly attempts: List<Attempt> = [] }
+// A train that has gone by, and the drawing of it that hasn't been handed in.
+pub data Draft { load: Load, heading: Heading, late_frames: Size, drawing: Outline }
+pub Draft is Json
+
+pub fn Draft.of(round: Round, take drawing: Outline) -> Draft {
+  Draft {
+    load: round.load,
+    heading: round.passage.plan.heading,
+    late_frames: round.late_frames,
+    drawing,
+  }
+}
+
+// `sent` counts the trains that have started, including any that were cut short by a reload.
+pub type Shift {
+  seed: u32,
+  sent: Size = 0,
+  pub readonly attempts: List<Attempt> = [],
+  pub readonly draft: Draft? = none,
+}
   claim @attempts.size <= train_count
 
 pub Shift is Json
@@ -52,10 +70,26 @@ pub fn Shift.next_round(self) -> Round? {
   Round(load, Plan { gap: gap_of(slot), pace: pace_of(slot), heading })
 }
 
+// The round that was being drawn, if there was one. Its load doesn't pass the crack again.
+pub fn Shift.resumed_round(self) -> Round? {
+  claim (result is none) == (@draft is none or @attempts.size == train_count)
+  claim if result is some(round) { round.phase == :drawing and round.load == @draft?.load }
+
+  (slot, draft) = (try @next_slot(), try @draft)
+  plan = Plan { gap: gap_of(slot), pace: pace_of(slot), heading: draft.heading }
+  Round.resumed(draft.load, plan, draft.late_frames)
+}
+
 pub fn Shift.note_sent(edit self) { @sent += 1 }
 
+pub fn Shift.keep(edit self, take draft: Draft) { @draft = draft }
+
 pub fn Shift.record(edit self, take attempt: Attempt) {
+  // A drawing can't be changed, or handed in again, once the player has seen the load.
+  claim @draft is none
+
   if @attempts.size < train_count { @attempts.push(attempt) }
+  @draft = none
 }
 
 // A train that has been drawn and marked.

@@ -11,13 +11,13 @@ pub type Target = point(Size) | grip(Side) | bare_wall(Point)
 data Drag { target: Target, pointer: Int, slack: Spot, before: Outline }
 
 pub type Sketch {
-  pub readonly outline: Outline = Outline.blank(),
+  pub readonly outline: Outline,
   pub readonly selected: Size = 0,
   drag: Drag? = none,
   history: History<Outline> = History<Outline>.new(),
 }
 
-pub fn Sketch.new() -> Sketch { Sketch {} }
+pub fn Sketch.new(take outline: Outline = Outline.blank()) -> Sketch { Sketch { outline } }
 
 pub fn Sketch.selected_point(self) -> Point { @outline.shape.points[@selected] }
 pub fn Sketch.is_dragging(self) -> Bool { @drag is not none }
