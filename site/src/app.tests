@@ -1,5 +1,5 @@
 import test_tabs { BrowserTab, css, open_blank_tab, open_tab, wait }
-import ./playing { open_game, paint_at, stage, uncover, watch_train }
+import ./playing { open_game, paint_at, shift_drawn_at, stage, uncover, watch_train }
 
 with test_tabs
 
@@ -42,6 +42,14 @@ test "a reload keeps the trains that were marked" {
   tab.reload()
   tab.click("Start a new shift")
   expect tab.is_visible("Train 1 of 9")
+}
+
+test "a slip onto the button for a new shift doesn't erase the old one" {
+  tab = open_game(shift_drawn_at([100; 8]))
+  tab.reload()
+  tab.click("Start a new shift")
+  tab.reload()
+  expect tab.is_visible("Carry on with train 9")
 }
 
 test "a reload keeps the drawing that hasn't been handed in" {
