@@ -1,12 +1,19 @@
 // The page: a stage, the panel beside it, and the logbook below.
+import widgets/dialog
 import widgets/shortcuts
 import ./easel
 import ./game
 import ./logbook { Logbook }
 import ./panel { Panel }
-import ./rules/shift { gap_of, train_count }
+import ./rules/shift { Shift, gap_of, train_count }
 import ./sound
 import ./stage { Stage }
+
+// A new shift takes the old one's place, so it's made only if no drawing is lost or the player
+// agrees.
+claim before Shift.new(_) {
+  game.has_drawings returned false or dialog.confirm returned true
+}
 
 view Page() {
   var listener = shortcuts.Listener()

@@ -19,7 +19,7 @@ pub live cursor: Literal = match @hover.map(((spot, reach)) => @sketch.target_at
   else => "default"
 }
 
-pub const commands: List<Command<Edit>> = [
+pub live commands: List<Command<Edit>> = [
   Command { id: :select_by(-1), label: "Previous point", keys: "left" },
   Command { id: :select_by(1), label: "Next point", keys: "right" },
   Command { id: :raise(10), label: "Raise it", keys: "up" },
@@ -104,7 +104,7 @@ view KeyHelp() {
   if @is_open {
     <dialog.Dialog aria-label="Keys" on.close={@is_open = false}>
       <h2>"Keys"</h2>
-      <shortcuts.Sheet commands={commands}/>
+      <shortcuts.Sheet commands={@commands}/>
       <footer><button on.click={@is_open = false}>"Close"</button></footer>
     </dialog.Dialog>
   }

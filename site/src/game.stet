@@ -40,6 +40,8 @@ task keep_draft {
   @saved.change(it => if edit it is some(shift) { shift.keep(copy latest) })
 }
 
+pub fn has_drawings() -> Bool { not @attempts.is_empty() or @saved.value?.draft is not none }
+
 pub fn start_shift() {
   @saved.set(Shift(u32(Random.below(1 << 32))))
   carry_on()
