@@ -84,8 +84,9 @@ is worked out from the train's position.
   rolling.tests finds every whole wheel in every frame of two journeys, one each way, and counts the
   spokes of one wheel in each frame.
 
-It's also proved that an outline's points never cross. Dragging, undo, the keys, saving and the
-layout are tested. Nothing checks how the sound comes out, and nobody has listened to it.
+It's also proved that an outline's points never cross, and that a new shift starts only if the
+player agreed or no saved drawing was found. Finding one is only tested, as are dragging, undo, the
+keys, saving and the layout. Nothing checks how the sound comes out, and nobody has listened to it.
 
 ## Choices that the brief left open
 

@@ -34,6 +34,7 @@ view Page() {
     <Panel/>
     if not game.logbook.is_empty() { <Logbook entries={game.logbook}/> }
     <About/>
+    <dialog.ConfirmDialog/>
   </main>
 }
 

@@ -41,7 +41,8 @@ test "a reload keeps the trains that were marked" {
   expect tab.is_visible("Train 2 of 9")
   tab.reload()
   tab.click("Start a new shift")
-  expect tab.is_visible("Train 1 of 9")
+  tab.click("Erase and start")
+  expect tab.is_visible("Train 1 of 9") and tab.is_focused("Send the train")
 }
 
 test "a slip onto the button for a new shift doesn't erase the old one" {
@@ -50,6 +51,20 @@ test "a slip onto the button for a new shift doesn't erase the old one" {
   tab.click("Start a new shift")
   tab.reload()
   expect tab.is_visible("Carry on with train 9")
+}
+
+test "a new shift asks first only if there's a drawing to lose, and Escape keeps that" {
+  tab = open_game()
+  tab.reload()
+  tab.click("Start a new shift")
+  wait(1s)
+  watch_train(tab)
+  tab.reload()
+  tab.click("Start a new shift")
+  expect tab.is_visible("Start a new shift?")
+  tab.press("escape")
+  tab.click("Carry on with train 1")
+  expect tab.is_visible("Draw what went by")
 }
 
 test "a reload keeps the drawing that hasn't been handed in" {

@@ -1,5 +1,6 @@
 // The state of the game, and the steps that take it from one train to the next.
 import storage
+import widgets/dialog
 import ./easel
 import ./paint/demonstration { Demonstration }
 import ./paint/motion { Motion }
@@ -42,7 +43,19 @@ task keep_draft {
 
 pub fn has_drawings() -> Bool { not @attempts.is_empty() or @saved.value?.draft is not none }
 
-pub fn start_shift() {
+pub action start_shift() {
+  skip if running
+
+  if has_drawings() {
+    is_agreed = await dialog.confirm(
+      "Start a new shift?",
+      detail: "This erases the last shift’s drawings and marks.",
+      accept: "Erase and start",
+      is_destructive: true,
+    )
+    if not is_agreed { return }
+  }
+
   @saved.set(Shift(u32(Random.below(1 << 32))))
   carry_on()
 }
