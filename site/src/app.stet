@@ -22,7 +22,7 @@ view Page() {
     class="night"
     on.keydown={
       if not game.is_drawing { return }
-      if @listener.press(event, easel.commands) is some(change) { easel.apply(change) }
+      if @listener.press(event, easel.commands()) is some(change) { easel.apply(change) }
     }
   >
     <header>

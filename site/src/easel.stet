@@ -19,20 +19,22 @@ pub live cursor: Literal = match @hover.map(((spot, reach)) => @sketch.target_at
   else => "default"
 }
 
-pub live commands: List<Command<Edit>> = [
-  Command { id: :select_by(-1), label: "Previous point", keys: "left" },
-  Command { id: :select_by(1), label: "Next point", keys: "right" },
-  Command { id: :raise(10), label: "Raise it", keys: "up" },
-  Command { id: :raise(-10), label: "Lower it", keys: "down" },
-  Command { id: :slide(-5), label: "Move it left", keys: "shift+left" },
-  Command { id: :slide(5), label: "Move it right", keys: "shift+right" },
-  Command { id: :add, label: "Add a point", keys: "a" },
-  Command { id: :remove, label: "Remove it", keys: "backspace" },
-  Command { id: :stretch(10), label: "Longer", keys: "l" },
-  Command { id: :stretch(-10), label: "Shorter", keys: "s" },
-  Command { id: :undo, label: "Undo", keys: "mod+z" },
-  Command { id: :redo, label: "Redo", keys: "mod+shift+z" },
-]
+pub fn commands() -> List<Command<Edit>> {
+  [
+    Command { id: :select_by(-1), label: "Previous point", keys: "left" },
+    Command { id: :select_by(1), label: "Next point", keys: "right" },
+    Command { id: :raise(10), label: "Raise it", keys: "up" },
+    Command { id: :raise(-10), label: "Lower it", keys: "down" },
+    Command { id: :slide(-5), label: "Move it left", keys: "shift+left" },
+    Command { id: :slide(5), label: "Move it right", keys: "shift+right" },
+    Command { id: :add, label: "Add a point", keys: "a" },
+    Command { id: :remove, label: "Remove it", keys: "backspace" },
+    Command { id: :stretch(10), label: "Longer", keys: "l" },
+    Command { id: :stretch(-10), label: "Shorter", keys: "s" },
+    Command { id: :undo, label: "Undo", keys: "mod+z" },
+    Command { id: :redo, label: "Redo", keys: "mod+shift+z" },
+  ]
+}
 
 pub fn start_from(take outline: Outline) { @sketch = Sketch(outline: outline) }
 
@@ -104,7 +106,7 @@ view KeyHelp() {
   if @is_open {
     <dialog.Dialog aria-label="Keys" on.close={@is_open = false}>
       <h2>"Keys"</h2>
-      <shortcuts.Sheet commands={@commands}/>
+      <shortcuts.Sheet commands={commands()}/>
       <footer><button on.click={@is_open = false}>"Close"</button></footer>
     </dialog.Dialog>
   }
