@@ -31,6 +31,12 @@ pub fn commands() -> List<Command<Edit>> {
     Command { id: :remove, label: "Remove it", keys: "backspace" },
     Command { id: :stretch(10), label: "Longer", keys: "l" },
     Command { id: :stretch(-10), label: "Shorter", keys: "s" },
+    Command { id: :raise(1), label: "Raise it a little", keys: "shift+up" },
+    Command { id: :raise(-1), label: "Lower it a little", keys: "shift+down" },
+    Command { id: :slide(-1), label: "Move it a little left", keys: "j" },
+    Command { id: :slide(1), label: "Move it a little right", keys: "k" },
+    Command { id: :stretch(1), label: "A little longer", keys: "shift+l" },
+    Command { id: :stretch(-1), label: "A little shorter", keys: "shift+s" },
     Command { id: :undo, label: "Undo", keys: "mod+z" },
     Command { id: :redo, label: "Redo", keys: "mod+shift+z" },
   ]

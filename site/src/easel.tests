@@ -68,6 +68,14 @@ test "the keyboard can do all that the pointer can" {
   expect paint_at(tab, 326, 366) == :light and paint_at(tab, 338, 366) != :light
 }
 
+test "the finer keys move by a centimeter, or by one step along the outline" {
+  tab = ready_to_draw()
+  for key in ["right", "shift+up", "shift+up", "shift+up", "shift+down"] { tab.press(key) }
+  for key in ["shift+s", "shift+s", "shift+s", "shift+l", "k", "k", "j"] { tab.press(key) }
+  expect readout(tab) == "Point 2 of 9 is 0.46 m high. The outline is 5.58 m long."
+  expect (tab.stored(:session, "shift") else "").contains(`{"along":61,"height":46}`)
+}
+
 test "nothing can be drawn before the load has gone by" {
   tab = open_game()
   pull(tab, (200, 366), (200, 150))
