@@ -35,6 +35,13 @@ test "an end point changes its own height and the length" {
   expect sketch.outline.length == 660 and sketch.selected_point() == Point { along: 0, height: 50 }
 }
 
+test "raising an end point leaves an odd length alone" {
+  var sketch = Sketch()
+  sketch.apply(:stretch(1))
+  sketch.pull(at(761, 366), at(761, 300))
+  expect sketch.selected_point().height == 110 and sketch.outline.length == 561
+}
+
 test "a press on the bare wall adds a point, but not beside or below the outline" {
   var sketch = Sketch()
   for spot in [at(100, 200), at(500, 450), at(500, 20), at(270, 366)] { sketch.pull(spot, spot) }
