@@ -1,4 +1,6 @@
 // A blank outline runs from x = 200 to 760 at y = 366, with a point every 70 columns.
+import ./outline { Length }
+
 const reach = 14.0
 
 fn at(x: Int, y: Int) -> Spot { Spot { x: F64(x), y: F64(y) } }
@@ -40,6 +42,21 @@ test "raising an end point leaves an odd length alone" {
   sketch.apply(:stretch(1))
   sketch.pull(at(761, 366), at(761, 300))
   expect sketch.selected_point().height == 110 and sketch.outline.length == 561
+}
+
+test "an end that's pulled out by some columns adds twice that, whatever the length was" (
+  length: Length,
+  side: Side,
+  is_grip: Bool,
+) {
+  var sketch = Sketch(outline: Outline { ..Outline.blank(), length })
+  end = Extent.centered(length).grip(side)
+  from = Spot { x: end.x, y: if is_grip { end.y } else { 366.0 } }
+  sketch.press(1, from, reach)
+  for columns in [0, 7, -3, 0] {
+    sketch.drag_to(1, from + Spot { x: side.sign * F64(columns), y: -20.0 })
+    expect sketch.outline.length == (length + 2 * columns).clamp(160, 880)
+  }
 }
 
 test "a press on the bare wall adds a point, but not beside or below the outline" {
