@@ -46,8 +46,10 @@ pub fn Extent.along_at(self, x: F64) -> Int { nearest((x - @left) * F64(span) / 
 
 pub fn height_at(y: F64) -> Int { nearest(deck - y) }
 
-// The length of a centered outline that has its left or right end at this x.
-pub fn length_reaching(x: F64, side: Side) -> Int { nearest(2.0 * side.sign * (x - middle)) }
+// The length once the left or right end has been pulled to this x. The other end moves as far.
+pub fn Extent.length_reaching(self, x: F64, side: Side) -> Int {
+  nearest(@length + 2.0 * side.sign * (x - @grip(side).x))
+}
 
 // The ruler under an outline has a grip at each end.
 pub fn Extent.grip(self, side: Side) -> Spot {

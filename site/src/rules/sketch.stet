@@ -1,6 +1,6 @@
 // The player's drawing, and all that the pointer and the keys can do to it.
 import extra/undo { History }
-import ./layout { Extent, Side, Spot, height_at, length_reaching }
+import ./layout { Extent, Side, Spot, height_at }
 import ./outline { Outline }
 import ./shape { Along, Height, Point, most_points }
 
@@ -66,7 +66,9 @@ pub fn Sketch.drag_to(edit self, pointer: Int, spot: Spot) {
     @outline.shape.move_point(index, @extent().along_at(to.x), height_at(to.y))
   }
 
-  if @side_of(drag.target) is some(side) { @outline.stretch_to(length_reaching(to.x, side)) }
+  if @side_of(drag.target) is some(side) {
+    @outline.stretch_to(Extent.centered(drag.before.length).length_reaching(to.x, side))
+  }
 }
 
 // The grips stretch the outline, and so do its two end points.
