@@ -17,3 +17,16 @@ test "no column is dropped in a small window on a plain screen" {
   wait(1s)
   expect shrinkage(tab, 1.0) <= 2.0
 }
+
+test "the canvas is never shrunk by more than half, whatever the window and the screen" {
+  set_time_limit(3m)
+  pixel_ratio = each(0.5, 1.0, 1.5, 3.0)
+  tab = open_game()
+  for width in [320, 480, 600, 760, 900, 1400] {
+    for height in [320, 530, 900] {
+      tab.resize(width, height, pixel_ratio: pixel_ratio)
+      wait(100ms)
+      expect (width, height, shrinkage(tab, pixel_ratio) <= 2.0) == (width, height, true)
+    }
+  }
+}
