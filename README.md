@@ -30,7 +30,9 @@ It's written in Stet, whose pages are experimental. It has been tried only in Ch
 ## The rules, and how they're kept
 
 The proofs cover calls that return, and don't rule out a panic. None of them reaches the pixels, so
-tests read those. They read the canvas's own pixels, and not how the browser scales it to fit.
+tests read those. They read the canvas's own pixels, and check that the browser never has to shrink
+it by more than half, which would drop columns. On a stage of 480 pixels or less, neighboring
+columns are blended, and at 240 or less so are the crack's edges.
 
 **Every column of the load passes the gap once, and none is skipped between frames.** The train
 moves by whole columns, and never further in one frame than the gap is wide. A slow screen slows

@@ -86,15 +86,12 @@ fn paint(pen: Pen, screen_width: F64) {
   }
 }
 
-// Gives each column one or two whole pixels, so that the crack's edges are exact. Returns true if
-// that has wiped the canvas.
+// Gives each column one or two whole pixels, so that the crack's edges are exact. On a small stage,
+// columns share a pixel, since a browser drops some if it shrinks a canvas by more than half.
+// Returns true if that has wiped the canvas.
 fn fit_to_screen(canvas: HTMLCanvasElement, pen: Pen) -> Bool {
-  scale = if F64(canvas.client_width) * window.device_pixel_ratio > layout.width {
-    2.0
-  } else {
-    1.0
-  }
-
+  screen_pixels = F64(canvas.client_width) * window.device_pixel_ratio
+  scale = [0.125, 0.25, 0.5, 1.0].first_where(each => each * layout.width >= screen_pixels) else 2.0
   if F64(canvas.width) == scale * layout.width { return false }
   canvas.width = scale * layout.width
   canvas.height = scale * layout.height
