@@ -111,6 +111,17 @@ test "the keys are listed in a dialog, and don't draw while it's open" {
   expect not tab.is_visible("Raise it") and readout(tab) == untouched
 }
 
+test "every key can be looked up, however small or enlarged the window is" {
+  set_time_limit(120s)
+  tab = ready_to_draw()
+  for (width, height) in [(680, 400), (600, 900), (320, 320), (1360, 800)] {
+    tab.resize(width, height)
+    tab.press_in("Draw with the keyboard", "enter")
+    expect tab.is_visible("Raise it") and tab.has_text(css("dialog"), "Enter")
+    tab.press("escape")
+  }
+}
+
 test "the arrow on the wall points the way that the train went" {
   tab = ready_to_draw()
   expect first_round().passage.plan.heading == :leftward
