@@ -137,8 +137,12 @@ h1 { margin: 0; color: var(--lamp); font-size: 1.9rem }
   .panel h2 { font-size: 1.15rem }
   .night > header { grid-row: 2; margin-top: 24px }
   .tools button { padding-inline: 0; font-size: 0.8rem }
-  .keys { display: none }
   .logbook, .about { padding-inline: 12px }
+}
+
+/* A small window may still have a keyboard, so only a phone goes without the list of keys. */
+@media (pointer: coarse) and ((max-width: 560px) or (max-height: 520px)) {
+  .keys { display: none }
 }
 
 @media (prefers-reduced-motion: reduce) {

@@ -106,13 +106,15 @@ pub view Tools() {
 view KeyHelp() {
   var is_open = false
 
-  <button class="ghost small keys wide-only" on.click={@is_open = true}>
+  <button class="ghost small keys" on.click={@is_open = true}>
     <Icon name={icons.keyboard}/>"Draw with the keyboard"
   </button>
   if @is_open {
     <dialog.Dialog aria-label="Keys" on.close={@is_open = false}>
-      <h2>"Keys"</h2>
+      // With the focus on Close, a long list would open at its end.
+      <h2 tabindex="-1" autofocus>"Keys"</h2>
       <shortcuts.Sheet commands={commands()}/>
+      <p>"While the wall has the focus, Enter slides it away."</p>
       <footer><button on.click={@is_open = false}>"Close"</button></footer>
     </dialog.Dialog>
   }

@@ -93,6 +93,7 @@ test "on a phone, a finger drags a point, and an interrupted drag is put back" {
   tab.click("Start the shift")
   wait(1s)
   watch_train(tab)
+  expect not tab.is_visible("Draw with the keyboard")
 
   // The stage is at half its size here.
   tab.finger_down(stage, 100.0, 183.0)
@@ -118,6 +119,7 @@ test "every key can be looked up, however small or enlarged the window is" {
     tab.resize(width, height)
     tab.press_in("Draw with the keyboard", "enter")
     expect tab.is_visible("Raise it") and tab.has_text(css("dialog"), "Enter")
+    expect tab.bounding_box(css("dialog h2")).y >= 0.0
     tab.press("escape")
   }
 }
