@@ -1,4 +1,4 @@
-import test_tabs { BrowserTab, css, open_blank_tab, open_tab, wait }
+import test_tabs { BrowserTab, css, open_blank_tab, open_tab, role, wait }
 import ./playing { open_game, paint_at, shift_drawn_at, stage, uncover, watch_train }
 
 with test_tabs
@@ -108,6 +108,17 @@ test "the game goes on when nothing can be saved" {
   uncover(tab)
   tab.click("Next train")
   expect tab.is_visible("Train 2 of 9")
+}
+
+test "the notice that nothing can be saved never covers the stage" {
+  (width, height) = each((844, 390), (1366, 650), (360, 640))
+  tab = open_game()
+  tab.resize(width, height)
+  tab.set_storage_full(true)
+  tab.click("Send the train")
+  wait(2s)
+  expect tab.has_text(role(:alert), "couldn't be saved")
+  expect not tab.bounding_box(role(:alert)).overlaps(tab.bounding_box(stage))
 }
 
 test "the wall, the wheels and the next step all fit on a phone and on a low screen" {
