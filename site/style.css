@@ -78,6 +78,8 @@ h1 { margin: 0; color: var(--lamp); font-size: 1.9rem }
 .proceed { position: sticky; bottom: 4px; flex: none }
 .cue { display: grid; place-items: center; color: var(--lamp); font-style: italic }
 
+.unsaved { color: var(--miss) }
+
 .tip { padding-left: 12px; border-left: 2px solid var(--lamp) }
 
 .facts { display: grid; grid-template-columns: 1fr 1fr; gap: 10px; margin: 0 }

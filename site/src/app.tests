@@ -115,9 +115,10 @@ test "the notice that nothing can be saved never covers the stage" {
   tab = open_game()
   tab.resize(width, height)
   tab.set_storage_full(true)
+  tab.click("Sound")
   tab.click("Send the train")
   wait(2s)
-  expect tab.has_text(role(:alert), "couldn't be saved")
+  expect tab.has_text(role(:alert), "couldn’t be saved")
   expect not tab.bounding_box(role(:alert)).overlaps(tab.bounding_box(stage))
 }
 

@@ -20,11 +20,13 @@ var likes_stillness = Window.matches_media("(prefers-reduced-motion: reduce)")
 
 tested claim if @screen is :playing(round) { @motion.is_fair_to(round) }
 
-// Each tab has a shift of its own, which outlasts a reload.
-live saved = storage.slot<Shift?>("shift", none, area: :session)
+// Each tab has a shift of its own, which outlasts a reload. The panel says if a save fails, since
+// the usual notice could cover the wheels.
+live saved = storage.slot<Shift?>("shift", none, area: :session, shows_notice: false)
 live attempts = @saved.value?.attempts else []
 
 pub live has_shift = @saved.value is not none
+pub live is_unsaved = @saved.has_failed
 pub live logbook = logbook_of(@attempts)
 pub live is_drawing = @screen is :playing(round) and round.phase == :drawing
 pub live is_uncovered = @motion.lift == 1.0

@@ -8,6 +8,11 @@ import ./verdict { Verdict }
 
 pub view Panel() {
   <section class="panel">
+    if game.is_unsaved {
+      <p class="aside unsaved" role="alert">
+        "This shift couldn’t be saved, so a reload may lose it."
+      </p>
+    }
     match game.screen {
       :welcome(_) => <Welcome/>
       :playing(round) => match round.phase {

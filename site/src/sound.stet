@@ -3,7 +3,8 @@ import browser
 import icons { Icon }
 import storage
 
-live is_on = storage.slot("sound", true, area: :device)
+// A notice that this wasn't saved could cover the wheels, and the switch works either way.
+live is_on = storage.slot("sound", true, area: :device, shows_notice: false)
 
 // A browser allows sound only after a click or a key press, so this is made for the first whistle.
 var audio: AudioContext? = none
