@@ -27,7 +27,11 @@ pub fn Marks.of(load: Load, drawing: Outline) -> Marks {
 }
 
 // A drawing whose parts can't be made out has no pairs in order.
-pub fn Marks.pairs_in_order(self) -> Int { @order.map(order => pairs_in_order(order)) else 0 }
+pub fn Marks.pairs_in_order(self) -> Int {
+  claim if @order is some(order) { result == pairs_in_order(order) } else { result == 0 }
+
+  @order.map(order => pairs_in_order(order)) else 0
+}
 
 pub fn Marks.is_in_order(self) -> Bool {
   // Nobody is told that every part is in its place when one isn't.

@@ -60,6 +60,7 @@ pub fn Shift.next_slot(self) -> Slot? { Slot.of(@attempts.size) }
 
 // Every train that's sent has a load of its own, so a reload doesn't give a second look at one.
 pub fn Shift.next_round(self) -> Round? {
+  claim (result is none) == (@attempts.size == train_count)
   claim if result is some(round) { is_varied(round.load.parts) }
 
   slot = try @next_slot()
@@ -85,6 +86,8 @@ pub fn Shift.note_sent(edit self) { @sent += 1 }
 pub fn Shift.keep(edit self, take draft: Draft) { @draft = draft }
 
 pub fn Shift.record(edit self, take attempt: Attempt) {
+  claim if old @attempts.size < train_count { @attempts == old @attempts + [attempt] }
+
   // A drawing can't be changed, or handed in again, once the player has seen the load.
   claim @draft is none
 
