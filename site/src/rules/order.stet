@@ -116,7 +116,8 @@ fn signature_of(shape: Shape) -> List<Int> {
 
   relief = relief_of(shape)
   crests = List.filled_by(relief.size, at => {
-    relief[max(at - crest_reach, 0)..min(at + crest_reach + 1, relief.size)].max() else 0
+    nearby = relief[max(at - crest_reach, 0)..min(at + crest_reach + 1, relief.size)]
+    nearby.max() else panic("a place is near itself")
   })
 
   relief + crests
@@ -160,7 +161,7 @@ pub fn remembered_order(load: Load, drawn: Shape) -> Order? {
 
   signature = signature_of(drawn)
   misses = arrangements.map(each => area_between(signature_of(each.shape(load)), signature))
-  least = try misses.min()
+  least = misses.min() else panic("there are arrangements")
   proof arrangements_are_orders()
   prove arrangements[0].parts(load) == load.parts
   prove if drawn == load.outline().shape { misses[0] == 0 and least == 0 }
@@ -173,7 +174,7 @@ pub fn remembered_order(load: Load, drawn: Shape) -> Order? {
   }
 
   if least > largest_miss * signature.size { return none }
-  nearest = arrangements[try misses.find(least)]
+  nearest = arrangements[misses.find(least) else panic("that's one of the misses")]
   prove every i, arrangement in arrangements {
     if is_varied(load.parts) and drawn == arrangement.shape(load) {
       nearest.order == arrangement.order

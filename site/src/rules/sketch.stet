@@ -39,7 +39,8 @@ fn Sketch.spot_of(self, target: Target) -> Spot {
 pub fn Sketch.target_at(self, spot: Spot, reach: F64) -> Target? {
   points = List.filled_by(@outline.shape.points.size, index => Target.point(index))
   handles = points + Side.all.map(side => Target.grip(side))
-  nearest = try handles.min_by(handle => @spot_of(handle).distance_to(spot))
+  nearest = handles.min_by(handle => @spot_of(handle).distance_to(spot))
+    else panic("there are always grips")
   if @spot_of(nearest).distance_to(spot) <= reach { return nearest }
   if points.size == most_points { return none }
   :bare_wall(Point {
