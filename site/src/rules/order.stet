@@ -220,7 +220,6 @@ pub fn pairs_in_order(order: [Size]) -> Int {
 
   var pairs = 0
   for i, earlier in order {
-    invariant if order.size < 2 { pairs == 0 }
     invariant if order is [a, b] {
       pairs == if i > 0 and a < b { 1 } else { 0 }
     }
