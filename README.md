@@ -13,6 +13,27 @@ It's written in Stet, whose pages are experimental. It has been tried only in Ch
     stet test           # takes a few minutes, and needs Chromium to read the canvas
     stet prove
 
+## Questions for the owner
+
+The brief doesn't settle these. Each says what the page does today.
+
+1. **Should a shift outlast its tab?** Closing the tab erases the shift, without a warning. It
+   could be kept on the device, but then all tabs would share one shift.
+2. **Should a drawing that's only a slope or a hump get a mark for order?** It's matched to the
+   nearest arrangement by height, so it gets about 3 of 6, and 6 of 6 for one load in twenty. Three
+   rough peaks are usually taken for four parts too. A stricter match would give 0 to more rough
+   drawings that are right.
+3. **Should heights count so much?** The right props in the right order, all drawn equally tall,
+   nearly always get 0 for order. The exact shape at half its height gets about 17 for shape, which
+   is no more than another load's shape would. Height could be fitted first, as length is.
+4. **Should the report allow for a slow screen?** At 30 frames a second, the fast train passes the
+   hairline gap at 240 cm a second and not 400. That train's verdict says that it was slowed, but
+   the report still counts it as fast.
+5. **Is the opening for the wheels acceptable?** The brief says that only a thin strip of the wagon
+   is ever visible, and also that the wheels always are. The page shows the wheels in full.
+6. **Does a second look matter?** A duplicated tab sends the same loads as the first, and so does a
+   reload after a save has failed. Choosing each load at random as it's sent would stop that.
+
 ## How to play
 
 1. Press **Send the train**, and watch the crack. The wheels show the train's direction and speed.
@@ -88,7 +109,8 @@ is worked out from the train's position.
 
 It's also proved that an outline's points never cross, and that a new shift starts only if the
 player agreed or no saved drawing was found. Finding one is only tested, as are dragging, undo, the
-keys, saving and the layout. Nothing checks how the sound comes out, and nobody has listened to it.
+keys, saving, what a reload keeps and the layout. Nothing checks how the sound comes out, and nobody
+has listened to it.
 
 ## Choices that the brief left open
 
@@ -98,6 +120,7 @@ keys, saving and the layout. Nothing checks how the sound comes out, and nobody 
 - There's no replay. A shift outlasts a reload in the same tab, and so does a drawing that hasn't
   been handed in, though its undo steps don't. A train that was still passing is replaced by one
   with a new load.
+- Starting a new shift erases the last one, so it asks first if anything was drawn.
 - The first screen's load shows through the wall, to explain the game. It isn't scored.
 - Each gap and each speed gets one short, one middling and one long load. With three trains in each
   group, the report is a hint about you and not a measurement.
