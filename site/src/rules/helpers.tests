@@ -17,3 +17,8 @@ pub fn sample_load() -> Load {
 
   Load { parts, length: 600 }
 }
+
+// A drawing whose points are evenly spaced, at these heights.
+pub fn evenly_spaced(heights: [Int]) -> Shape {
+  shape_through(List.filled_by(heights.size, i => (480 * i / (heights.size - 1), heights[i])))
+}

@@ -1,6 +1,6 @@
 import random
-import ./helpers { sample_load, shape_through }
-import ./load { bounds_of }
+import ./helpers { evenly_spaced, sample_load, shape_through }
+import ./load { Part, bounds_of }
 
 test "the right shape at the wrong length loses only for length" {
   marks = Marks.of(sample_load(), Outline { ..sample_load().outline(), length: 420 })
@@ -73,4 +73,42 @@ test "a drawing of some of the parts earns just the pairs that it has the right 
   expect marks.order == if kept.size > 1 { some(copy kept) } else { none }
   rising_pairs = List.filled_by(kept.size, i => kept[..i].count(earlier => earlier < kept[i]))
   expect marks.pairs_in_order() == rising_pairs.sum()
+}
+
+const bottle_first = Load {
+  parts: [
+    Part { prop: :bottle, share: 5, rise: 125 },
+    Part { prop: :fin, share: 5, rise: 215 },
+    Part { prop: :volcano, share: 5, rise: 170 },
+    Part { prop: :boot, share: 5, rise: 80 },
+  ],
+  length: 600,
+}
+
+fn marks_for(shape: Shape) -> Marks { Marks.of(bottle_first, Outline { shape, length: 600 }) }
+
+test "a hump or a slope has no parts, and keeps its mark for shape" {
+  (hump, slope) = (marks_for(evenly_spaced([44, 259, 44])), marks_for(evenly_spaced([259, 44])))
+  expect (hump.shape, slope.shape) == (70, 14)
+  expect (hump.pairs_in_order(), slope.pairs_in_order()) == (0, 0)
+  expect hump.order is none and slope.order is none
+}
+
+test "three peaks are three parts, and four are four" {
+  three = marks_for(evenly_spaced([44, 169, 44, 259, 44, 124, 44]))
+  expect three.order == [0, 1, 3] and three.pairs_in_order() == 3
+  expect marks_for(evenly_spaced([44, 169, 44, 259, 44, 214, 44, 124, 44])).pairs_in_order() == 6
+}
+
+test "a dip of 20 cm sets a part off, and one of 19 doesn't" {
+  expect marks_for(evenly_spaced([44, 169, 149, 259, 194, 214, 104, 124, 44])).pairs_in_order() == 6
+  expect marks_for(evenly_spaced([44, 169, 149, 259, 194, 214, 105, 124, 44])).pairs_in_order() <= 3
+}
+
+test "heights count for shape, and their proportions for order" {
+  points = bottle_first.outline().shape.points
+  halved = marks_for(shape_through(points.map(point => (Int(point.along), point.height / 2))))
+  expect (halved.pairs_in_order(), halved.shape) == (6, 18)
+  level = marks_for(shape_of(bottle_first.parts.map(part => Part { ..part, rise: 150 })))
+  expect (level.pairs_in_order(), level.shape) == (0, 78)
 }
