@@ -1,5 +1,6 @@
 // Whether a load's parts were remembered in order. Every way of arranging all or some of the parts
 // is tried, and the one that's most like the drawing is taken as what the player remembered.
+import ./dips { dips_in }
 import ./load {
   Load, Part, alike_parts_are_as_tall, greatest_rise, is_varied, part_count, shape_of,
   skyline_is_above_lowest, varied_parts_span_the_same_heights,
@@ -148,6 +149,7 @@ fn nearest_fragment(load: Load, drawn: Shape, limit: Int) -> Order? {
 // tie goes to the true order.
 pub fn remembered_order(load: Load, drawn: Shape) -> Order? {
   claim if result is some(order) { is_order(order) or 2 <= order.size < part_count }
+  claim if result is some(order) { order.size <= dips_in(drawn) + 1 }
   claim if drawn == load.outline().shape { result == [0, 1, 2, 3] }
 
   // An exact drawing of one arrangement never ties with one that's in another order.

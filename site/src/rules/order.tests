@@ -94,3 +94,13 @@ test "evenly spaced peaks are matched by height to parts of uneven widths" {
   ])
   expect remembered_order(Load { parts, length: 642 }, drawn) == [1, 0, 2, 3]
 }
+
+test "no drawing is credited with more parts than its dips allow" (seed: u32) {
+  var rng = random.new(seed)
+  load = Load.drawn_from(edit rng, 400)
+
+  // The load's own outline with some points left out is as near as a wrong drawing gets.
+  var drawn = copy load.outline().shape
+  for _ in 0..rng.below(30) { drawn.remove_point(rng.below(drawn.points.size)) }
+  expect (remembered_order(load, drawn)?.size else 0) <= dips_in(drawn) + 1
+}
