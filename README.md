@@ -19,19 +19,15 @@ The brief doesn't settle these. Each says what the page does today.
 
 1. **Should a shift outlast its tab?** Closing the tab erases the shift, without a warning. It
    could be kept on the device, but then all tabs would share one shift.
-2. **Should a drawing that's only a slope or a hump get a mark for order?** It's matched to the
-   nearest arrangement by height, so it gets about 3 of 6, and 6 of 6 for one load in twenty. Three
-   rough peaks are usually taken for four parts too. A stricter match would give 0 to more rough
-   drawings that are right.
-3. **Should heights count so much?** The right props in the right order, all drawn equally tall,
+2. **Should heights count so much?** The right props in the right order, all drawn equally tall,
    nearly always get 0 for order. The exact shape at half its height gets about 17 for shape, which
    is no more than another load's shape would. Height could be fitted first, as length is.
-4. **Should the report allow for a slow screen?** At 30 frames a second, the fast train passes the
+3. **Should the report allow for a slow screen?** At 30 frames a second, the fast train passes the
    hairline gap at 240 cm a second and not 400. That train's verdict says that it was slowed, but
    the report still counts it as fast.
-5. **Is the opening for the wheels acceptable?** The brief says that only a thin strip of the wagon
+4. **Is the opening for the wheels acceptable?** The brief says that only a thin strip of the wagon
    is ever visible, and also that the wheels always are. The page shows the wheels in full.
-6. **Does a second look matter?** A duplicated tab sends the same loads as the first, and so does a
+5. **Does a second look matter?** A duplicated tab sends the same loads as the first, and so does a
    reload after a save has failed. Choosing each load at random as it's sent would stop that.
 
 ## How to play
@@ -47,6 +43,16 @@ The brief doesn't settle these. Each says what the page does today.
 | Length | 100, less two for each percent too long or too short. |
 | Shape | The area between the two skylines once they're the same length, against the area that would be left if your heights were shuffled: 100 × (1 − ratio²). |
 | Order | A load has four parts. The arrangement of them that's most like your drawing is found, and each of its six pairs counts if it's the right way round. If the drawing is clearly more like just some of the parts, only their pairs count. A drawing that's like no arrangement gets 0. |
+
+**A drawing has at most one more part than it has dips.** Reading from left to right, there's a dip
+each time that the outline falls 20 cm or more and then rises 20 cm or more, over however many
+points. With no dip, its parts can't be made out, and it gets 0 for order. With one or two, it's
+matched only against arrangements of at most two or three parts, so it gets at most 1 or 3. With
+three or more, every arrangement is tried.
+
+The rule only caps the number of parts, and the match is still a guess. A dip within a part counts
+too, such as the one between a cat's ears, so three parts with three dips can be taken for four. And
+parts that are drawn with no dip between them count as one, however well they're placed.
 
 ## The rules, and how they're kept
 
@@ -87,6 +93,8 @@ with no length, and a length.
 
 **The mark for order says whether the parts were remembered in order.**
 
+- Proved, for any drawing: dips are counted by the rule above, and the order that's found has at
+  most one more part than that. So no dip gets 0, one gets at most 1, and two get at most 3.
 - Proved, for every load that a shift can send: an exact copy gets 6 of 6, and the mirror image gets
   none. An exact drawing of the parts in any other order, with none or all of them turned round, is
   found to be in that order. The mark counts the pairs that are the right way round in the order

@@ -1,5 +1,8 @@
 // The dips in an outline, which are what sets one part of a drawing off from the next.
-import ./shape { Point, Shape }
+import ./load { Part, edge, has_parts, part_count, plinth }
+import ./shape { Point, Shape, points_ascend }
+
+part proofs/dips
 
 // In centimeters.
 pub const least_dip = 20
@@ -66,4 +69,9 @@ fn ends_dip(points: [Point], start: Size, end: Size) -> Bool {
   }
 
   false
+}
+
+// Whether each part is tall enough to make a dip, as in every load that a shift sends.
+pub spec fn stand_out(parts: [Part]) -> Bool {
+  every part in parts { part.rise >= least_dip }
 }

@@ -1,4 +1,5 @@
 // The marks that a drawing earns.
+import ./dips { dips_in, stand_out }
 import ./load { Load, is_varied, part_count, shape_of }
 import ./order {
   Order, every_order_is_recognized, is_order, pair_count, pairs_in_order, rearranged,
@@ -44,9 +45,20 @@ pub fn Marks.is_in_order(self) -> Bool {
 
 // An exact copy has all six pairs in order, at whatever length it's drawn.
 pub proof fn a_copy_is_in_order(load: Load, drawing: Outline) {
-  require drawing.shape == load.outline().shape
+  require drawing.shape == load.outline().shape and stand_out(load.parts)
   claim if Marks.of(load, drawing) returns marks {
     marks.pairs_in_order() == 6 and marks.is_in_order()
+  }
+}
+
+// The mark that's shown never counts a pair of parts that the drawing has too few dips to hold.
+pub proof fn few_dips_earn_few_pairs(load: Load, drawing: Outline) {
+  spec dips = dips_in(drawing.shape)
+  claim if Marks.of(load, drawing) returns marks {
+    (if dips == 0 { marks.order is none })
+      and (if dips < 3 {
+        marks.pairs_in_order() <= [0, 1, 3][dips] and not marks.is_in_order()
+      })
   }
 }
 

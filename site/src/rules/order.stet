@@ -1,6 +1,7 @@
 // Whether a load's parts were remembered in order. Every way of arranging all or some of the parts
-// is tried, and the one that's most like the drawing is taken as what the player remembered.
-import ./dips { dips_in }
+// is tried, so long as the drawing has the dips to set them apart. The one that's most like the
+// drawing is taken as what the player remembered.
+import ./dips { dips_in, parts_have_dips_between, stand_out }
 import ./load {
   Load, Part, alike_parts_are_as_tall, greatest_rise, is_varied, part_count, shape_of,
   skyline_is_above_lowest, varied_parts_span_the_same_heights,
@@ -124,13 +125,17 @@ fn signature_of(shape: Shape) -> List<Int> {
   relief + crests
 }
 
-// The order of the fragment that's most like the drawing, if any misses it by less than `limit`.
-fn nearest_fragment(load: Load, drawn: Shape, limit: Int) -> Order? {
-  claim if result is some(order) { limit > 0 and order.size < part_count }
+// The order of the fragment that's most like the drawing, among those that have `most_parts` or
+// fewer and miss it by less than `limit`.
+fn nearest_fragment(load: Load, drawn: Shape, most_parts: Size, limit: Int) -> Order? {
+  claim if result is some(order) {
+    limit > 0 and order.size < part_count and order.size <= most_parts
+  }
 
   (relief, signature) = (relief_of(drawn), signature_of(drawn))
   var least = limit, nearest: Order? = none
   for fragment in fragments {
+    if fragment.order.size > most_parts { continue }
     shape = fragment.shape(load)
 
     // The relief is the quicker half of a signature, and rules out most fragments by itself.
@@ -150,7 +155,9 @@ fn nearest_fragment(load: Load, drawn: Shape, limit: Int) -> Order? {
 pub fn remembered_order(load: Load, drawn: Shape) -> Order? {
   claim if result is some(order) { is_order(order) or 2 <= order.size < part_count }
   claim if result is some(order) { order.size <= dips_in(drawn) + 1 }
-  claim if drawn == load.outline().shape { result == [0, 1, 2, 3] }
+  claim if load.outline() returns outline {
+    if drawn == outline.shape and stand_out(load.parts) { result == [0, 1, 2, 3] }
+  }
 
   // An exact drawing of one arrangement never ties with one that's in another order.
   claim if is_varied(load.parts) {
@@ -162,6 +169,13 @@ pub fn remembered_order(load: Load, drawn: Shape) -> Order? {
   }
 
   signature = signature_of(drawn)
+  most_parts = dips_in(drawn) + 1
+  proof exact_drawings_have_dips(load, drawn)
+  if most_parts < part_count {
+    order = try nearest_fragment(load, drawn, most_parts, largest_miss * signature.size)
+    return if order.size > 1 { order } else { none }
+  }
+
   misses = arrangements.map(each => area_between(signature_of(each.shape(load)), signature))
   least = misses.min() else panic("there are arrangements")
   proof arrangements_are_orders()
@@ -171,7 +185,7 @@ pub fn remembered_order(load: Load, drawn: Shape) -> Order? {
   // A rough drawing of all the parts is also a little like a fragment, so one of those has to be
   // twice as near.
   limit = min(least / 2, largest_miss * signature.size)
-  if nearest_fragment(load, drawn, limit) is some(order) {
+  if nearest_fragment(load, drawn, most_parts, limit) is some(order) {
     return if order.size > 1 { order } else { none }
   }
 
@@ -204,6 +218,8 @@ pub proof fn every_order_is_recognized(load: Load, order: Order, is_turned: Bool
 
   spec arrangement = Arrangement { order, is_mirrored: is_turned }
   every_order_is_tried(order, is_turned)
+  parts_have_dips_between(drawn, rearranged(load, order, is_turned))
+  prove dips_in(drawn) >= part_count - 1
   prove if arrangement.shape(load) returns shape { shape == drawn }
 }
 

@@ -49,3 +49,25 @@ proof fn look_alikes_have_one_order(load: Load, one: Arrangement, other: Arrange
     alike_parts_are_as_tall(other_shape, other_parts, shape, parts, i)
   }
 }
+
+proof fn exact_drawings_have_dips(load: Load, drawn: Shape) {
+  claim if load.outline() returns outline {
+    if drawn == outline.shape and stand_out(load.parts) { dips_in(drawn) >= part_count - 1 }
+  }
+
+  claim every arrangement in arrangements {
+    if arrangement.shape(load) returns shape {
+      if is_varied(load.parts) and drawn == shape { dips_in(drawn) >= part_count - 1 }
+    }
+  }
+
+  parts_have_dips_between(drawn, load.parts)
+  prove every arrangement in arrangements {
+    if arrangement.shape(load) returns shape {
+      if is_varied(load.parts) and drawn == shape { dips_in(drawn) >= part_count - 1 }
+    }
+  } by {
+    arrangements_are_orders()
+    if arrangement.parts(load) returns parts { parts_have_dips_between(drawn, parts) }
+  }
+}
