@@ -93,8 +93,9 @@ with no length, and a length.
 
 **The mark for order says whether the parts were remembered in order.**
 
-- Proved, for any drawing: dips are counted by the rule above, and the order that's found has at
-  most one more part than that. So no dip gets 0, one gets at most 1, and two get at most 3.
+- Proved, for any drawing: the order that's found holds only the load's parts, and none twice. Dips
+  are counted by the rule above, and the order has at most one more part than that. So no dip gets
+  0, one gets at most 1, and two get at most 3.
 - Proved, for every load that a shift can send: an exact copy gets 6 of 6, and the mirror image gets
   none. An exact drawing of the parts in any other order, with none or all of them turned round, is
   found to be in that order. The mark counts the pairs that are the right way round in the order

@@ -51,10 +51,14 @@ const arrangements = orders_of(part_count).flat_map(order => [
   Arrangement { order, is_mirrored: true, is_even: true },
 ])
 
+// Whether it holds only the load's parts, and none of them twice.
+spec fn has_distinct_parts(order: [Size]) -> Bool {
+  every i, index in order { index < part_count and not order[..i].has(index) }
+}
+
 // Whether each part is there just once.
 pub spec fn is_order(order: [Size]) -> Bool {
-  order.size == part_count
-    and every i, index in order { index < part_count and not order[..i].has(index) }
+  order.size == part_count and has_distinct_parts(order)
 }
 
 // Someone who forgets a part either leaves its place bare or spreads the others out. `places` are
@@ -132,6 +136,9 @@ fn nearest_fragment(load: Load, drawn: Shape, most_parts: Size, limit: Int) -> O
     limit > 0 and order.size < part_count and order.size <= most_parts
   }
 
+  claim if result is some(order) { has_distinct_parts(order) }
+
+  proof fragments_have_distinct_parts()
   (relief, signature) = (relief_of(drawn), signature_of(drawn))
   var least = limit, nearest: Order? = none
   for fragment in fragments {
@@ -153,7 +160,7 @@ fn nearest_fragment(load: Load, drawn: Shape, most_parts: Size, limit: Int) -> O
 // Returns none if the drawing isn't enough like any arrangement to tell, or has only one part. A
 // tie goes to the true order.
 pub fn remembered_order(load: Load, drawn: Shape) -> Order? {
-  claim if result is some(order) { is_order(order) or 2 <= order.size < part_count }
+  claim if result is some(order) { has_distinct_parts(order) and 2 <= order.size <= part_count }
   claim if result is some(order) { order.size <= dips_in(drawn) + 1 }
   claim if load.outline() returns outline {
     if drawn == outline.shape and stand_out(load.parts) { result == [0, 1, 2, 3] }

@@ -5,6 +5,10 @@ proof fn arrangements_are_orders() {
   claim every arrangement in arrangements { is_order(arrangement.order) }
 }
 
+proof fn fragments_have_distinct_parts() {
+  claim every fragment in fragments { has_distinct_parts(fragment.order) }
+}
+
 spec fn is_tried(a: Size, b: Size, c: Size, d: Size) -> Bool {
   opaque
   arrangements.has(Arrangement { order: [a, b, c, d] })
