@@ -1,5 +1,5 @@
 // A reload may come at any time. It mustn't lose what the player has drawn, or show a load again.
-import test_tabs { BrowserTab, css, wait }
+import test_tabs { BrowserTab, css, open_tab, wait }
 import ./filming { shift_at }
 import ./playing { open_game, paint_at, pull, uncover, watch_train }
 import ./rules/passage { Gap, Heading, Pace }
@@ -64,4 +64,30 @@ test "a drawing that has been handed in doesn't come back" {
   uncover(tab)
   reload(tab)
   expect tab.is_visible("Train 2 of 9") and tab.is_visible("Send the train")
+}
+
+test "a shift and its unfinished drawing outlast their tab" {
+  set_time_limit(3m)
+  closed = open_game()
+  for _ in 0..3 {
+    watch_train(closed)
+    uncover(closed)
+    closed.click("Next train")
+    wait(1s)
+  }
+
+  watch_train(closed)
+  pull(closed, (340, 366), (340, 150))
+  closed.close()
+
+  tab = open_tab("/")
+  tab.resize(1360, 800)
+  tab.set_frame_rate(20)
+  expect tab.is_visible("Carry on with train 4") and tab.count(css(".logbook tbody tr")) == 3
+  tab.click("Carry on with train 4")
+  expect tab.is_visible("Draw what went by") and not tab.is_visible("Send the train")
+  wait(2s)
+
+  // That's on the ring round the point that was moved.
+  expect paint_at(tab, 347, 150) == :chalk
 }
