@@ -1,7 +1,8 @@
-// A reload may come at any time. It mustn't lose what the player has drawn, or show a load again.
+// The tab may be reloaded or closed at any time. That mustn't lose what the player has drawn, or
+// show a load again.
 import test_tabs { BrowserTab, css, open_tab, wait }
 import ./filming { shift_at }
-import ./playing { open_game, paint_at, pull, uncover, watch_train }
+import ./playing { open_game, paint_at, pull, shift_drawn_at, uncover, watch_train }
 import ./rules/passage { Gap, Heading, Pace }
 
 with test_tabs
@@ -90,4 +91,31 @@ test "a shift and its unfinished drawing outlast their tab" {
 
   // That's on the ring round the point that was moved.
   expect paint_at(tab, 347, 150) == :chalk
+}
+
+type Step = waiting | passing | drawing | comparing
+
+// All that the page says as it opens, and once the player has carried on.
+fn words_on_return(tab: BrowserTab) -> (Text, Text) {
+  tab.set_frame_rate(20)
+  welcome = tab.screen()
+  tab.click(css(".proceed"))
+  (welcome, tab.screen())
+}
+
+test "a new tab finds just what a reload would, whenever the old one is closed" {
+  set_time_limit(3m)
+  (step, done) = (each(Step.all), each(0, 8))
+  first = open_game(shift_drawn_at(List.filled(done, 100)))
+  if step == :passing { first.click("Send the train") }
+  if step is :drawing | :comparing {
+    watch_train(first)
+    first.press("up")
+  }
+
+  if step == :comparing { uncover(first) }
+  first.reload()
+  reloaded = words_on_return(first)
+  first.close()
+  expect words_on_return(open_tab("/")) == reloaded
 }
