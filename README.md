@@ -17,17 +17,15 @@ It's written in Stet, whose pages are experimental. It has been tried only in Ch
 
 The brief doesn't settle these. Each says what the page does today.
 
-1. **Should a shift outlast its tab?** Closing the tab erases the shift, without a warning. It
-   could be kept on the device, but then all tabs would share one shift.
-2. **Should heights count so much?** The right props in the right order, all drawn equally tall,
+1. **Should heights count so much?** The right props in the right order, all drawn equally tall,
    nearly always get 0 for order. The exact shape at half its height gets about 17 for shape, which
    is no more than another load's shape would. Height could be fitted first, as length is.
-3. **Should the report allow for a slow screen?** At 30 frames a second, the fast train passes the
+2. **Should the report allow for a slow screen?** At 30 frames a second, the fast train passes the
    hairline gap at 240 cm a second and not 400. That train's verdict says that it was slowed, but
    the report still counts it as fast.
-4. **Is the opening for the wheels acceptable?** The brief says that only a thin strip of the wagon
+3. **Is the opening for the wheels acceptable?** The brief says that only a thin strip of the wagon
    is ever visible, and also that the wheels always are. The page shows the wheels in full.
-5. **Does a second look matter?** A duplicated tab sends the same loads as the first, and so does a
+4. **Does a second look matter?** A duplicated tab sends the same loads as the first, and so does a
    reload after a save has failed. Choosing each load at random as it's sent would stop that.
 
 ## How to play
@@ -126,9 +124,11 @@ has listened to it.
 - The wheels show through a low opening along the foot of the wall, since through the crack they'd
   be hidden most of the time. Every wagon is the same length, and stops in the same place, so the
   wheels don't give away the load's length.
-- There's no replay. A shift outlasts a reload in the same tab, and so does a drawing that hasn't
-  been handed in, though its undo steps don't. A train that was still passing is replaced by one
-  with a new load.
+- There's no replay. A shift is kept on the device, and so is a drawing that hasn't been handed in,
+  though its undo steps aren't. A train that was still passing when its tab was closed or reloaded
+  is replaced by one with a new load.
+- An earlier version kept a shift in each tab. That one is moved to the device as the page opens, if
+  the device has none. Otherwise it's left in its tab, and isn't shown.
 - Starting a new shift erases the last one, so it asks first if anything was drawn.
 - The first screen's load shows through the wall, to explain the game. It isn't scored.
 - Each gap and each speed gets one short, one middling and one long load. With three trains in each

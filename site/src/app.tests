@@ -1,4 +1,4 @@
-import test_tabs { BrowserTab, css, open_blank_tab, open_tab, role, wait }
+import test_tabs { BrowserTab, TabStorageArea, css, open_blank_tab, open_tab, role, wait }
 import ./playing { open_game, paint_at, shift_drawn_at, stage, uncover, watch_train }
 
 with test_tabs
@@ -92,7 +92,10 @@ test "a reload doesn't give a second look at a load that was passing" {
 
 test "a saved shift that can't be read is left behind" {
   tab = open_tab("/")
-  tab.store(:session, "shift", `{"seed":1,"attempts":[{"load":3}]}`)
+  for area in [TabStorageArea.device, :session] {
+    tab.store(area, "shift", `{"seed":1,"attempts":[{"load":3}]}`)
+  }
+
   tab.reload()
   tab.click("Start the shift")
   expect tab.is_visible("Train 1 of 9")

@@ -73,7 +73,7 @@ test "the finer keys move by a centimeter, or by one step along the outline" {
   for key in ["right", "shift+up", "shift+up", "shift+up", "shift+down"] { tab.press(key) }
   for key in ["shift+s", "shift+s", "shift+s", "shift+l", "k", "k", "j"] { tab.press(key) }
   expect readout(tab) == "Point 2 of 9 is 0.46 m high. The outline is 5.58 m long."
-  expect (tab.stored(:session, "shift") else "").contains(`{"along":61,"height":46}`)
+  expect (tab.stored(:device, "shift") else "").contains(`{"along":61,"height":46}`)
 }
 
 test "nothing can be drawn before the load has gone by" {

@@ -20,9 +20,9 @@ var likes_stillness = Window.matches_media("(prefers-reduced-motion: reduce)")
 
 tested claim if @screen is :playing(round) { @motion.is_fair_to(round) }
 
-// Each tab has a shift of its own, which outlasts a reload. The panel says if a save fails, since
-// the usual notice could cover the wheels.
-live saved = storage.slot<Shift?>("shift", none, area: :session, shows_notice: false)
+// All tabs share one shift, which is kept on the device. The panel says if a save fails, since the
+// usual notice could cover the wheels.
+live saved = storage.slot<Shift?>("shift", none, area: :device, shows_notice: false)
 live attempts = @saved.value?.attempts else []
 
 pub live has_shift = @saved.value is not none
@@ -30,6 +30,16 @@ pub live is_unsaved = @saved.has_failed
 pub live logbook = logbook_of(@attempts)
 pub live is_drawing = @screen is :playing(round) and round.phase == :drawing
 pub live is_uncovered = @motion.lift == 1.0
+
+// Earlier versions of the page kept a shift in each tab.
+live left_in_tab = storage.slot<Shift?>("shift", none, area: :session, shows_notice: false)
+
+task take_over {
+  if @saved.value is none and @left_in_tab.value is some(shift) {
+    @saved.set(shift)
+    if not @saved.has_failed { @left_in_tab.set(none) }
+  }
+}
 
 live draft: Draft? = match @screen {
   :playing(round) if round.phase == :drawing => Draft.of(round, easel.sketch.outline)

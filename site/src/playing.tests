@@ -12,7 +12,7 @@ pub const stage = css("canvas")
 // In a window of this size, each of the stage's columns is one pixel.
 pub fn open_game(shift: Shift = Shift(7)) -> BrowserTab {
   tab = open_tab("/")
-  tab.store(:session, "shift", json.encode(shift))
+  tab.store(:device, "shift", json.encode(shift))
   tab.reload()
   tab.resize(1360, 800)
   tab.set_frame_rate(20)
