@@ -1,0 +1,95 @@
+// Several tabs take turns at random. Each is in a browser of its own, and the test carries every
+// save to the others, so that it can also have one miss the news, as a frozen tab does.
+import json
+import random { Rng }
+import test_tabs { BrowserTab, css, open_blank_tab, wait }
+import ./playing { shift_drawn_at }
+import ./rules/load { Load }
+import ./rules/shift { Shift, gap_of, pace_of }
+
+with test_tabs
+
+// `waiting` is the load that the tab would send.
+data Player { tab: BrowserTab, waiting: Load? = none }
+
+// The gap and the speed that the panel gave for each load as it passed.
+type Sendings = Map<Load, List<Text>>
+
+fn shift_in(tab: BrowserTab) -> Shift {
+  json.decode<Shift>(tab.stored(:device, "shift") else panic("the device has a shift"))
+}
+
+// Returns true if the player has agreed to erase the shift.
+fn Player.take_step(edit self, edit rng: Rng, edit sendings: Sendings) -> Bool {
+  was_waiting = @tab.is_visible("Send the train")
+  choice = rng.below(20)
+  if choice == 0 {
+    @tab.reload()
+    @tab.set_frame_rate(4)
+  } else if choice < 8 and @tab.is_visible("Start a new shift") and rng.chance(0.3) {
+    @tab.click("Start a new shift")
+  } else if choice < 4 and @tab.is_visible("Draw what went by") {
+    @tab.press_in(css("canvas"), "l")
+  } else if @tab.is_visible(css(".proceed")) {
+    @tab.click(css(".proceed"))
+  } else {
+    wait(if choice < 4 { 2s } else { 15s })
+  }
+
+  if was_waiting and @tab.is_visible("Here it comes…") {
+    load = @waiting else panic("a load was waiting")
+    expect not sendings.has(load)
+    sendings[load] = @tab.texts(css(".facts dd"))
+  }
+
+  is_agreed = @tab.is_visible("Erase and start") and rng.chance(0.5)
+  if @tab.is_visible("Erase and start") {
+    if is_agreed { @tab.click("Erase and start") } else { @tab.press("escape") }
+  }
+
+  if not was_waiting { @waiting = shift_in(@tab).next_round()?.load }
+  wait(1s)
+  is_agreed
+}
+
+test "no load passes twice, and each train is kept once, as it was sent, until it's given up" {
+  set_time_limit(5m)
+  var rng = random.new(u32(each(0..4))), sendings: Sendings = Map(), recorded = 0
+  var shift = shift_drawn_at([100])
+  var players = List.filled_by(3, i => Player { tab: open_blank_tab(browser: "tab {i}") })
+  for player in players {
+    player.tab.store(:device, "shift", json.encode(shift))
+    player.tab.visit("/")
+    player.tab.set_frame_rate(4)
+    player.tab.hide()
+  }
+
+  for _ in 0..30 {
+    turn = rng.below(players.size)
+    tab = copy players[turn].tab
+    tab.show()
+    for _ in 0..=rng.below(4) {
+      is_agreed = players[turn].take_step(edit rng, edit sendings)
+      (before, after) = (copy shift.attempts, shift_in(tab))
+      expect is_agreed or after.attempts[..min(before.size, after.attempts.size)] == before
+      expect Set.of(after.attempts.map(attempt => attempt.load)).size == after.attempts.size
+      for slot in before.size..max(before.size, after.attempts.size) {
+        (gap, pace) = (gap_of(slot), pace_of(slot))
+        expect sendings.get(after.attempts[slot].load)
+          == ["{gap.label}, {gap.columns} cm", pace.label]
+        recorded += 1
+      }
+
+      shift = after
+    }
+
+    tab.hide()
+    for other in players {
+      if other.tab == tab { continue }
+      other.tab.store(:device, "shift", json.encode(shift), is_heard: rng.chance(0.5))
+    }
+  }
+
+  // Tabs that refused everything would pass all of the above.
+  expect recorded >= 3
+}
