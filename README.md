@@ -25,8 +25,7 @@ The brief doesn't settle these. Each says what the page does today.
    the report still counts it as fast.
 3. **Is the opening for the wheels acceptable?** The brief says that only a thin strip of the wagon
    is ever visible, and also that the wheels always are. The page shows the wheels in full.
-4. **Does a second look matter?** A duplicated tab sends the same loads as the first, and so does a
-   reload after a save has failed. Choosing each load at random as it's sent would stop that.
+4. **Does a second look matter?** A reload after a save has failed sends the same load again.
 
 ## How to play
 
@@ -114,10 +113,25 @@ is worked out from the train's position.
   rolling.tests finds every whole wheel in every frame of two journeys, one each way, and counts the
   spokes of one wheel in each frame.
 
-It's also proved that an outline's points never cross, and that a new shift starts only if the
-player agreed or no saved drawing was found. Finding one is only tested, as are dragging, undo, the
-keys, saving, what a reload keeps and the layout. Nothing checks how the sound comes out, and nobody
-has listened to it.
+**However many tabs are open, a train is recorded at most once, under the gap and speed that it was
+sent with, and no recorded train is lost unless the player agrees.** All tabs share one shift. A tab
+keeps a bookmark of how far the shift had got, and can send, save a drawing or hand in only while
+that's still true of the saved shift. Otherwise it says that the shift has moved on.
+
+- Proved: a step is taken just when its bookmark is current, and a refused one changes nothing. Once
+  a train has been sent or handed in, that bookmark is never current again in that shift. No step
+  changes or drops a recorded train. The round that's offered at a bookmark has the gap and speed
+  that it would be recorded under. A new shift starts only if the player agreed or no saved drawing
+  was found.
+- Only tested: that the page keeps each round with its bookmark, finds the saved drawings, and never
+  passes one load in two tabs. crowding.tests has three tabs take turns at random, and miss half of
+  each other's news.
+- Not covered: a browser has no lock on this storage, so of two tabs that save within a few
+  milliseconds, one may be undone. A browser that's killed can lose its last minute of saves.
+
+It's also proved that an outline's points never cross. Dragging, undo, the keys, saving, what a
+reload or a new tab keeps and the layout are only tested. Nothing checks how the sound comes out,
+and nobody has listened to it.
 
 ## Choices that the brief left open
 
@@ -129,7 +143,12 @@ has listened to it.
   is replaced by one with a new load.
 - An earlier version kept a shift in each tab. That one is moved to the device as the page opens, if
   the device has none. Otherwise it's left in its tab, and isn't shown.
-- Starting a new shift erases the last one, so it asks first if anything was drawn.
+- Starting a new shift erases the last one, so it asks first if anything was drawn. If another tab
+  sends or hands in a train while that question is open, nothing is erased, and the page says that
+  the shift has moved on.
+- Two tabs can draw one train. Each shows its own drawing, and the one that was changed last is
+  saved. Sending the train again drops that drawing.
+- A verdict stays while another tab plays on. It's left behind only when a new shift begins.
 - The first screen's load shows through the wall, to explain the game. It isn't scored.
 - Each gap and each speed gets one short, one middling and one long load. With three trains in each
   group, the report is a hint about you and not a measurement.

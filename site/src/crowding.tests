@@ -60,6 +60,7 @@ test "no load passes twice, and each train is kept once, as it was sent, until i
   for player in players {
     player.tab.store(:device, "shift", json.encode(shift))
     player.tab.visit("/")
+    player.tab.resize(480, 300)  // A small stage is quicker to paint.
     player.tab.set_frame_rate(4)
     player.tab.hide()
   }

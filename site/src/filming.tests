@@ -11,7 +11,7 @@ pub fn shift_at(gap: Gap, pace: Pace, is_wanted: fn(Round) -> Bool) -> Shift {
   var slot = 0
   while gap_of(slot) != gap or pace_of(slot) != pace { slot += 1 }
   var shift = shift_drawn_at(List.filled(slot, 100))
-  while not is_wanted(round_of(shift)) { shift.note_sent() }
+  while not is_wanted(round_of(shift)) { shift.take_step(shift.bookmark(), :send) }
   shift
 }
 

@@ -7,22 +7,34 @@ import ./paint/motion { Motion }
 import ./rules/outline { Outline }
 import ./rules/passage { Microseconds }
 import ./rules/round { Round }
-import ./rules/shift { Attempt, Draft, Shift, logbook_of }
+import ./rules/shift { Attempt, Bookmark, Draft, Entry, MovedOn, Shift, Step, logbook_of }
 import ./rules/wheels { has_axle_crossed }
 import ./sound
 
-pub type Screen = welcome(Demonstration) | playing(Round) | report
+pub type Screen = welcome(Demonstration) | playing(Round) | report | left_behind
 
 pub var screen = Screen.welcome(Demonstration())
 pub var motion = Motion {}
 pub var is_fitted = false
+var bookmark: Bookmark? = none
 var likes_stillness = Window.matches_media("(prefers-reduced-motion: reduce)")
 
 tested claim if @screen is :playing(round) { @motion.is_fair_to(round) }
 
+tested claim if @screen is :playing(round) and round.phase != :comparing {
+  @bookmark is some(place) and place.is_for(round)
+}
+
 // All tabs share one shift, which is kept on the device. The panel says if a save fails, since the
 // usual notice could cover the wheels.
-live saved = storage.slot<Shift?>("shift", none, area: :device, shows_notice: false)
+live saved = storage.slot<Shift?>(
+  "shift",
+  none,
+  area: :device,
+  shows_notice: false,
+  on.outside_change: if has_moved_on() { @screen = :left_behind },
+)
+
 live attempts = @saved.value?.attempts else []
 
 pub live has_shift = @saved.value is not none
@@ -30,6 +42,39 @@ pub live is_unsaved = @saved.has_failed
 pub live logbook = logbook_of(@attempts)
 pub live is_drawing = @screen is :playing(round) and round.phase == :drawing
 pub live is_uncovered = @motion.lift == 1.0
+
+// The train that this tab has uncovered. Another tab may have added more since.
+pub live uncovered: Entry? = match @screen {
+  :playing(round) if round.phase == :comparing =>
+    @logbook.last_where(entry => entry.load == round.load and entry.drawing == easel.sketch.outline)
+  else => none
+}
+
+// A verdict stands for as long as its train is in the logbook.
+fn has_moved_on() -> Bool {
+  match @screen {
+    :welcome(_) | :left_behind => false
+    :playing(round) if round.phase == :comparing => @uncovered is none
+    :playing(_) | :report => @saved.value?.bookmark() != @bookmark
+  }
+}
+
+// Returns false, and changes nothing, if the shift has moved on. A tab doesn't always hear of that,
+// so this goes by what's saved.
+fn take_step(step: Step) -> Bool {
+  from = @bookmark else panic("a train is only played from a bookmark")
+  @bookmark = @saved.change(it => {
+    edit shift = it else fail MovedOn {}
+    shift.take_step(from, copy step)
+    shift.bookmark()
+  }) catch _ {
+    @saved.read_again()
+    @screen = :left_behind
+    return false
+  }
+
+  true
+}
 
 // Earlier versions of the page kept a shift in each tab.
 live left_in_tab = storage.slot<Shift?>("shift", none, area: :session, shows_notice: false)
@@ -50,7 +95,7 @@ task keep_draft {
   restart on @draft
 
   latest = @draft else return
-  @saved.change(it => if edit it is some(shift) { shift.keep(copy latest) })
+  _ = take_step(:keep(latest))
 }
 
 pub fn has_drawings() -> Bool { not @attempts.is_empty() or @saved.value?.draft is not none }
@@ -58,6 +103,8 @@ pub fn has_drawings() -> Bool { not @attempts.is_empty() or @saved.value?.draft 
 pub action start_shift() {
   skip if running
 
+  @saved.read_again()
+  asked_about = @saved.value?.bookmark()
   if has_drawings() {
     is_agreed = await dialog.confirm(
       "Start a new shift?",
@@ -66,6 +113,13 @@ pub action start_shift() {
       is_destructive: true,
     )
     if not is_agreed { return }
+
+    // The answer doesn't cover what another tab has done since the question was asked.
+    @saved.read_again()
+    if @saved.value?.bookmark() != asked_about {
+      @screen = :left_behind
+      return
+    }
   }
 
   @saved.set(Shift(u32(Random.below(1 << 32))))
@@ -74,7 +128,9 @@ pub action start_shift() {
 
 // Goes back to the train that was being drawn, or else on to the next one or to the report.
 pub fn carry_on() {
+  @saved.read_again()
   shift = @saved.value else return
+  @bookmark = shift.bookmark()
   next = shift.resumed_round() else shift.next_round()
   @screen = if next is some(round) { :playing(round) } else { :report }
   @motion = Motion {}
@@ -83,9 +139,9 @@ pub fn carry_on() {
 }
 
 pub fn send_train() {
-  if edit @screen is :playing(round) and round.phase == :waiting {
+  is_waiting = @screen is :playing(round) and round.phase == :waiting
+  if is_waiting and take_step(:send) and edit @screen is :playing(round) {
     round.send()
-    @saved.change(it => if edit it is some(shift) { shift.note_sent() })
     sound.whistle()
     Window.scroll_into_view("stage")
   }
@@ -94,7 +150,7 @@ pub fn send_train() {
 pub fn uncover() {
   if edit @screen is :playing(round) and round.uncover() {
     attempt = Attempt { load: round.load, drawing: easel.finish() }
-    @saved.change(it => if edit it is some(shift) { shift.record(attempt) })
+    _ = take_step(:record(attempt))
   }
 }
 
@@ -110,6 +166,6 @@ pub fn advance(elapsed: Microseconds) {
       if has_axle_crossed(before, round.passage.position()) { sound.clack() }
       @motion.advance(round, @is_fitted, F64(elapsed) / 1_000_000.0)
     }
-    :report => {}
+    :report | :left_behind => {}
   }
 }

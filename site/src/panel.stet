@@ -27,6 +27,7 @@ pub view Panel() {
         <Report entries={game.logbook}/>
         <Proceed takes_focus={false} on.proceed={game.start_shift()}>"Work another shift"</Proceed>
       }
+      :left_behind => <LeftBehind/>
     }
   </section>
 }
@@ -42,6 +43,16 @@ view Welcome() {
     <li><b>"Slide the wall away"</b>" and see how much your mind squeezed it."</li>
   </ol>
   <p class="muted">"A shift is nine trains at changing speeds, and the crack keeps narrowing."</p>
+  <WaysIn/>
+}
+
+view LeftBehind() {
+  <h2 role="alert">"The shift has moved on in another tab"</h2>
+  <p class="muted">"All your tabs share one shift. You can carry on here, from where it is now."</p>
+  <WaysIn/>
+}
+
+view WaysIn() {
   if game.has_shift {
     <Proceed on.proceed={game.carry_on()}>
       if game.logbook.size == train_count {
@@ -92,7 +103,7 @@ view Drawing() {
 }
 
 view Comparing(was_held_back: Bool) {
-  if game.is_uncovered and game.logbook.last() is some(entry) {
+  if game.is_uncovered and game.uncovered is some(entry) {
     <Verdict entry={entry}/>
     if was_held_back {
       <p class="aside muted">

@@ -80,11 +80,14 @@ pub fn shift_drawn_at(percents: [Int]) -> Shift {
   for slot, percent in percents {
     round = shift.next_round() else panic("a shift has nine trains")
     shape = if slot is 4 | 8 { Outline.blank().shape } else { round.load.outline().shape }
-    shift.note_sent()
-    shift.record(Attempt {
-      load: Load { ..round.load, length: 500 },
-      drawing: Outline { shape, length: 5 * percent },
-    })
+    shift.take_step(shift.bookmark(), :send)
+    shift.take_step(
+      shift.bookmark(),
+      :record(Attempt {
+        load: Load { ..round.load, length: 500 },
+        drawing: Outline { shape, length: 5 * percent },
+      }),
+    )
   }
 
   shift

@@ -1,4 +1,5 @@
 // All tabs share one shift, and one that's left behind mustn't add to it.
+import json
 import test_tabs { BrowserTab, css, open_tab, wait }
 import ./playing { open_game, shift_drawn_at, uncover, watch_train }
 
@@ -50,4 +51,111 @@ test "a train that two tabs are drawing is recorded once, as the first hands it 
   // A drew 5.70 m, and B 5.10.
   length = shift_drawn_at([100]).next_round()?.load.length else panic("there's a second train")
   expect column(b, 5)[1] == "{(200 * 570 + length) / (2 * length)}%"
+}
+
+test "opening another tab changes nothing, even while a train passes" {
+  set_time_limit(2m)
+  a = open_game()
+  a.click("Send the train")
+  wait(1s)
+  saved = a.stored(:device, "shift")
+  b = join()
+  expect b.is_visible("Send the train") and a.stored(:device, "shift") == saved
+  b.close()
+  wait(9s)
+  uncover(a)
+  expect column(a, 4) == ["ghost, wardrobe, crown, cat"]
+}
+
+test "a train that's sent again has a new load, and the first one's drawing is dropped" {
+  set_time_limit(2m)
+  a = open_game()
+  a.click("Send the train")
+  b = join()
+  wait(9s)
+  expect a.is_visible("Draw what went by")
+  b.click("Send the train")
+  expect a.is_visible(moved_on)
+  a.click("Carry on with train 1")
+  expect a.is_visible("Send the train")
+  a.close()
+  wait(9s)
+  uncover(b)
+  expect column(b, 1) == ["1"] and column(b, 4) != ["ghost, wardrobe, crown, cat"]
+}
+
+test "a verdict stays its own while another tab plays on, until a new shift begins" {
+  set_time_limit(2m)
+  a = open_game()
+  watch_train(a)
+  uncover(a)
+  a.hide()
+  b = join()
+  watch_train(b)
+  for _ in 0..9 { b.press("s") }
+  uncover(b)
+  a.show()
+  expect a.texts(css(".score"))[0] == "93 / 100" and b.texts(css(".score"))[0] != "93 / 100"
+  expect column(a, 1) == ["1", "2"] and a.is_visible("Next train")
+  b.reload()
+  b.click("Start a new shift")
+  b.click("Erase and start")
+  expect a.is_visible(moved_on) and a.is_visible("Carry on with train 1")
+}
+
+test "a new shift in another tab leaves the report behind" {
+  (a, b) = (open_game(shift_drawn_at([100; 9])), join())
+  b.click("Work another shift")
+  b.click("Erase and start")
+  expect a.is_visible(moved_on)
+  a.click("Carry on with train 1")
+  expect a.is_visible("Train 1 of 9") and b.is_visible("Train 1 of 9")
+}
+
+type Deed = send | draw | hand_in
+
+test "a tab that has missed the news finds out before it sends or saves anything" {
+  set_time_limit(2m)
+  deed = each(Deed.all)
+  tab = open_game()
+  if deed != :send { watch_train(tab) }
+  newer = json.encode(shift_drawn_at([100, 100]))
+  tab.store(:device, "shift", newer, is_heard: false)
+  match deed {
+    :send => tab.click("Send the train")
+    :draw => tab.press("up")
+    :hand_in => tab.click("Slide the wall away")
+  }
+
+  expect tab.is_visible(moved_on) and tab.is_visible("Carry on with train 3")
+  expect tab.stored(:device, "shift") == newer
+}
+
+test "a new shift doesn't erase trains that the player wasn't asked about" {
+  tab = open_tab("/")
+  tab.store(:device, "shift", json.encode(shift_drawn_at([100])), is_heard: false)
+  tab.click("Start the shift")
+  expect tab.is_visible("Start a new shift?")
+  tab.store(:device, "shift", json.encode(shift_drawn_at([100, 100])), is_heard: each(true, false))
+  tab.click("Erase and start")
+  expect tab.is_visible(moved_on) and column(tab, 1) == ["1", "2"]
+  wait(1s)
+  tab.click("Start a new shift")
+  tab.click("Erase and start")
+  expect tab.is_visible("Train 1 of 9")
+}
+
+test "a save that failed isn't taken for another tab's doing" {
+  set_time_limit(2m)
+  tab = open_game(shift_drawn_at([100]))
+  tab.set_storage_full(true)
+  watch_train(tab)
+  uncover(tab)
+  tab.click("Next train")
+  wait(1s)
+  expect tab.is_visible("Train 3 of 9")
+  tab.set_storage_full(false)
+  watch_train(tab)
+  uncover(tab)
+  expect column(open_tab("/"), 1) == ["1", "2", "3"]
 }

@@ -42,7 +42,7 @@ pub fn Draft.of(round: Round, take drawing: Outline) -> Draft {
   }
 }
 
-// `sent` counts the trains that have started, including any that were cut short by a reload.
+// `sent` counts the trains that have started, including any that were cut short or sent again.
 pub type Shift {
   seed: u32,
   sent: Size = 0,
@@ -50,6 +50,15 @@ pub type Shift {
   pub readonly draft: Draft? = none,
 }
   claim @attempts.size <= train_count
+  // A shift only goes forward, so it loses no train and never comes back to a bookmark.
+  claim every method { has_gone_forward(old self, self) }
+
+spec fn has_gone_forward(before: Shift, after: Shift) -> Bool {
+  after.seed == before.seed
+    and after.sent >= before.sent
+    and after.attempts.size >= before.attempts.size
+    and after.attempts[..before.attempts.size] == before.attempts
+}
 
 pub Shift is Json
 
@@ -58,10 +67,11 @@ pub fn Shift.new(seed: u32) -> Shift { Shift { seed } }
 // This is none once the shift is over.
 pub fn Shift.next_slot(self) -> Slot? { Slot.of(@attempts.size) }
 
-// Every train that's sent has a load of its own, so a reload doesn't give a second look at one.
+// Every train that's sent has a load of its own, so neither a reload nor another tab gives a second
+// look at one.
 pub fn Shift.next_round(self) -> Round? {
   claim (result is none) == (@attempts.size == train_count)
-  claim if result is some(round) { is_varied(round.load.parts) }
+  claim if result is some(round) { is_varied(round.load.parts) and @bookmark().is_for(round) }
 
   slot = try @next_slot()
   var rng = random.stream(@seed, @sent)
@@ -75,24 +85,62 @@ pub fn Shift.next_round(self) -> Round? {
 pub fn Shift.resumed_round(self) -> Round? {
   claim (result is none) == (@draft is none or @attempts.size == train_count)
   claim if result is some(round) { round.phase == :drawing and round.load == @draft?.load }
+  claim if result is some(round) { @bookmark().is_for(round) }
 
   (slot, draft) = (try @next_slot(), try @draft)
   plan = Plan { gap: gap_of(slot), pace: pace_of(slot), heading: draft.heading }
   Round.resumed(draft.load, plan, draft.late_frames)
 }
 
-pub fn Shift.note_sent(edit self) { @sent += 1 }
+// How far a shift had got when a tab last had a hand in it.
+pub data Bookmark { seed: u32, sent: Size, recorded: Size }
 
-pub fn Shift.keep(edit self, take draft: Draft) { @draft = draft }
+pub fn Shift.bookmark(self) -> Bookmark {
+  Bookmark { seed: @seed, sent: @sent, recorded: @attempts.size }
+}
 
-pub fn Shift.record(edit self, take attempt: Attempt) {
-  claim if old @attempts.size < train_count { @attempts == old @attempts + [attempt] }
+// Whether the round has the gap and the speed that a train would be recorded under from here.
+pub fn Bookmark.is_for(self, round: Round) -> Bool {
+  plan = round.passage.plan
+  Slot.of(@recorded) is some(slot) and plan.gap == gap_of(slot) and plan.pace == pace_of(slot)
+}
 
-  // A drawing can't be changed, or handed in again, once the player has seen the load.
-  claim @draft is none
+// What a tab can do with the train that it's at.
+pub type Step = send | keep(Draft) | record(Attempt)
 
-  if @attempts.size < train_count { @attempts.push(attempt) }
+pub data MovedOn {}
+
+// This is the only way to change a shift. It fails if another tab has got there first.
+pub fn Shift.take_step(edit self, from: Bookmark, take step: Step) {
+  claim succeeds == (from == (old self).bookmark())
+  claim if fails { identical(self, old self) }
+  claim if succeeds and step is :record(attempt) and old @attempts.size < train_count {
+    @attempts == old @attempts + [attempt]
+  }
+
+  claim if step is not :record(_) { @attempts == old @attempts }
+  claim if succeeds and step is :send { @sent == old @sent + 1 }
+
+  // Once a train has been sent or handed in, no tab can do either from the same bookmark, however
+  // far the shift has gone since.
+  claim if succeeds and step is not :keep(_) and from.recorded < train_count {
+    every later: Shift {
+      if has_gone_forward(self, later) { later.bookmark() != from }
+    }
+  }
+
+  // A drawing can't be changed, or handed in, once its load has been uncovered or replaced.
+  claim if succeeds {
+    @draft == if step is :keep(draft) { some(draft) } else { none }
+  }
+
+  if from != @bookmark() { fail MovedOn {} }
   @draft = none
+  match take step {
+    :send => @sent += 1
+    :keep(draft) => @draft = draft
+    :record(attempt) => if @attempts.size < train_count { @attempts.push(attempt) }
+  }
 }
 
 // A train that has been drawn and marked.

@@ -1,8 +1,11 @@
 fn play(edit shift: Shift) -> List<Round> {
   var rounds = List<Round>()
   while shift.next_round() is some(round) {
-    shift.note_sent()
-    shift.record(Attempt { load: round.load, drawing: Outline.blank() })
+    shift.take_step(shift.bookmark(), :send)
+    shift.take_step(
+      shift.bookmark(),
+      :record(Attempt { load: round.load, drawing: Outline.blank() }),
+    )
     rounds.push(round)
   }
 
@@ -14,7 +17,7 @@ test "a shift narrows the gap after each three paces, and ends after nine trains
   plans = play(edit shift).map(round => round.passage.plan)
   expect plans.map(plan => plan.gap.columns) == [44, 44, 44, 20, 20, 20, 8, 8, 8]
   expect plans[3..6].map(plan => plan.pace) == [:slow, :fast, :rising]
-  shift.record(shift.attempts[0])
+  shift.take_step(shift.bookmark(), :record(shift.attempts[0]))
   expect shift.attempts.size == 9
 }
 
@@ -37,6 +40,6 @@ test "each gap and each pace gets a short, a middling and a long load" (seed: u3
 test "a train that's abandoned is replaced by one with another load" (seed: u32) {
   var shift = Shift(seed)
   abandoned = shift.next_round()?.load
-  shift.note_sent()
+  shift.take_step(shift.bookmark(), :send)
   expect shift.next_slot() == 0 and shift.next_round()?.load != abandoned
 }
