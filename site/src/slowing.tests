@@ -1,0 +1,61 @@
+// A screen that can't keep up slows a train, and the logbook and the report have to own up to it.
+import test_tabs { BrowserTab, becomes_true, css, wait }
+import ./playing { draw, open_game, shift_drawn_at, uncover }
+import ./rules/shift { Attempt }
+
+with test_tabs
+
+// Plays the three hairline trains, and draws each exactly. No wider gap slows a train at these
+// rates.
+fn finish_shift(frame_rate: Int) -> BrowserTab {
+  var shift = shift_drawn_at([100; 6])
+  tab = open_game(shift)
+  for _ in 0..3 {
+    load = shift.next_round()?.load else panic("the shift isn't over")
+    shift.take_step(shift.bookmark(), :send)
+    shift.take_step(shift.bookmark(), :record(Attempt { load, drawing: load.outline() }))
+
+    tab.set_frame_rate(frame_rate)
+    wait(1s)
+    tab.click("Send the train")
+    expect becomes_true(30s, () => tab.is_visible("Draw what went by"))
+    tab.set_frame_rate(20)
+    wait(4s)
+    draw(tab, load.outline().shape, load.length)
+    uncover(tab)
+    tab.click(css(".proceed"))
+  }
+
+  tab
+}
+
+fn speeds(tab: BrowserTab) -> List<Text> { tab.texts(css(".logbook tbody td:nth-child(3)")) }
+fn rows(tab: BrowserTab) -> List<Text> { tab.texts(css(".squeeze")) }
+fn on_speed(tab: BrowserTab) -> Text { tab.texts(css(".finding p"))[1] }
+
+test "at 30 frames a second, the last two trains are slowed, and speeds aren't compared" {
+  set_time_limit(5m)
+  tab = finish_shift(30)
+  for _ in 0..2 {
+    expect speeds(tab)[5..] == ["Speeding up", "Slow", "Fast (slowed)", "Speeding up (slowed)"]
+    expect rows(tab) == [
+      "Wide 3 of 3 in order 100%",
+      "Narrow 2 of 3 in order 100%",
+      "Hairline 3 of 3 in order 2 were slowed 100%",
+      "Slow 3 of 3 in order 100%",
+      "Fast 2 of 3 in order 1 was slowed 100%",
+      "Speeding up 3 of 3 in order 1 was slowed 100%",
+    ]
+
+    expect on_speed(tab) == "Your screen slowed some trains, so fast and slow can’t be compared."
+    tab.reload()
+    tab.click("See your report")
+  }
+}
+
+test "at 60 frames a second, nothing is slowed" {
+  set_time_limit(5m)
+  tab = finish_shift(60)
+  expect not tab.has_text(css("main"), "slowed")
+  expect on_speed(tab) == "Fast or slow, loads looked as long."
+}
