@@ -1,7 +1,9 @@
 // A screen that can't keep up slows a train, and the logbook and the report have to own up to it.
+import json
 import test_tabs { BrowserTab, becomes_true, css, wait }
 import ./playing { draw, open_game, shift_drawn_at, uncover }
-import ./rules/shift { Attempt }
+import ./rules/shift { Attempt, Draft, Shift, pace_of }
+import ./rules/outline { Outline }
 
 with test_tabs
 
@@ -58,4 +60,37 @@ test "at 60 frames a second, nothing is slowed" {
   tab = finish_shift(60)
   expect not tab.has_text(css("main"), "slowed")
   expect on_speed(tab) == "Fast or slow, loads looked as long."
+}
+
+// Hands in one train that had this many late frames. Returns whether its verdict said that it was
+// slowed, and the report of a shift whose other trains weren't.
+fn report_with_late_train(slot: Int, late_frames: Size) -> (Bool, BrowserTab) {
+  var shift = shift_drawn_at(List.filled(slot, 100))
+  round = shift.next_round() else panic("the shift isn't over")
+  shift.take_step(
+    shift.bookmark(),
+    :keep(Draft { ..Draft.of(round, Outline.blank()), late_frames }),
+  )
+  tab = open_game(shift)
+  uncover(tab)
+  was_said = tab.has_text(css(".panel"), "this train was slowed")
+  shift = json.decode<Shift>(tab.stored(:device, "shift") else panic("the shift was saved"))
+  tab.close()
+  for attempt in shift_drawn_at([100; 9]).attempts[slot + 1..] {
+    shift.take_step(shift.bookmark(), :record(attempt))
+  }
+
+  (was_said, open_game(shift))
+}
+
+test "whichever train's verdict says that it was slowed, the logbook and the report agree" {
+  set_time_limit(2m)
+  (slot, late_frames) = (each(0, 4, 5, 6), each(10, 11))
+  (was_said, tab) = report_with_late_train(slot, late_frames)
+  expect was_said == (late_frames == 11)
+  expect speeds(tab).map(text => text.ends_with(" (slowed)"))
+    == List.filled_by(9, row => was_said and row == slot)
+  expect rows(tab).map(text => text.contains("1 was slowed"))
+    == List.filled_by(6, row => was_said and (row == slot / 3 or row == 3 + slot % 3))
+  expect on_speed(tab).contains("can’t be compared") == (was_said and pace_of(slot) != :rising)
 }
