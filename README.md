@@ -20,12 +20,9 @@ The brief doesn't settle these. Each says what the page does today.
 1. **Should heights count so much?** The right props in the right order, all drawn equally tall,
    nearly always get 0 for order. The exact shape at half its height gets about 17 for shape, which
    is no more than another load's shape would. Height could be fitted first, as length is.
-2. **Should the report allow for a slow screen?** At 30 frames a second, the fast train passes the
-   hairline gap at 240 cm a second and not 400. That train's verdict says that it was slowed, but
-   the report still counts it as fast.
-3. **Is the opening for the wheels acceptable?** The brief says that only a thin strip of the wagon
+2. **Is the opening for the wheels acceptable?** The brief says that only a thin strip of the wagon
    is ever visible, and also that the wheels always are. The page shows the wheels in full.
-4. **Does a second look matter?** A reload after a save has failed sends the same load again.
+3. **Does a second look matter?** A reload after a save has failed sends the same load again.
 
 ## How to play
 
@@ -69,6 +66,15 @@ the train, and the page says so if more than ten frames were late.
   others. crack.tests reads right across the crack in every frame, and the skyline in three of its
   columns. It does that for all nine trains, and for each gap in both directions, on a plain screen
   and on a dense one. The train's speeds are only tested too.
+
+**The page never compares fast with slow when one of those trains was slowed.** A train whose verdict
+says that it was slowed has "(slowed)" after its speed in the logbook. Each row of the report says
+how many of its trains were, though they still count in its average. Trains that an earlier version
+saved count as not slowed.
+
+- Proved: the report's finding on speed is withheld just when a Slow or a Fast train was recorded as
+  slowed.
+- Only tested: that a slowed train is recorded as one, and what the logbook and the report then say.
 
 **Only the crack shows the load, until the player slides the wall away.**
 

@@ -113,6 +113,7 @@ h1 { margin: 0; color: var(--lamp); font-size: 1.9rem }
 
 .squeeze { display: grid; grid-template-columns: 88px 1fr 42px; align-items: center; font-size: 0.85rem; line-height: 1.15 }
 .squeeze small { display: block; color: var(--muted-foreground); font-size: 0.72rem }
+.squeeze .slowed { color: var(--lamp) }
 .squeeze b { text-align: right }
 .gauge { display: flex; justify-content: center; justify-self: center; width: 68%; height: 16px; border-radius: 2px; background: #1d7580 }
 .gauge div { flex: none; max-width: 146%; margin-block: 3px; border: 2px solid var(--chalk); border-radius: 2px }

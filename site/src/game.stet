@@ -149,7 +149,12 @@ pub fn send_train() {
 
 pub fn uncover() {
   if edit @screen is :playing(round) and round.uncover() {
-    attempt = Attempt { load: round.load, drawing: easel.finish() }
+    attempt = Attempt {
+      load: round.load,
+      drawing: easel.finish(),
+      was_slowed: round.was_held_back(),
+    }
+
     _ = take_step(:record(attempt))
   }
 }

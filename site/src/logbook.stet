@@ -21,7 +21,7 @@ fn row_of(entry: Entry) -> Row {
   Row {
     train: entry.slot + 1,
     gap: gap_of(entry.slot).columns,
-    speed: pace_of(entry.slot).label,
+    speed: pace_of(entry.slot).label + if entry.was_slowed { " (slowed)" } else { "" },
     load: entry.load.parts.map(part => part.prop.label).join(", "),
     drawn: entry.marks.percent_of_length,
     length: entry.marks.length,

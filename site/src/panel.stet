@@ -21,7 +21,7 @@ pub view Panel() {
           is_sent={round.phase == :passing}
         />
         :drawing => <Drawing/>
-        :comparing => <Comparing was_held_back={round.was_held_back()}/>
+        :comparing => <Comparing/>
       }
       :report => {
         <Report entries={game.logbook}/>
@@ -102,10 +102,10 @@ view Drawing() {
   <Proceed takes_focus={false} on.proceed={game.uncover()}>"Slide the wall away"</Proceed>
 }
 
-view Comparing(was_held_back: Bool) {
+view Comparing() {
   if game.is_uncovered and game.uncovered is some(entry) {
     <Verdict entry={entry}/>
-    if was_held_back {
+    if entry.was_slowed {
       <p class="aside muted">
         "Your screen fell behind, so this train was slowed to show all of it."
       </p>

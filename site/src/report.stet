@@ -1,5 +1,7 @@
 // The end of a shift: how much the player squeezed the loads, and what made it worse.
-import ./rules/findings { Effect, Summary, at_pace, effect_of, through_gap }
+import ./rules/findings {
+  Effect, Summary, at_pace, effect_of, effect_of_gap, effect_of_pace, through_gap,
+}
 import ./rules/passage { Gap, Pace }
 import ./rules/shift { Entry }
 
@@ -13,13 +15,13 @@ pub view Report(entries: List<Entry>) {
     <div><dt>"In order"</dt><dd>"{whole.in_order} of {whole.trains}"</dd></div>
   </dl>
   <section class="finding" aria-label="By gap">
-    <p>{gap_words(effect_between(through_gap(entries, :wide), through_gap(entries, :hairline)))}</p>
+    <p>{gap_words(effect_of_gap(entries))}</p>
     for gap in Gap.all {
       <Squeeze title={gap.label} summary={through_gap(entries, gap)}/>
     }
   </section>
   <section class="finding" aria-label="By speed">
-    <p>{pace_words(effect_between(at_pace(entries, :slow), at_pace(entries, :fast)))}</p>
+    <p>{pace_words(effect_of_pace(entries))}</p>
     for pace in Pace.all {
       <Squeeze title={pace.label} summary={at_pace(entries, pace)}/>
     }
@@ -31,15 +33,18 @@ view Squeeze(title: Str, summary: Summary?) {
   group = summary else return
 
   <div class="squeeze">
-    <span>{title}<small>"{group.in_order} of {group.trains} in order"</small></span>
+    <span>
+      {title}
+      <small>"{group.in_order} of {group.trains} in order"</small>
+      if group.slowed > 0 {
+        <small class="slowed">
+          "{group.slowed} {if group.slowed == 1 { "was" } else { "were" }} slowed"
+        </small>
+      }
+    </span>
     <div class="gauge"><div style.width="{group.percent_of_length}%"></div></div>
     <b>"{group.percent_of_length}%"</b>
   </div>
-}
-
-fn effect_between(easy: Summary?, hard: Summary?) -> Effect {
-  (some(first), some(second)) = (easy, hard) else return :alike
-  effect_of(first.percent_of_length, second.percent_of_length)
 }
 
 fn headline(percent: Int) -> Text {
@@ -56,8 +61,9 @@ table gap_words(effect: Effect) -> Str {
   :alike   => "Wide or hairline, loads looked as long."
 }
 
-table pace_words(effect: Effect) -> Str {
-  :shorter => "Fast loads looked shorter than slow ones."
-  :longer  => "Fast loads looked longer than slow ones."
-  :alike   => "Fast or slow, loads looked as long."
+table pace_words(effect: Effect?) -> Str {
+  some(:shorter) => "Fast loads looked shorter than slow ones."
+  some(:longer)  => "Fast loads looked longer than slow ones."
+  some(:alike)   => "Fast or slow, loads looked as long."
+  none           => "Your screen slowed some trains, so fast and slow can’t be compared."
 }

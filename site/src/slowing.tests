@@ -8,7 +8,7 @@ import ./rules/outline { Outline }
 with test_tabs
 
 // Plays the three hairline trains, and draws each exactly. No wider gap slows a train at these
-// rates.
+// rates, as rules/shift.tests shows.
 fn finish_shift(frame_rate: Int) -> BrowserTab {
   var shift = shift_drawn_at([100; 6])
   tab = open_game(shift)

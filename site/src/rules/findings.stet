@@ -2,11 +2,21 @@
 import ./passage { Gap, Pace }
 import ./shift { Entry, gap_of, pace_of }
 
-// The averages over some trains, and how many of them had every part in order.
-pub data Summary { trains: Size, percent_of_length: Int, length: Int, shape: Int, in_order: Size }
+// The averages over some trains, how many of them had every part in order, and how many the screen
+// slowed.
+pub data Summary {
+  trains: Size,
+  percent_of_length: Int,
+  length: Int,
+  shape: Int,
+  in_order: Size,
+  slowed: Size,
+}
 
 // Returns none if there are no trains.
 pub fn Summary.of(entries: [Entry]) -> Summary? {
+  claim if result is some(summary) { summary.slowed == entries.count(entry => entry.was_slowed) }
+
   if entries.is_empty() { return none }
   Summary {
     trains: entries.size,
@@ -14,6 +24,7 @@ pub fn Summary.of(entries: [Entry]) -> Summary? {
     length: average(entries.map(entry => entry.marks.length)),
     shape: average(entries.map(entry => entry.marks.shape)),
     in_order: entries.count(entry => entry.marks.is_in_order()),
+    slowed: entries.count(entry => entry.was_slowed),
   }
 }
 
@@ -40,6 +51,24 @@ pub type Effect = shorter | longer | alike
 pub fn effect_of(usual_percent: Int, percent: Int) -> Effect {
   if (percent - usual_percent).abs() < least_effect { return :alike }
   if percent < usual_percent { :shorter } else { :longer }
+}
+
+fn effect_between(easy: Summary?, hard: Summary?) -> Effect {
+  (some(first), some(second)) = (easy, hard) else return :alike
+  effect_of(first.percent_of_length, second.percent_of_length)
+}
+
+pub fn effect_of_gap(entries: [Entry]) -> Effect {
+  effect_between(through_gap(entries, :wide), through_gap(entries, :hairline))
+}
+
+// Returns none if fast and slow can't be compared, because one of those trains was slowed.
+pub fn effect_of_pace(entries: [Entry]) -> Effect? {
+  claim (result is none)
+    == any entry in entries { entry.was_slowed and pace_of(entry.slot) is :slow | :fast }
+
+  if entries.any(entry => entry.was_slowed and pace_of(entry.slot) != :rising) { return none }
+  effect_between(at_pace(entries, :slow), at_pace(entries, :fast))
 }
 
 expect [95, 96, 104, 105].map(percent => effect_of(100, percent))

@@ -26,7 +26,7 @@ claim every gap: Gap {
 const least_lengths = [400, 510, 620]
 const length_spread = 100
 
-pub data Attempt { load: Load, drawing: Outline }
+pub data Attempt { load: Load, drawing: Outline, was_slowed: Bool = false }
 pub Attempt is Json
 
 // A train that has gone by, and the drawing of it that hasn't been handed in.
@@ -144,13 +144,18 @@ pub fn Shift.take_step(edit self, from: Bookmark, take step: Step) {
 }
 
 // A train that has been drawn and marked.
-pub data Entry { key slot: Slot, load: Load, drawing: Outline, marks: Marks }
+pub data Entry { key slot: Slot, load: Load, drawing: Outline, was_slowed: Bool, marks: Marks }
 
 pub fn logbook_of(attempts: [Attempt]) -> List<Entry> {
+  claim result.size == attempts.size
+  claim every i, entry in result {
+    entry.slot == i and entry.was_slowed == attempts[i].was_slowed
+  }
+
   var entries = List<Entry>()
   for slot, attempt in attempts {
-    Attempt { load, drawing } = attempt
-    entries.push(Entry { slot, load, drawing, marks: Marks.of(load, drawing) })
+    Attempt { load, drawing, was_slowed } = attempt
+    entries.push(Entry { slot, load, drawing, was_slowed, marks: Marks.of(load, drawing) })
   }
 
   entries

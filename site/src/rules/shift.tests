@@ -43,3 +43,15 @@ test "a train that's abandoned is replaced by one with another load" (seed: u32)
   shift.take_step(shift.bookmark(), :send)
   expect shift.next_slot() == 0 and shift.next_round()?.load != abandoned
 }
+
+test "30 frames a second slow just the last two trains, and 60 slow none" (seed: u32) {
+  var shift = Shift(seed)
+  for slot, waiting in play(edit shift) {
+    for frame_rate in [30, 60] {
+      var round = copy waiting
+      round.send()
+      while round.phase == :passing { round.advance(1_000_000 / frame_rate) }
+      expect round.was_held_back() == (frame_rate == 30 and slot >= 7)
+    }
+  }
+}
