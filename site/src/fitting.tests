@@ -30,3 +30,26 @@ test "the canvas is never shrunk by more than half, whatever the window and the 
     }
   }
 }
+
+// Whether the stage is wide enough to draw on, and all of it is in a window of this size.
+fn is_in_full_view(tab: BrowserTab, width: Int, height: Int) -> Bool {
+  box = tab.bounding_box(stage)
+  box.width >= 480.0
+    and 0.0 <= box.x <= F64(width) - box.width
+    and 0.0 <= box.y <= F64(height) - box.height
+}
+
+test "half of a laptop's screen has a stage to draw on, which is all in view as the train passes" {
+  (width, height) = each((560, 540), (640, 540), (683, 650), (800, 600))
+  tab = open_game()
+  tab.resize(width, height)
+  tab.click("Send the train")
+  wait(1s)
+  expect tab.is_visible("Here it comes…") and is_in_full_view(tab, width, height)
+}
+
+test "a phone keeps its stage" {
+  tab = open_game()
+  tab.resize(390, 800)
+  expect tab.bounding_box(stage).width == 370.0
+}
