@@ -1,7 +1,9 @@
+// How the stage fits the window, and how the canvas fits the stage.
+//
 // The browser fits the canvas to the stage by blending the two pixels nearest to each of the
 // screen's. So if it shrinks the canvas by more than half, some columns are never seen.
-import test_tabs { BrowserTab, wait }
-import ./playing { open_game, stage }
+import test_tabs { BrowserTab, css, wait }
+import ./playing { open_game, shift_drawn_at, stage }
 
 with test_tabs
 
@@ -52,4 +54,24 @@ test "a phone keeps its stage" {
   tab = open_game()
   tab.resize(390, 800)
   expect tab.bounding_box(stage).width == 370.0
+}
+
+// The widths lie on both sides of each place where the layout changes. The logbook makes the page
+// long enough to scroll the stage away.
+test "so has any window of 560 by 540 or more, wherever the page was scrolled to" {
+  set_time_limit(3m)
+  height = each(540, 561, 700, 899, 1300)
+  tab = open_game(shift_drawn_at([100; 3]))
+  for width in [560, 561, 720, 879, 899, 900, 1000, 1001, 1400, 2600] {
+    tab.resize(width, height)
+    tab.reload()
+    tab.set_frame_rate(4)
+    tab.click("Carry on with train 4")
+    wait(1s)
+    tab.scroll_by(css(".about section:last-child"), 0.0, 2000.0)
+    tab.press("enter")
+    wait(1s)
+    expect tab.is_visible("Here it comes…") and not tab.overflows_horizontally(css("html"))
+    expect (width, is_in_full_view(tab, width, height)) == (width, true)
+  }
 }
