@@ -155,6 +155,8 @@ and nobody has listened to it.
 - Two tabs can draw one train. Each shows its own drawing, and the one that was changed last is
   saved. Sending the train again drops that drawing.
 - A verdict stays while another tab plays on. It's left behind only when a new shift begins.
+- In a window of at least 560 by 540, the stage is at least 480 pixels wide, and sending a train
+  brings all of it into view. Under 900 pixels of width, that puts the panel below the stage.
 - The first screen's load shows through the wall, to explain the game. It isn't scored.
 - Each gap and each speed gets one short, one middling and one long load. With three trains in each
   group, the report is a hint about you and not a measurement.

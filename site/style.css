@@ -120,9 +120,11 @@ h1 { margin: 0; color: var(--lamp); font-size: 1.9rem }
 
 .sideways { display: none }
 
-/* An upright phone or tablet has the panel under the stage. */
-@media (max-width: 1000px) and (orientation: portrait) {
-  .night { grid-template-columns: minmax(0, 1fr); gap: 12px; max-width: none; padding: 12px 10px 32px }
+/* An upright phone or tablet has the panel under the stage. So does a window with no room for the
+   panel, a scroll bar and a stage of 480 pixels side by side. If it's low, the page narrows to keep
+   the stage and the panel's button in view. */
+@media (max-width: 1000px) and (orientation: portrait), (width < 900px) and (height > 520px) {
+  .night { grid-template-columns: minmax(0, 1fr); gap: 12px; max-width: max(560px, (100dvh - 220px) * 1.6); padding: 12px 10px 32px }
   .panel { padding: 16px }
 }
 
