@@ -13,17 +13,6 @@ It's written in Stet, whose pages are experimental. It has been tried only in Ch
     stet test           # takes a few minutes, and needs Chromium to read the canvas
     stet prove
 
-## Questions for the owner
-
-The brief doesn't settle these. Each says what the page does today.
-
-1. **Should heights count so much?** The right props in the right order, all drawn equally tall,
-   nearly always get 0 for order. The exact shape at half its height gets about 17 for shape, which
-   is no more than another load's shape would. Height could be fitted first, as length is.
-2. **Is the opening for the wheels acceptable?** The brief says that only a thin strip of the wagon
-   is ever visible, and also that the wheels always are. The page shows the wheels in full.
-3. **Does a second look matter?** A reload after a save has failed sends the same load again.
-
 ## How to play
 
 1. Press **Send the train**, and watch the crack. The wheels show the train's direction and speed.
@@ -149,6 +138,7 @@ and nobody has listened to it.
   is replaced by one with a new load.
 - An earlier version kept a shift in each tab. That one is moved to the device as the page opens, if
   the device has none. Otherwise it's left in its tab, and isn't shown.
+- If a save has failed, a reload or another tab may send a load that has already passed.
 - Starting a new shift erases the last one, so it asks first if anything was drawn. If another tab
   sends or hands in a train while that question is open, nothing is erased, and the page says that
   the shift has moved on.
@@ -157,6 +147,9 @@ and nobody has listened to it.
 - A verdict stays while another tab plays on. It's left behind only when a new shift begins.
 - In a window of at least 560 by 540, the stage is at least 480 pixels wide, and sending a train
   brings all of it into view. Under 900 pixels of width, that puts the panel below the stage.
+- Heights count as they're drawn, since the crack shows them in full. So the exact shape at half its
+  height gets little for shape, and the right props, all drawn equally tall, usually get 0 for order.
+  The verdict says that its "Yours" row is the nearest match, judged mostly by height.
 - The first screen's load shows through the wall, to explain the game. It isn't scored.
 - Each gap and each speed gets one short, one middling and one long load. With three trains in each
   group, the report is a hint about you and not a measurement.

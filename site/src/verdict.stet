@@ -28,7 +28,10 @@ pub view Verdict(entry: Entry) {
   <Mark title="Order" score={marks.pairs_in_order()} out_of={pair_count}>
     <p>"{order_words(marks)}"</p>
     <Parts title="Real" load={entry.load} order={[0, 1, 2, 3]}/>
-    if marks.order is some(order) { <Parts title="Yours" load={entry.load} order={order}/> }
+    if marks.order is some(order) {
+      <Parts title="Yours" load={entry.load} order={order}/>
+      <p class="aside">"“Yours” is the nearest match, judged mostly by height."</p>
+    }
   </Mark>
 }
 

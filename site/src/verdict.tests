@@ -1,6 +1,9 @@
 // The first load is 5.80 m long: a ghost, a wardrobe, a crown and a cat.
 import test_tabs { BrowserTab, css, wait }
 import ./playing { draw, first_round, open_game, paint_at, stage, uncover, watch_train }
+import ./rules/helpers { bottle_first, evenly_spaced }
+import ./rules/outline { Outline }
+import ./rules/shift { Draft, Shift }
 
 with test_tabs
 
@@ -107,4 +110,28 @@ test "the next train starts with the wall down and a blank outline" {
   expect tab.is_visible("The outline is 5.60 m long.") and tab.is_disabled("Undo")
   uncover(tab)
   expect not tab.is_checked("Stretch mine to fit")
+}
+
+// Hands in evenly spaced points, for a bottle, a shark fin, a volcano and a boot.
+fn verdict_on_heights(heights: [Int]) -> BrowserTab {
+  var shift = Shift(7)
+  drawing = Outline { shape: evenly_spaced(heights), length: 600 }
+  draft = Draft { load: bottle_first, heading: :leftward, late_frames: 0, drawing }
+  shift.take_step(shift.bookmark(), :keep(draft))
+  tab = open_game(shift)
+  uncover(tab)
+  tab
+}
+
+test "three peaks are matched to three parts, and the verdict says how, but a hump has no match" {
+  set_time_limit(120s)
+  caveat = "“Yours” is the nearest match, judged mostly by height."
+  peaks = verdict_on_heights([44, 169, 44, 259, 44, 124, 44])
+  expect scores(peaks)[2] == "3 / 6" and parts_in(peaks, "Yours") == ["bottle", "shark fin", "boot"]
+  expect peaks.is_visible(caveat)
+  peaks.close()
+
+  hump = verdict_on_heights([44, 259, 44])
+  expect scores(hump)[1..] == ["70 / 100", "0 / 6"] and not hump.is_visible(caveat)
+  expect hump.is_visible("The load’s parts can’t be made out in your drawing.")
 }

@@ -22,3 +22,13 @@ pub fn sample_load() -> Load {
 pub fn evenly_spaced(heights: [Int]) -> Shape {
   shape_through(List.filled_by(heights.size, i => (480 * i / (heights.size - 1), heights[i])))
 }
+
+pub const bottle_first = Load {
+  parts: [
+    Part { prop: :bottle, share: 5, rise: 125 },
+    Part { prop: :fin, share: 5, rise: 215 },
+    Part { prop: :volcano, share: 5, rise: 170 },
+    Part { prop: :boot, share: 5, rise: 80 },
+  ],
+  length: 600,
+}

@@ -1,5 +1,5 @@
 import random
-import ./helpers { evenly_spaced, sample_load, shape_through }
+import ./helpers { bottle_first, evenly_spaced, sample_load, shape_through }
 import ./load { Part, bounds_of }
 
 test "the right shape at the wrong length loses only for length" {
@@ -73,16 +73,6 @@ test "a drawing of some of the parts earns just the pairs that it has the right 
   expect marks.order == if kept.size > 1 { some(copy kept) } else { none }
   rising_pairs = List.filled_by(kept.size, i => kept[..i].count(earlier => earlier < kept[i]))
   expect marks.pairs_in_order() == rising_pairs.sum()
-}
-
-const bottle_first = Load {
-  parts: [
-    Part { prop: :bottle, share: 5, rise: 125 },
-    Part { prop: :fin, share: 5, rise: 215 },
-    Part { prop: :volcano, share: 5, rise: 170 },
-    Part { prop: :boot, share: 5, rise: 80 },
-  ],
-  length: 600,
 }
 
 fn marks_for(shape: Shape) -> Marks { Marks.of(bottle_first, Outline { shape, length: 600 }) }
