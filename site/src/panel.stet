@@ -47,7 +47,7 @@ view Welcome() {
 }
 
 view LeftBehind() {
-  <h2 role="alert">"The shift has moved on in another tab"</h2>
+  <div role="alert"><h2>"The shift has moved on in another tab"</h2></div>
   <p class="muted">"All your tabs share one shift. You can carry on here, from where it is now."</p>
   <WaysIn/>
 }
