@@ -15,7 +15,7 @@ fn shrinkage(tab: BrowserTab, pixel_ratio: F64) -> F64 {
 
 test "no column is dropped in a small window on a plain screen" {
   tab = open_game()
-  tab.resize(640, 540)
+  tab.resize(260, 540)
   wait(1s)
   expect shrinkage(tab, 1.0) <= 2.0
 }
