@@ -33,7 +33,6 @@ pub fn dips_in(shape: Shape) -> Size {
 
   var dips = 0, start = 0
   for end in 0..shape.points.size {
-    invariant 0 <= start <= end and has_dips(shape.points, dips, start)
     invariant every count: Size {
       if count <= dips { has_dips(shape.points, count, start) }
     }
