@@ -10,7 +10,7 @@ the loads at each gap and each speed.
 It's written in Stet, whose pages are experimental. It has been tried only in Chromium.
 
     stet run --watch    # serves it at http://127.0.0.1:8080
-    stet test           # takes a few minutes, and needs Chromium to read the canvas
+    stet test           # takes about ten minutes, and needs Chromium to read the canvas
     stet prove
 
 ## How to play
@@ -56,10 +56,10 @@ the train, and the page says so if more than ten frames were late.
   columns. It does that for all nine trains, and for each gap in both directions, on a plain screen
   and on a dense one. The train's speeds are only tested too.
 
-**The page never compares fast with slow when one of those trains was slowed.** A train whose verdict
-says that it was slowed has "(slowed)" after its speed in the logbook. Each row of the report says
-how many of its trains were, though they still count in its average. Trains that an earlier version
-saved count as not slowed.
+**The page never compares fast with slow when one of those trains was slowed.** A train whose
+verdict says that it was slowed has "(slowed)" after its speed in the logbook. Each row of the
+report says how many of its trains were, though they still count in its average. Trains that an
+earlier version saved count as not slowed.
 
 - Proved: the report's finding on speed is withheld just when a Slow or a Fast train was recorded as
   slowed.
@@ -148,8 +148,8 @@ and nobody has listened to it.
 - In a window of at least 560 by 540, the stage is at least 480 pixels wide, and sending a train
   brings all of it into view. Under 900 pixels of width, that puts the panel below the stage.
 - Heights count as they're drawn, since the crack shows them in full. So the exact shape at half its
-  height gets little for shape, and the right props, all drawn equally tall, usually get 0 for order.
-  The verdict says that its "Yours" row is the nearest match, judged mostly by height.
+  height gets little for shape, and the right props, all drawn equally tall, usually get 0 for
+  order. The verdict says that its "Yours" row is the nearest match, judged mostly by height.
 - The first screen's load shows through the wall, to explain the game. It isn't scored.
 - Each gap and each speed gets one short, one middling and one long load. With three trains in each
   group, the report is a hint about you and not a measurement.
