@@ -24,6 +24,9 @@ test "a tab that waits while another plays its train carries on with the next, a
   set_time_limit(2m)
   (a, b) = (open_game(shift_drawn_at([100])), join())
   expect a.is_visible("Train 2 of 9") and b.is_visible("Train 2 of 9")
+
+  // At the tests' usual rate, these two trains would be slowed.
+  for tab in [a, b] { tab.set_frame_rate(30) }
   watch_train(a)
   uncover(a)
   expect b.is_visible(moved_on) and not b.is_visible("Send the train")
