@@ -5,7 +5,7 @@ of it. You redraw the load in chalk, and the wall slides away to show how you di
 
 A shift is nine trains: slow, fast and speeding up, through gaps of 44, 20 and 8 cm. Each drawing
 gets separate marks for length, shape and order. A report at the end shows how much you squeezed
-the loads at each gap and each speed.
+the loads at each gap and each speed, and a record of all your shifts shows whether either mattered.
 
 It's written in Stet, whose pages are experimental. It has been tried only in Chromium.
 
@@ -36,6 +36,25 @@ three or more, every arrangement is tried.
 The rule only caps the number of parts, and the match is still a guess. A dip within a part counts
 too, such as the one between a cat's ears, so three parts with three dips can be taken for four. And
 parts that are drawn with no dip between them count as one, however well they're placed.
+
+## Your record
+
+Handing in the ninth train adds the shift to a record on the device, which all tabs share. Shifts
+are numbered from 1, and an unfinished one counts for nothing. **Your record** has the two findings,
+the averages for each gap at each speed, a chart of your marks, and each shift's report. **Erase my
+record** asks first, and then removes every finished shift. An unfinished one stays.
+
+So that practice doesn't favor one gap, each new shift runs the opposite way to the record's latest:
+forward from Wide Slow to Hairline Speeding up, or backward. With an empty record it runs forward.
+
+**The findings** compare pairs of trains from one shift: Hairline with Wide at the same speed, and
+Fast with Slow at the same gap. A pair with a slowed train is left out. A pair's difference is the
+Hairline or Fast train's "Drawn at" percent, less the other's. From six pairs on, a finding gives
+the mean difference, rounded with halves away from zero, and a margin of two standard errors,
+rounded up. Loads looked shorter or longer only if that mean is further from zero than that margin.
+
+**A finding can still be chance.** That's likeliest when there are few pairs, and each look at a
+growing record is one more chance for it. Nor does "no clear difference" show that there is none.
 
 ## The rules, and how they're kept
 
