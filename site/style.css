@@ -76,6 +76,10 @@ h1 { margin: 0; color: var(--lamp); font-size: 1.9rem }
 
 /* The button stays in view, so that giving it the focus doesn't scroll the stage away. */
 .proceed { position: sticky; bottom: 4px; flex: none }
+
+/* A sticky button can't leave its box, so this keeps it off the tools. */
+.hand-in { display: flex; flex: 1; flex-direction: column; gap: inherit }
+
 .cue { display: grid; place-items: center; color: var(--lamp); font-style: italic }
 
 .unsaved { color: var(--miss) }
@@ -126,6 +130,15 @@ h1 { margin: 0; color: var(--lamp); font-size: 1.9rem }
 @media (max-width: 1000px) and (orientation: portrait), (width < 900px) and (height > 520px) {
   .night { grid-template-columns: minmax(0, 1fr); gap: 12px; max-width: max(560px, (100dvh - 220px) * 1.6); padding: 12px 10px 32px }
   .panel { padding: 16px }
+}
+
+/* Under a wide stage there's little height left, so the drawing's buttons come before its hints. */
+@media (560px <= width < 900px) and (height > 520px) {
+  .panel:has(.hand-in) { display: grid; grid-template-columns: 1fr 1fr; align-items: center }
+  .hand-in { display: contents }
+  .hand-in .proceed { position: static; grid-area: 1 / 2 }
+  .tools { grid-row: 2; grid-template-columns: repeat(4, auto) }
+  .tools, .hints, .unsaved { grid-column: 1 / -1 }
 }
 
 @media (max-width: 560px) and (orientation: portrait) {

@@ -96,11 +96,14 @@ pub view Tools() {
     </button>
     <button class="small" on.click={apply(:clear)}><Icon name={icons.eraser}/>"Start over"</button>
   </div>
+  <KeyHelp/>
+}
+
+pub view Readout() {
   <p class="readout muted" role="status">
     "Point {@sketch.selected + 1} of {@sketch.outline.shape.points.size} is {meters(@sketch.selected_point().height)} high. "
     <span>"The outline is {meters(@sketch.outline.length)} long."</span>
   </p>
-  <KeyHelp/>
 }
 
 view KeyHelp() {

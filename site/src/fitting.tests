@@ -3,7 +3,7 @@
 // The browser fits the canvas to the stage by blending the two pixels nearest to each of the
 // screen's. So if it shrinks the canvas by more than half, some columns are never seen.
 import test_tabs { BrowserTab, css, wait }
-import ./playing { open_game, shift_drawn_at, stage }
+import ./playing { open_game, shift_drawn_at, stage, watch_train }
 
 with test_tabs
 
@@ -73,5 +73,39 @@ test "so has any window of 560 by 540 or more, wherever the page was scrolled to
     wait(1s)
     expect tab.is_visible("Here it comes…") and not tab.overflows_horizontally(css("html"))
     expect (width, is_in_full_view(tab, width, height)) == (width, true)
+  }
+}
+
+fn is_clear_of_the_tools(tab: BrowserTab) -> Bool {
+  hand_in = tab.bounding_box("Slide the wall away")
+  not tab.bounding_boxes(css(".tools button, .keys")).any(box => box.overlaps(hand_in))
+}
+
+test "in half of a laptop's screen, Undo, Redo and handing in are all in view, and apart" {
+  set_time_limit(2m)
+  (width, height) = each((683, 650), (560, 540))
+  tab = open_game()
+  tab.resize(width, height)
+  watch_train(tab)
+  expect is_clear_of_the_tools(tab)
+  for box in ["Undo", "Redo", "Slide the wall away"].map(label => tab.bounding_box(label)) {
+    expect box.y >= 0.0 and box.y + box.height <= F64(height)
+  }
+}
+
+test "the button that hands a drawing in covers no tool, in any window and wherever it's scrolled" {
+  set_time_limit(3m)
+  tab = open_game()
+  watch_train(tab)
+  tab.set_frame_rate(4)
+  for width in [320, 390, 559, 560, 683, 899, 900, 1360] {
+    for height in [300, 390, 480, 540, 600, 650, 800] {
+      tab.resize(width, height)
+      tab.scroll_by(css(".panel h2"), 0.0, -2000.0)
+      for _ in 0..3 {
+        expect (width, height, is_clear_of_the_tools(tab)) == (width, height, true)
+        tab.scroll_by(css(".panel h2"), 0.0, 30.0)
+      }
+    }
   }
 }

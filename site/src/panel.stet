@@ -99,7 +99,10 @@ view Drawing() {
     <li><b>"Press the wall"</b>" to add a point, and double-click one to remove it."</li>
   </ul>
   <easel.Tools/>
-  <Proceed takes_focus={false} on.proceed={game.uncover()}>"Slide the wall away"</Proceed>
+  <div class="hand-in">
+    <easel.Readout/>
+    <Proceed takes_focus={false} on.proceed={game.uncover()}>"Slide the wall away"</Proceed>
+  </div>
 }
 
 view Comparing() {
