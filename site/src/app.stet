@@ -5,13 +5,13 @@ import ./easel
 import ./game
 import ./logbook { Logbook }
 import ./panel { Panel }
-import ./rules/shift { Shift, gap_of, train_count }
+import ./rules/shift { Direction, Shift, train_count }
 import ./sound
 import ./stage { Stage }
 
 // A new shift takes the old one's place, so it's made only if no drawing is lost or the player
 // agrees.
-claim before Shift.new(_) {
+claim before Shift.new(_, _) {
   game.has_drawings returned false or dialog.confirm returned true
 }
 
@@ -27,7 +27,7 @@ view Page() {
   >
     <header>
       <h1>"Train Through a Crack"</h1>
-      <Timetable done={game.logbook.size}/>
+      <Timetable direction={game.direction} done={game.logbook.size}/>
       <sound.Switch/>
     </header>
     <Stage/>
@@ -38,10 +38,10 @@ view Page() {
   </main>
 }
 
-view Timetable(done: Size) {
+view Timetable(direction: Direction, done: Size) {
   <ol class="timetable" role="img" aria-label="{done} of {train_count} trains done">
     for slot in 0..train_count {
-      <li class.done={slot < done} style.width="{2 + gap_of(slot).columns / 4}px"></li>
+      <li class.done={slot < done} style.width="{2 + direction.gap_of(slot).columns / 4}px"></li>
     }
   </ol>
 }

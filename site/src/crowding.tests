@@ -5,7 +5,7 @@ import random { Rng }
 import test_tabs { BrowserTab, css, open_blank_tab, wait }
 import ./playing { shift_drawn_at }
 import ./rules/load { Load }
-import ./rules/shift { Shift, gap_of, pace_of }
+import ./rules/shift { Shift }
 
 with test_tabs
 
@@ -75,7 +75,7 @@ test "no load passes twice, and each train is kept once, as it was sent, until i
       expect is_agreed or after.attempts[..min(before.size, after.attempts.size)] == before
       expect Set.of(after.attempts.map(attempt => attempt.load)).size == after.attempts.size
       for slot in before.size..max(before.size, after.attempts.size) {
-        (gap, pace) = (gap_of(slot), pace_of(slot))
+        (gap, pace) = (after.direction.gap_of(slot), after.direction.pace_of(slot))
         expect sendings.get(after.attempts[slot].load)
           == ["{gap.label}, {gap.columns} cm", pace.label]
         recorded += 1

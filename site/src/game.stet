@@ -37,9 +37,10 @@ live saved = storage.slot<Shift?>(
 
 live attempts = @saved.value?.attempts else []
 
+pub live direction = @saved.value?.direction else :forward
 pub live has_shift = @saved.value is not none
 pub live is_unsaved = @saved.has_failed
-pub live logbook = logbook_of(@attempts)
+pub live logbook = logbook_of(@direction, @attempts)
 pub live is_drawing = @screen is :playing(round) and round.phase == :drawing
 pub live is_uncovered = @motion.lift == 1.0
 

@@ -2,7 +2,7 @@
 import fields
 import extra/data_table { column }
 import ./rules/order { pair_count }
-import ./rules/shift { Entry, gap_of, pace_of }
+import ./rules/shift { Entry }
 
 data Row {
   train: Int,
@@ -20,8 +20,8 @@ Row is fields.Fields
 fn row_of(entry: Entry) -> Row {
   Row {
     train: entry.slot + 1,
-    gap: gap_of(entry.slot).columns,
-    speed: pace_of(entry.slot).label + if entry.was_slowed { " (slowed)" } else { "" },
+    gap: entry.gap.columns,
+    speed: entry.pace.label + if entry.was_slowed { " (slowed)" } else { "" },
     load: entry.load.parts.map(part => part.prop.label).join(", "),
     drawn: entry.marks.percent_of_length,
     length: entry.marks.length,

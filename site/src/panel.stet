@@ -42,7 +42,7 @@ view Welcome() {
     <li><b>"Redraw"</b>" its shape and its length in chalk."</li>
     <li><b>"Slide the wall away"</b>" and see how much your mind squeezed it."</li>
   </ol>
-  <p class="muted">"A shift is nine trains at changing speeds, and the crack keeps narrowing."</p>
+  <p class="muted">"A shift is nine trains at changing speeds, and the crack keeps {game.direction.trend}."</p>
   <WaysIn/>
 }
 

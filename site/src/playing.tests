@@ -5,7 +5,7 @@ import ./rules/shape { Shape }
 import ./rules/round { Round }
 import ./rules/load { Load }
 import ./rules/outline { Outline }
-import ./rules/shift { Attempt, Shift }
+import ./rules/shift { Attempt, Direction, Shift }
 
 pub const stage = css("canvas")
 
@@ -75,8 +75,8 @@ pub fn draw(tab: BrowserTab, shape: Shape, length: Int) {
 
 // A shift whose loads are all 5 m long, and were drawn at these percentages of that. The fifth and
 // the last were left flat, and the rest have exactly the right shape.
-pub fn shift_drawn_at(percents: [Int]) -> Shift {
-  var shift = Shift(7)
+pub fn shift_drawn_at(percents: [Int], direction: Direction = :forward) -> Shift {
+  var shift = Shift(7, direction: direction)
   for slot, percent in percents {
     round = shift.next_round() else panic("a shift has nine trains")
     shape = if slot is 4 | 8 { Outline.blank().shape } else { round.load.outline().shape }

@@ -2,7 +2,7 @@
 import json
 import test_tabs { BrowserTab, becomes_true, css, wait }
 import ./playing { draw, open_game, shift_drawn_at, uncover }
-import ./rules/shift { Attempt, Draft, Shift, pace_of }
+import ./rules/shift { Attempt, Draft, Direction, Shift }
 import ./rules/outline { Outline }
 
 with test_tabs
@@ -92,5 +92,5 @@ test "whichever train's verdict says that it was slowed, the logbook and the rep
     == List.filled_by(9, row => was_said and row == slot)
   expect rows(tab).map(text => text.contains("1 was slowed"))
     == List.filled_by(6, row => was_said and (row == slot / 3 or row == 3 + slot % 3))
-  expect on_speed(tab).contains("can’t be compared") == (was_said and pace_of(slot) != :rising)
+  expect on_speed(tab).contains("can’t be compared") == (was_said and Direction.forward.pace_of(slot) != :rising)
 }

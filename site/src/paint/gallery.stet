@@ -2,7 +2,7 @@
 import browser
 import ../rules/layout { Extent, deck, height, middle }
 import ../rules/passage { Gap, Pace }
-import ../rules/shift { Entry, gap_of, pace_of }
+import ../rules/shift { Entry }
 import ./cargo { paint_load }
 import ./chalk { chalk, paint_chalk_line }
 import ./pen { Pen, box, isolated, label }
@@ -34,8 +34,8 @@ pub fn paint_gallery(pen: Pen, entries: [Entry]) {
   for entry in entries {
     isolated(pen, () => {
       pen.translate(
-        left + F64(Int(pace_of(entry.slot))) * cell_width,
-        top + F64(Int(gap_of(entry.slot))) * cell_height,
+        left + F64(Int(entry.pace)) * cell_width,
+        top + F64(Int(entry.gap)) * cell_height,
       )
       paint_cell(pen, entry)
     })

@@ -1,6 +1,6 @@
 // What a shift shows about the player.
 import ./passage { Gap, Pace }
-import ./shift { Entry, gap_of, pace_of }
+import ./shift { Entry }
 
 // The averages over some trains, how many of them had every part in order, and how many the screen
 // slowed.
@@ -36,11 +36,11 @@ fn average(numbers: [Int]) -> Int {
 }
 
 pub fn through_gap(entries: [Entry], gap: Gap) -> Summary? {
-  Summary.of(entries.filter(entry => gap_of(entry.slot) == gap))
+  Summary.of(entries.filter(entry => entry.gap == gap))
 }
 
 pub fn at_pace(entries: [Entry], pace: Pace) -> Summary? {
-  Summary.of(entries.filter(entry => pace_of(entry.slot) == pace))
+  Summary.of(entries.filter(entry => entry.pace == pace))
 }
 
 // With three trains in each group, a difference of fewer percent than this is only noise.
@@ -65,9 +65,9 @@ pub fn effect_of_gap(entries: [Entry]) -> Effect {
 // Returns none if fast and slow can't be compared, because one of those trains was slowed.
 pub fn effect_of_pace(entries: [Entry]) -> Effect? {
   claim (result is none)
-    == any entry in entries { entry.was_slowed and pace_of(entry.slot) is :slow | :fast }
+    == any entry in entries { entry.was_slowed and entry.pace is :slow | :fast }
 
-  if entries.any(entry => entry.was_slowed and pace_of(entry.slot) != :rising) { return none }
+  if entries.any(entry => entry.was_slowed and entry.pace != :rising) { return none }
   effect_between(at_pace(entries, :slow), at_pace(entries, :fast))
 }
 

@@ -1,4 +1,4 @@
-// A shift is nine trains: one at each pace through each gap, from the widest to the narrowest.
+// A shift is nine trains: one at each pace through each gap.
 import json { Json }
 import random
 import ./load { Load, is_varied }
@@ -9,15 +9,32 @@ import ./round { Round }
 
 pub const train_count = 9
 
-// A train's place in the timetable.
+// A train's place in the order of play.
 pub type Slot = Int where 0 <= it < train_count
 
-pub fn gap_of(slot: Slot) -> Gap { Gap.all[slot / 3] }
-pub fn pace_of(slot: Slot) -> Pace { Pace.all[slot % 3] }
+// Forward is from Wide Slow to Hairline Speeding up.
+pub table Direction | label: Str | trend: Str {
+  forward           | "Forward"  | "narrowing"
+  backward          | "Backward" | "widening"
+}
 
-claim every gap: Gap {
-  every pace: Pace {
-    any slot: Slot { gap_of(slot) == gap and pace_of(slot) == pace }
+pub Direction is Json
+
+// Where a train would have come in a forward shift.
+fn Direction.place_of(self, slot: Slot) -> Slot {
+  if self == :forward { slot } else { train_count - 1 - slot }
+}
+
+pub fn Direction.gap_of(self, slot: Slot) -> Gap { Gap.all[@place_of(slot) / 3] }
+pub fn Direction.pace_of(self, slot: Slot) -> Pace { Pace.all[@place_of(slot) % 3] }
+
+claim every direction: Direction {
+  every gap: Gap {
+    every pace: Pace {
+      any slot: Slot {
+        direction.gap_of(slot) == gap and direction.pace_of(slot) == pace
+      }
+    }
   }
 }
 
@@ -45,16 +62,18 @@ pub fn Draft.of(round: Round, take drawing: Outline) -> Draft {
 // `sent` counts the trains that have started, including any that were cut short or sent again.
 pub type Shift {
   seed: u32,
+  pub readonly direction: Direction = :forward,
   sent: Size = 0,
   pub readonly attempts: List<Attempt> = [],
   pub readonly draft: Draft? = none,
 }
   claim @attempts.size <= train_count
-  // A shift only goes forward, so it loses no train and never comes back to a bookmark.
-  claim every method { has_gone_forward(old self, self) }
+  // A shift only goes on, so it never turns round, loses a train or comes back to a bookmark.
+  claim every method { has_gone_on(old self, self) }
 
-spec fn has_gone_forward(before: Shift, after: Shift) -> Bool {
+spec fn has_gone_on(before: Shift, after: Shift) -> Bool {
   after.seed == before.seed
+    and after.direction == before.direction
     and after.sent >= before.sent
     and after.attempts.size >= before.attempts.size
     and after.attempts[..before.attempts.size] == before.attempts
@@ -62,7 +81,7 @@ spec fn has_gone_forward(before: Shift, after: Shift) -> Bool {
 
 pub Shift is Json
 
-pub fn Shift.new(seed: u32) -> Shift { Shift { seed } }
+pub fn Shift.new(seed: u32, direction: Direction = :forward) -> Shift { Shift { seed, direction } }
 
 // This is none once the shift is over.
 pub fn Shift.next_slot(self) -> Slot? { Slot.of(@attempts.size) }
@@ -78,7 +97,7 @@ pub fn Shift.next_round(self) -> Round? {
   length = least_lengths[(slot / 3 + slot + Int(@seed)) % 3] + rng.below(length_spread)
   load = Load.drawn_from(edit rng, length)
   heading = if rng.chance(0.5) { Heading.leftward } else { Heading.rightward }
-  Round(load, Plan { gap: gap_of(slot), pace: pace_of(slot), heading })
+  Round(load, Plan { gap: @direction.gap_of(slot), pace: @direction.pace_of(slot), heading })
 }
 
 // The round that was being drawn, if there was one. Its load doesn't pass the crack again.
@@ -88,21 +107,28 @@ pub fn Shift.resumed_round(self) -> Round? {
   claim if result is some(round) { @bookmark().is_for(round) }
 
   (slot, draft) = (try @next_slot(), try @draft)
-  plan = Plan { gap: gap_of(slot), pace: pace_of(slot), heading: draft.heading }
+  plan = Plan {
+    gap: @direction.gap_of(slot),
+    pace: @direction.pace_of(slot),
+    heading: draft.heading,
+  }
+
   Round.resumed(draft.load, plan, draft.late_frames)
 }
 
 // How far a shift had got when a tab last had a hand in it.
-pub data Bookmark { seed: u32, sent: Size, recorded: Size }
+pub data Bookmark { seed: u32, direction: Direction, sent: Size, recorded: Size }
 
 pub fn Shift.bookmark(self) -> Bookmark {
-  Bookmark { seed: @seed, sent: @sent, recorded: @attempts.size }
+  Bookmark { seed: @seed, direction: @direction, sent: @sent, recorded: @attempts.size }
 }
 
 // Whether the round has the gap and the speed that a train would be recorded under from here.
 pub fn Bookmark.is_for(self, round: Round) -> Bool {
   plan = round.passage.plan
-  Slot.of(@recorded) is some(slot) and plan.gap == gap_of(slot) and plan.pace == pace_of(slot)
+  Slot.of(@recorded) is some(slot)
+    and plan.gap == @direction.gap_of(slot)
+    and plan.pace == @direction.pace_of(slot)
 }
 
 // What a tab can do with the train that it's at.
@@ -125,7 +151,7 @@ pub fn Shift.take_step(edit self, from: Bookmark, take step: Step) {
   // far the shift has gone since.
   claim if succeeds and step is not :keep(_) and from.recorded < train_count {
     every later: Shift {
-      if has_gone_forward(self, later) { later.bookmark() != from }
+      if has_gone_on(self, later) { later.bookmark() != from }
     }
   }
 
@@ -144,18 +170,38 @@ pub fn Shift.take_step(edit self, from: Bookmark, take step: Step) {
 }
 
 // A train that has been drawn and marked.
-pub data Entry { key slot: Slot, load: Load, drawing: Outline, was_slowed: Bool, marks: Marks }
+pub data Entry {
+  key slot: Slot,
+  gap: Gap,
+  pace: Pace,
+  load: Load,
+  drawing: Outline,
+  was_slowed: Bool,
+  marks: Marks,
+}
 
-pub fn logbook_of(attempts: [Attempt]) -> List<Entry> {
+pub fn logbook_of(direction: Direction, attempts: [Attempt]) -> List<Entry> {
   claim result.size == attempts.size
   claim every i, entry in result {
-    entry.slot == i and entry.was_slowed == attempts[i].was_slowed
+    entry.slot == i
+      and entry.was_slowed == attempts[i].was_slowed
+      and entry.gap == direction.gap_of(entry.slot)
+      and entry.pace == direction.pace_of(entry.slot)
   }
 
   var entries = List<Entry>()
   for slot, attempt in attempts {
     Attempt { load, drawing, was_slowed } = attempt
-    entries.push(Entry { slot, load, drawing, was_slowed, marks: Marks.of(load, drawing) })
+    (gap, pace) = (direction.gap_of(slot), direction.pace_of(slot))
+    entries.push(Entry {
+      slot,
+      gap,
+      pace,
+      load,
+      drawing,
+      was_slowed,
+      marks: Marks.of(load, drawing),
+    })
   }
 
   entries

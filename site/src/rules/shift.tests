@@ -21,12 +21,23 @@ test "a shift narrows the gap after each three paces, and ends after nine trains
   expect shift.attempts.size == 9
 }
 
+test "a backward shift has the same trains, from the last to the first" {
+  var forward = Shift(1), backward = Shift(1, direction: :backward)
+  trains = play(edit backward).map(round => (round.passage.plan.gap, round.passage.plan.pace))
+  expect trains[..2] == [(:hairline, :rising), (:hairline, :fast)]
+  expect trains.reversed()
+    == play(edit forward).map(round => (round.passage.plan.gap, round.passage.plan.pace))
+}
+
 fn size_classes(rounds: [Round]) -> List<Int> {
   rounds.map(round => (round.load.length - 400) / 110).sorted()
 }
 
-test "each gap and each pace gets a short, a middling and a long load" (seed: u32) {
-  var shift = Shift(seed)
+test "each gap and each pace gets a short, a middling and a long load" (
+  seed: u32,
+  direction: Direction,
+) {
+  var shift = Shift(seed, direction: direction)
   rounds = play(edit shift)
   for gap in Gap.all {
     expect size_classes(rounds.filter(round => round.passage.plan.gap == gap)) == [0, 1, 2]
