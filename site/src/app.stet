@@ -12,7 +12,7 @@ import ./stage { Stage }
 // A new shift takes the old one's place, so it's made only if no drawing is lost or the player
 // agrees.
 claim before Shift.new(_, _) {
-  game.has_drawings returned false or dialog.confirm returned true
+  game.has_unkept_drawings returned false or dialog.confirm returned true
 }
 
 view Page() {

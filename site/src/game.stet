@@ -1,6 +1,7 @@
 // The state of the game, and the steps that take it from one train to the next.
 import storage
 import widgets/dialog
+import ./archive
 import ./easel
 import ./paint/demonstration { Demonstration }
 import ./paint/motion { Motion }
@@ -37,7 +38,14 @@ live saved = storage.slot<Shift?>(
 
 live attempts = @saved.value?.attempts else []
 
-pub live direction = @saved.value?.direction else :forward
+// A finished shift that isn't in the device's record yet, as when there's no room for it.
+live unkept: Shift? = match @saved.value {
+  some(shift) if shift.is_finished() and not archive.kept.has(shift.seed) => shift
+  else => none
+}
+
+pub live is_unkept = @unkept is not none
+pub live direction = @saved.value?.direction else archive.kept.next_direction()
 pub live has_shift = @saved.value is not none
 pub live is_unsaved = @saved.has_failed
 pub live logbook = logbook_of(@direction, @attempts)
@@ -85,6 +93,16 @@ task take_over {
     @saved.set(shift)
     if not @saved.has_failed { @left_in_tab.set(none) }
   }
+
+  catch_up()
+}
+
+// Reads what's saved, and adds the shift to the record if it's finished. A tab never does this on
+// hearing of another's save, since it may not have heard of the next one yet.
+fn catch_up() {
+  @saved.read_again()
+  archive.read_again()
+  if @unkept is some(shift) { archive.keep(shift) }
 }
 
 live draft: Draft? = match @screen {
@@ -99,31 +117,39 @@ task keep_draft {
   _ = take_step(:keep(latest))
 }
 
-pub fn has_drawings() -> Bool { not @attempts.is_empty() or @saved.value?.draft is not none }
+// Whether a new shift would erase a drawing that isn't in the device's record.
+pub fn has_unkept_drawings() -> Bool {
+  shift = @saved.value else return false
+  if shift.is_finished() { @is_unkept } else { not shift.attempts.is_empty() or shift.draft is not none }
+}
 
 pub action start_shift() {
   skip if running
 
-  @saved.read_again()
+  catch_up()
   asked_about = @saved.value?.bookmark()
-  if has_drawings() {
+  if has_unkept_drawings() {
     is_agreed = await dialog.confirm(
       "Start a new shift?",
-      detail: "This erases the last shift’s drawings and marks.",
+      detail: if @is_unkept {
+        "The last shift couldn’t be saved in your record, so this erases its drawings and marks."
+      } else {
+        "This erases the last shift’s drawings and marks."
+      },
       accept: "Erase and start",
       is_destructive: true,
     )
     if not is_agreed { return }
 
     // The answer doesn't cover what another tab has done since the question was asked.
-    @saved.read_again()
+    catch_up()
     if @saved.value?.bookmark() != asked_about {
       @screen = :left_behind
       return
     }
   }
 
-  @saved.set(Shift(u32(Random.below(1 << 32))))
+  @saved.set(archive.kept.next_shift(u32(Random.below(1 << 32))))
   carry_on()
 }
 
@@ -156,7 +182,7 @@ pub fn uncover() {
       was_slowed: round.was_held_back(),
     }
 
-    _ = take_step(:record(attempt))
+    if take_step(:record(attempt)) { catch_up() }
   }
 }
 

@@ -1,4 +1,5 @@
 // The panel beside the stage, which says what to do next.
+import ./archive
 import ./easel
 import ./game
 import ./report { Report }
@@ -24,6 +25,9 @@ pub view Panel() {
         :comparing => <Comparing/>
       }
       :report => {
+        if game.is_unkept {
+          <p class="aside unsaved" role="alert">"This shift couldn’t be saved in your record."</p>
+        }
         <Report entries={game.logbook}/>
         <Proceed takes_focus={false} on.proceed={game.start_shift()}>"Work another shift"</Proceed>
       }
@@ -42,7 +46,14 @@ view Welcome() {
     <li><b>"Redraw"</b>" its shape and its length in chalk."</li>
     <li><b>"Slide the wall away"</b>" and see how much your mind squeezed it."</li>
   </ol>
-  <p class="muted">"A shift is nine trains at changing speeds, and the crack keeps {game.direction.trend}."</p>
+  <p class="muted">
+    "A shift is nine trains at changing speeds, and "
+    if game.logbook.size == train_count {
+      "in the next the crack keeps {archive.kept.next_direction().trend}."
+    } else {
+      "the crack keeps {game.direction.trend}."
+    }
+  </p>
   <WaysIn/>
 }
 

@@ -1,11 +1,13 @@
 // Steps that the page's tests share.
 import json
-import test_tabs { BrowserTab, becomes_true, css, open_tab, wait }
+import test_tabs { BrowserTab, becomes_true, css, open_blank_tab, open_tab, wait }
+import ./rules/helpers { sample_load }
+import ./rules/record { Record }
 import ./rules/shape { Shape }
 import ./rules/round { Round }
 import ./rules/load { Load }
 import ./rules/outline { Outline }
-import ./rules/shift { Attempt, Direction, Shift }
+import ./rules/shift { Attempt, Direction, Draft, Shift }
 
 pub const stage = css("canvas")
 
@@ -91,4 +93,42 @@ pub fn shift_drawn_at(percents: [Int], direction: Direction = :forward) -> Shift
   }
 
   shift
+}
+
+// Opens the first screen, on a device that has this record and this shift.
+pub fn open_with(record: Record, shift: Shift? = none) -> BrowserTab {
+  tab = open_blank_tab()
+  tab.store(:device, "record", json.encode(record))
+  tab.store(:device, "shift", json.encode(shift))
+  tab.visit("/")
+  tab.resize(1360, 800)
+  tab.set_frame_rate(4)
+  tab
+}
+
+// The shift, once its next train has gone by and has been drawn flat at this percent of 5 m.
+pub fn with_draft(take shift: Shift, percent: Int) -> Shift {
+  var result = shift
+  draft = Draft {
+    load: Load { ..sample_load(), length: 500 },
+    heading: :leftward,
+    late_frames: 0,
+    drawing: Outline { ..Outline.blank(), length: 5 * percent },
+  }
+
+  result.take_step(result.bookmark(), :keep(draft))
+  result
+}
+
+pub fn saved_shift(tab: BrowserTab) -> Shift {
+  json.decode<Shift>(tab.stored(:device, "shift") else panic("the device has a shift"))
+}
+
+pub fn saved_record(tab: BrowserTab) -> Record {
+  json.decode<Record>(tab.stored(:device, "record") else return Record())
+}
+
+// The percents of each shift on the device, as they were played.
+pub fn saved_percents(tab: BrowserTab) -> List<List<Int>> {
+  saved_record(tab).shifts.map(shift => shift.entries.map(entry => entry.marks.percent_of_length))
 }

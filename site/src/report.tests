@@ -56,6 +56,5 @@ test "the ninth train leads to the report, and that to a new shift" {
   expect tab.texts(css(".totals dd"))[2] == "7 of 9"
   wait(1s)
   tab.click("Work another shift")
-  tab.click("Erase and start")
   expect tab.is_visible("Train 1 of 9")
 }

@@ -109,7 +109,6 @@ test "a verdict stays its own while another tab plays on, until a new shift begi
 test "a new shift in another tab leaves the report behind" {
   (a, b) = (open_game(shift_drawn_at([100; 9])), join())
   b.click("Work another shift")
-  b.click("Erase and start")
   expect a.is_visible(moved_on)
   a.click("Carry on with train 1")
   expect a.is_visible("Train 1 of 9") and b.is_visible("Train 1 of 9")

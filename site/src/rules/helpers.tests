@@ -1,5 +1,8 @@
 import ./load { Load, Part }
+import ./outline { Outline }
+import ./record { Record }
 import ./shape { Point, Shape }
+import ./shift { Attempt, Shift }
 
 // Each pair is a point's place along the shape, and its height.
 pub fn shape_through(pairs: [(Int, Int)]) -> Shape {
@@ -31,4 +34,37 @@ pub const bottle_first = Load {
     Part { prop: :boot, share: 5, rise: 80 },
   ],
   length: 600,
+}
+
+// The percents of length that the ticket's two shifts were drawn at, from Wide Slow to Hairline
+// Speeding up.
+pub const shift_a = [100, 90, 95, 98, 86, 93, 96, 82, 99]
+pub const shift_b = [104, 92, 97, 100, 91, 90, 101, 95, 91]
+
+// A shift of loads that are 5 m long, and were drawn flat. `percents` and `slowed` go by a forward
+// shift's order, whichever way this one runs.
+pub fn played(take shift: Shift, percents: [Int], slowed: [Int] = [], trains: Int = 9) -> Shift {
+  var result = shift
+  for slot in result.attempts.size..trains {
+    place = if result.direction == :forward { slot } else { 8 - slot }
+    attempt = Attempt {
+      load: Load { ..sample_load(), length: 500 },
+      drawing: Outline { ..Outline.blank(), length: 5 * percents[place] },
+      was_slowed: slowed.has(place),
+    }
+
+    result.take_step(result.bookmark(), :record(attempt))
+  }
+
+  result
+}
+
+pub fn add_shift(edit record: Record, percents: [Int], slowed: [Int] = []) {
+  record.add(played(record.next_shift(100), percents, slowed: slowed))
+}
+
+pub fn record_of(shifts: [[Int; 9]]) -> Record {
+  var record = Record()
+  for percents in shifts { add_shift(edit record, percents) }
+  record
 }

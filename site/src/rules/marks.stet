@@ -1,4 +1,5 @@
 // The marks that a drawing earns.
+import json { Json }
 import ./dips { dips_in, stand_out }
 import ./load { Load, is_varied, part_count, shape_of }
 import ./order {
@@ -10,6 +11,7 @@ import ./score { length_score, percent_of_length, shape_score }
 import ./shape { Shape }
 
 pub data Marks { percent_of_length: Int, length: Int, shape: Int, order: Order? }
+pub Marks is Json
 
 pub fn Marks.of(load: Load, drawing: Outline) -> Marks {
   claim (result.length == 100) == (drawing.length == load.length)

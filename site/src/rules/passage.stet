@@ -10,12 +10,16 @@ pub table Gap | label: Str | columns: Int {
   hairline    | "Hairline" | 8
 }
 
+pub Gap is Json
+
 // Speeds are in columns a second.
 pub table Pace | label: Str    | first_speed: Int | last_speed: Int {
   slow         | "Slow"        | 170              | 170
   fast         | "Fast"        | 400              | 400
   rising       | "Speeding up" | 110              | 440
 }
+
+pub Pace is Json
 
 pub table Heading | sign: Int {
   leftward        | -1

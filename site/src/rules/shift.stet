@@ -61,7 +61,7 @@ pub fn Draft.of(round: Round, take drawing: Outline) -> Draft {
 
 // `sent` counts the trains that have started, including any that were cut short or sent again.
 pub type Shift {
-  seed: u32,
+  pub readonly seed: u32,
   pub readonly direction: Direction = :forward,
   sent: Size = 0,
   pub readonly attempts: List<Attempt> = [],
@@ -82,6 +82,8 @@ spec fn has_gone_on(before: Shift, after: Shift) -> Bool {
 pub Shift is Json
 
 pub fn Shift.new(seed: u32, direction: Direction = :forward) -> Shift { Shift { seed, direction } }
+
+pub fn Shift.is_finished(self) -> Bool { @attempts.size == train_count }
 
 // This is none once the shift is over.
 pub fn Shift.next_slot(self) -> Slot? { Slot.of(@attempts.size) }
@@ -180,8 +182,15 @@ pub data Entry {
   marks: Marks,
 }
 
+pub Entry is Json
+
 pub fn logbook_of(direction: Direction, attempts: [Attempt]) -> List<Entry> {
   claim result.size == attempts.size
+  claim every i, entry in result {
+    entry.load == attempts[i].load and entry.drawing == attempts[i].drawing
+      and entry.marks == Marks.of(entry.load, entry.drawing)
+  }
+
   claim every i, entry in result {
     entry.slot == i
       and entry.was_slowed == attempts[i].was_slowed

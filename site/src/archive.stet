@@ -1,0 +1,25 @@
+// The record as it's kept on the device. It's apart from the shift, which is saved at every stroke.
+import json
+import storage
+import ./rules/record { Record }
+import ./rules/shift { Shift }
+
+const key = "record"
+
+// This slot is only read. One whose save had failed would stop hearing other tabs, and so go on
+// showing a record that they had erased.
+live slot = storage.slot(key, Record(), area: :device)
+
+pub live kept = @slot.value
+
+pub fn read_again() { @slot.read_again() }
+
+// Adds a finished shift, if there's room. A record that can't be read is never written over.
+pub fn keep(shift: Shift) {
+  read_again()
+  if @slot.is_unreadable { return }
+  var record = copy @kept
+  record.add(shift)
+  _ = Storage.set(:device, key, json.encode(record))
+  read_again()
+}

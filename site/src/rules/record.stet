@@ -1,0 +1,74 @@
+// The record of every shift that the player has finished.
+import json { Json }
+import ./shift { Direction, Entry, Shift, logbook_of, train_count }
+
+// The marks are kept with the drawings, since marking a hundred shifts again would take too long.
+pub type FinishedShift {
+  pub readonly seed: u32,
+  pub readonly direction: Direction,
+  pub readonly entries: List<Entry>,
+}
+  claim @entries.size == train_count
+  claim every i, entry in @entries {
+    entry.slot == i
+      and entry.gap == @direction.gap_of(entry.slot)
+      and entry.pace == @direction.pace_of(entry.slot)
+  }
+
+pub FinishedShift is Json
+
+// The shifts are oldest first, and each is known by its seed.
+pub type Record { pub readonly shifts: List<FinishedShift> = [] }
+  // No shift is here twice.
+  // allow(slow-guard): a browser's storage has room for only a thousand or so.
+  claim every later in 0..@shifts.size {
+    every earlier in 0..later { @shifts[earlier].seed != @shifts[later].seed }
+  }
+  // No shift is lost, changed or given another number.
+  claim every method {
+    @shifts.size >= old @shifts.size and @shifts[..old @shifts.size] == old @shifts
+  }
+
+pub Record is Json
+
+pub fn Record.new() -> Record { Record {} }
+
+pub fn Record.has(self, seed: u32) -> Bool {
+  claim result == any shift in @shifts { shift.seed == seed }
+
+  @shifts.any(shift => shift.seed == seed)
+}
+
+// Does nothing if the shift is unfinished, or is here already.
+pub fn Record.add(edit self, shift: Shift) {
+  spec is_new = shift.attempts.size == train_count and not (old self).has(shift.seed)
+  claim if not is_new { identical(self, old self) }
+  claim if is_new {
+    @shifts.size == old @shifts.size + 1
+      and @shifts.last() is some(added)
+      and added.seed == shift.seed
+      and added.direction == shift.direction
+      and added.entries == logbook_of(shift.direction, shift.attempts)
+  }
+
+  if not shift.is_finished() or @has(shift.seed) { return }
+  entries = logbook_of(shift.direction, shift.attempts)
+  @shifts.push(FinishedShift { seed: shift.seed, direction: shift.direction, entries })
+}
+
+pub fn Record.next_direction(self) -> Direction {
+  claim if @shifts.last() is some(latest) { result != latest.direction } else { result == :forward }
+
+  if @shifts.last()?.direction == :forward { :backward } else { :forward }
+}
+
+// A new shift never has a recorded one's seed, or it would be taken for that one and not be added.
+pub fn Record.next_shift(self, random_seed: u32) -> Shift {
+  claim not @has(result.seed)
+    and result.direction == @next_direction()
+    and result.attempts.is_empty()
+
+  var seed = random_seed
+  while @has(seed) { seed = seed +% 1 }
+  Shift(seed, direction: @next_direction())
+}
