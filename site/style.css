@@ -112,9 +112,11 @@ h1 { margin: 0; color: var(--lamp); font-size: 1.9rem }
 .totals { grid-template-columns: repeat(3, 1fr); gap: 6px }
 .totals div { padding: 6px 10px }
 
-.finding { display: grid; gap: 3px }
-.finding p { font-weight: 600; font-size: 0.92rem }
+.findings { display: grid; gap: 6px }
+.findings h3 { margin: 0; color: var(--muted-foreground); font: inherit; font-size: 0.85rem }
+.findings p { padding-left: 10px; border-left: 2px solid var(--lamp); font-weight: 600; font-size: 0.92rem; line-height: 1.3 }
 
+.squeezes { display: grid; gap: 3px }
 .squeeze { display: grid; grid-template-columns: 88px 1fr 42px; align-items: center; font-size: 0.85rem; line-height: 1.15 }
 .squeeze small { display: block; color: var(--muted-foreground); font-size: 0.72rem }
 .squeeze .slowed { color: var(--lamp) }

@@ -18,8 +18,6 @@ pub fn read_again() { @slot.read_again() }
 pub fn keep(shift: Shift) {
   read_again()
   if @slot.is_unreadable { return }
-  var record = copy @kept
-  record.add(shift)
-  _ = Storage.set(:device, key, json.encode(record))
+  _ = Storage.set(:device, key, json.encode(@kept.including(shift)))
   read_again()
 }

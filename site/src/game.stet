@@ -44,6 +44,7 @@ live unkept: Shift? = match @saved.value {
   else => none
 }
 
+pub live record = if @unkept is some(shift) { archive.kept.including(shift) } else { archive.kept }
 pub live is_unkept = @unkept is not none
 pub live direction = @saved.value?.direction else archive.kept.next_direction()
 pub live has_shift = @saved.value is not none

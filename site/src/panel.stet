@@ -28,7 +28,7 @@ pub view Panel() {
         if game.is_unkept {
           <p class="aside unsaved" role="alert">"This shift couldn’t be saved in your record."</p>
         }
-        <Report entries={game.logbook}/>
+        <Report entries={game.logbook} is_latest/>
         <Proceed takes_focus={false} on.proceed={game.start_shift()}>"Work another shift"</Proceed>
       }
       :left_behind => <LeftBehind/>

@@ -1,11 +1,11 @@
-// The end of a shift: how much the player squeezed the loads, and what made it worse.
-import ./rules/findings {
-  Effect, Summary, at_pace, effect_of, effect_of_gap, effect_of_pace, through_gap,
-}
+// The end of a shift: how much the player squeezed the loads, at each gap and each speed.
+import ./game
+import ./rules/findings { Contrast, Finding }
 import ./rules/passage { Gap, Pace }
 import ./rules/shift { Entry }
+import ./rules/summary { Summary, at_pace, through_gap }
 
-pub view Report(entries: List<Entry>) {
+pub view Report(entries: List<Entry>, is_latest: Bool) {
   whole = Summary.of(entries) else return
 
   <h2>{headline(whole.percent_of_length)}</h2>
@@ -14,17 +14,23 @@ pub view Report(entries: List<Entry>) {
     <div><dt>"Shape"</dt><dd>"{whole.shape} / 100"</dd></div>
     <div><dt>"In order"</dt><dd>"{whole.in_order} of {whole.trains}"</dd></div>
   </dl>
-  <section class="finding" aria-label="By gap">
-    <p>{gap_words(effect_of_gap(entries))}</p>
+  <section class="squeezes" aria-label="By gap">
     for gap in Gap.all {
       <Squeeze title={gap.label} summary={through_gap(entries, gap)}/>
     }
   </section>
-  <section class="finding" aria-label="By speed">
-    <p>{pace_words(effect_of_pace(entries))}</p>
+  <section class="squeezes" aria-label="By speed">
     for pace in Pace.all {
       <Squeeze title={pace.label} summary={at_pace(entries, pace)}/>
     }
+  </section>
+  if is_latest { <Findings/> }
+}
+
+pub view Findings() {
+  <section class="findings" aria-label="Findings">
+    <h3>"From your record of {game.record.shifts.size.with_noun("shift")}"</h3>
+    for contrast in Contrast.all { <p>{Finding.of(game.record, contrast).words()}</p> }
   </section>
 }
 
@@ -47,23 +53,11 @@ view Squeeze(title: Str, summary: Summary?) {
   </div>
 }
 
-fn headline(percent: Int) -> Text {
-  match effect_of(100, percent) {
-    :shorter => "You squeezed the loads to {percent}% of their length"
-    :longer => "You stretched the loads to {percent}% of their length"
-    :alike => "You kept the loads at {percent}% of their length"
-  }
+table headline(percent: Int) -> Text {
+  96..=104 => "You kept the loads at {percent}% of their length"
+  0..=95   => "You squeezed the loads to {percent}% of their length"
+  else     => "You stretched the loads to {percent}% of their length"
 }
 
-table gap_words(effect: Effect) -> Str {
-  :shorter => "The hairline gap made loads look shorter."
-  :longer  => "The hairline gap made loads look longer."
-  :alike   => "Wide or hairline, loads looked as long."
-}
-
-table pace_words(effect: Effect?) -> Str {
-  some(:shorter) => "Fast loads looked shorter than slow ones."
-  some(:longer)  => "Fast loads looked longer than slow ones."
-  some(:alike)   => "Fast or slow, loads looked as long."
-  none           => "Your screen slowed some trains, so fast and slow can’t be compared."
-}
+expect headline(95).contains("squeezed") and headline(96).contains("kept")
+expect headline(104).contains("kept") and headline(105).contains("stretched")

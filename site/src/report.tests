@@ -1,19 +1,21 @@
 import test_tabs { BrowserTab, css, wait }
-import ./playing { open_game, paint_at, shift_drawn_at, uncover, watch_train }
+import ./playing { open_game, open_with, paint_at, shift_drawn_at, uncover, watch_train }
+import ./rules/helpers { played, record_of, shift_a, shift_b }
 
 with test_tabs
 
+const too_early: List<Text> = [
+  "Too early to compare hairline with wide: 3 of 6 pairs.",
+  "Too early to compare fast with slow: 3 of 6 pairs.",
+]
+
 const squeezes = [110, 90, 100, 96, 70, 80, 79, 50, 60]
 
-fn sentences(tab: BrowserTab) -> List<Text> { tab.texts(css(".panel h2, .finding p")) }
+fn sentences(tab: BrowserTab) -> List<Text> { tab.texts(css(".panel h2, .panel p")) }
 
 test "the report averages each gap's trains, and each speed's" {
   tab = open_game(shift_drawn_at(squeezes))
-  expect sentences(tab) == [
-    "You squeezed the loads to 82% of their length",
-    "The hairline gap made loads look shorter.",
-    "Fast loads looked shorter than slow ones.",
-  ]
+  expect sentences(tab) == ["You squeezed the loads to 82% of their length"] + too_early
 
   // The scores for length are 80, 80, 100, 92, 40, 60, 58, 0 and 20.
   expect tab.texts(css(".totals dd")) == ["59 / 100", "78 / 100", "7 of 9"]
@@ -24,18 +26,12 @@ test "the report averages each gap's trains, and each speed's" {
   expect (widths[2] / widths[0]).is_near(0.63, 0.01)
 }
 
-test "the report says so if the loads were stretched, or if nothing made a difference" {
-  expect sentences(open_game(shift_drawn_at([100, 110, 100, 100, 110, 100, 120, 130, 120]))) == [
-    "You stretched the loads to 110% of their length",
-    "The hairline gap made loads look longer.",
-    "Fast loads looked longer than slow ones.",
-  ]
+test "the report says so if the loads were stretched, or kept at their length" {
+  expect sentences(open_game(shift_drawn_at([100, 110, 100, 100, 110, 100, 120, 130, 120])))
+    == ["You stretched the loads to 110% of their length"] + too_early
 
-  expect sentences(open_game(shift_drawn_at([100, 98, 100, 100, 98, 100, 97, 98, 99]))) == [
-    "You kept the loads at 99% of their length",
-    "Wide or hairline, loads looked as long.",
-    "Fast or slow, loads looked as long.",
-  ]
+  expect sentences(open_game(shift_drawn_at([100, 98, 100, 100, 98, 100, 97, 98, 99])))
+    == ["You kept the loads at 99% of their length"] + too_early
 }
 
 test "the gallery has each drawing in its gap's row and its speed's column" {
@@ -57,4 +53,15 @@ test "the ninth train leads to the report, and that to a new shift" {
   wait(1s)
   tab.click("Work another shift")
   expect tab.is_visible("Train 1 of 9")
+}
+
+test "the latest shift's report has its own figures, and the whole record's findings" {
+  record = record_of([shift_a])
+  tab = open_with(record, shift: played(record.next_shift(7), shift_b))
+  tab.click("See your report")
+  expect sentences(tab) == [
+    "You kept the loads at 96% of their length",
+    "No clear difference between hairline and wide: −2 points, give or take 4, over 6 pairs.",
+    "Fast loads looked 11 points shorter than slow ones, give or take 3, over 6 pairs.",
+  ]
 }

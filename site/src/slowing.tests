@@ -33,9 +33,9 @@ fn finish_shift(frame_rate: Int) -> BrowserTab {
 
 fn speeds(tab: BrowserTab) -> List<Text> { tab.texts(css(".logbook tbody td:nth-child(3)")) }
 fn rows(tab: BrowserTab) -> List<Text> { tab.texts(css(".squeeze")) }
-fn on_speed(tab: BrowserTab) -> Text { tab.texts(css(".finding p"))[1] }
+fn on_speed(tab: BrowserTab) -> Text { tab.texts(css(".findings p"))[1] }
 
-test "at 30 frames a second, the last two trains are slowed, and speeds aren't compared" {
+test "at 30 frames a second, the last two trains are slowed, and their pair is left out" {
   set_time_limit(5m)
   tab = finish_shift(30)
   for _ in 0..2 {
@@ -49,7 +49,8 @@ test "at 30 frames a second, the last two trains are slowed, and speeds aren't c
       "Speeding up 3 of 3 in order 1 was slowed 100%",
     ]
 
-    expect on_speed(tab) == "Your screen slowed some trains, so fast and slow can’t be compared."
+    expect on_speed(tab)
+      == "Too early to compare fast with slow: 2 of 6 pairs. 1 slowed pair was left out."
     tab.reload()
     tab.click("See your report")
   }
@@ -59,7 +60,7 @@ test "at 60 frames a second, nothing is slowed" {
   set_time_limit(5m)
   tab = finish_shift(60)
   expect not tab.has_text(css("main"), "slowed")
-  expect on_speed(tab) == "Fast or slow, loads looked as long."
+  expect on_speed(tab) == "Too early to compare fast with slow: 3 of 6 pairs."
 }
 
 // Hands in one train that had this many late frames. Returns whether its verdict said that it was
@@ -92,5 +93,6 @@ test "whichever train's verdict says that it was slowed, the logbook and the rep
     == List.filled_by(9, row => was_said and row == slot)
   expect rows(tab).map(text => text.contains("1 was slowed"))
     == List.filled_by(6, row => was_said and (row == slot / 3 or row == 3 + slot % 3))
-  expect on_speed(tab).contains("can’t be compared") == (was_said and Direction.forward.pace_of(slot) != :rising)
+  expect on_speed(tab).contains("1 slowed pair was left out")
+    == (was_said and Direction.forward.pace_of(slot) != :rising)
 }

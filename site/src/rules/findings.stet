@@ -1,78 +1,97 @@
-// What a shift shows about the player.
+// What the record shows about the player: whether the gap or the speed changes how long loads look.
+import ./estimate { Estimate, is_estimate_of }
 import ./passage { Gap, Pace }
+import ./record { FinishedShift, Record }
 import ./shift { Entry }
 
-// The averages over some trains, how many of them had every part in order, and how many the screen
-// slowed.
-pub data Summary {
-  trains: Size,
-  percent_of_length: Int,
-  length: Int,
-  shape: Int,
-  in_order: Size,
-  slowed: Size,
+const least_pairs = 6
+
+pub table Contrast | subject: Str | hard: Str  | easy: Str {
+  gap              | "Hairline"   | "hairline" | "wide"
+  pace             | "Fast"       | "fast"     | "slow"
 }
 
-// Returns none if there are no trains.
-pub fn Summary.of(entries: [Entry]) -> Summary? {
-  claim if result is some(summary) { summary.slowed == entries.count(entry => entry.was_slowed) }
+// Two trains of one shift, which differ only in the gap or only in the speed.
+data Pair { hard: Entry, easy: Entry }
 
-  if entries.is_empty() { return none }
-  Summary {
-    trains: entries.size,
-    percent_of_length: average(entries.map(entry => entry.marks.percent_of_length)),
-    length: average(entries.map(entry => entry.marks.length)),
-    shape: average(entries.map(entry => entry.marks.shape)),
-    in_order: entries.count(entry => entry.marks.is_in_order()),
-    slowed: entries.count(entry => entry.was_slowed),
+spec fn is_pair(contrast: Contrast, hard: Entry, easy: Entry) -> Bool {
+  match contrast {
+    :gap => hard.gap == :hairline and easy.gap == :wide and hard.pace == easy.pace
+    :pace => hard.pace == :fast and easy.pace == :slow and hard.gap == easy.gap
   }
 }
 
-// A half is rounded up.
-fn average(numbers: [Int]) -> Int {
-  require not numbers.is_empty()
+// A shift has three such pairs, and these are all of them, once each.
+fn pairs_in(shift: FinishedShift, contrast: Contrast) -> List<Pair> {
+  claim result.size == 3
+  claim every pair in result {
+    shift.entries.has(pair.hard)
+      and shift.entries.has(pair.easy)
+      and is_pair(contrast, pair.hard, pair.easy)
+  }
 
-  (2 * numbers.sum() + numbers.size).floor_div(2 * numbers.size)
+  claim result[0] != result[1] and result[0] != result[2] and result[1] != result[2]
+
+  match contrast {
+    :gap => Pace.all.map(pace => Pair {
+      hard: shift.train(:hairline, pace),
+      easy: shift.train(:wide, pace),
+    })
+    :pace =>
+      Gap.all.map(gap => Pair { hard: shift.train(gap, :fast), easy: shift.train(gap, :slow) })
+  }
 }
 
-pub fn through_gap(entries: [Entry], gap: Gap) -> Summary? {
-  Summary.of(entries.filter(entry => entry.gap == gap))
+// The differences that a finding is to be drawn from.
+spec fn fair_differences(record: Record, contrast: Contrast) -> [Int] {
+  record.shifts
+    .flat_map(shift => pairs_in(shift, contrast))
+    .filter(pair => not pair.hard.was_slowed and not pair.easy.was_slowed)
+    .map(pair => pair.hard.marks.percent_of_length - pair.easy.marks.percent_of_length)
 }
 
-pub fn at_pace(entries: [Entry], pace: Pace) -> Summary? {
-  Summary.of(entries.filter(entry => entry.pace == pace))
+// There's no estimate while it's too early to compare.
+pub data Finding { contrast: Contrast, pairs: Size, left_out: Size, estimate: Estimate? }
+
+pub fn Finding.of(record: Record, contrast: Contrast) -> Finding {
+  spec fair = fair_differences(record, contrast)
+  claim result.contrast == contrast and result.pairs == fair.size
+  claim result.left_out == 3 * record.shifts.size - fair.size
+  claim (result.estimate is none) == (fair.size < 6)
+  claim if result.estimate is some(estimate) { is_estimate_of(estimate, fair) }
+
+  all = record.shifts.flat_map(shift => pairs_in(shift, contrast))
+  differences = all
+    .filter(pair => not pair.hard.was_slowed and not pair.easy.was_slowed)
+    .map(pair => pair.hard.marks.percent_of_length - pair.easy.marks.percent_of_length)
+
+  Finding {
+    contrast,
+    pairs: differences.size,
+    left_out: all.size - differences.size,
+    estimate: if differences.size < least_pairs { none } else { Estimate.of(differences) },
+  }
 }
 
-// With three trains in each group, a difference of fewer percent than this is only noise.
-const least_effect = 5
-
-pub type Effect = shorter | longer | alike
-
-pub fn effect_of(usual_percent: Int, percent: Int) -> Effect {
-  if (percent - usual_percent).abs() < least_effect { return :alike }
-  if percent < usual_percent { :shorter } else { :longer }
+pub fn Finding.words(self) -> Text {
+  if @left_out == 0 { return @conclusion() }
+  "{@conclusion()} {@left_out.with_noun("slowed pair was", "slowed pairs were")} left out."
 }
 
-fn effect_between(easy: Summary?, hard: Summary?) -> Effect {
-  (some(first), some(second)) = (easy, hard) else return :alike
-  effect_of(first.percent_of_length, second.percent_of_length)
+fn Finding.conclusion(self) -> Text {
+  (hard, easy) = (@contrast.hard, @contrast.easy)
+  estimate = @estimate
+    else return "Too early to compare {hard} with {easy}: {@pairs} of {least_pairs} pairs."
+  points = estimate.mean.abs().with_noun("point")
+  basis = "give or take {estimate.margin}, over {@pairs} pairs"
+  match estimate.effect() {
+    :alike =>
+      "No clear difference between {hard} and {easy}: {sign_of(estimate.mean)}{points}, {basis}."
+    :shorter => "{@contrast.subject} loads looked {points} shorter than {easy} ones, {basis}."
+    :longer => "{@contrast.subject} loads looked {points} longer than {easy} ones, {basis}."
+  }
 }
 
-pub fn effect_of_gap(entries: [Entry]) -> Effect {
-  effect_between(through_gap(entries, :wide), through_gap(entries, :hairline))
+fn sign_of(number: Int) -> Str {
+  if number < 0 { "−" } else if number > 0 { "+" } else { "" }
 }
-
-// Returns none if fast and slow can't be compared, because one of those trains was slowed.
-pub fn effect_of_pace(entries: [Entry]) -> Effect? {
-  claim (result is none)
-    == any entry in entries { entry.was_slowed and entry.pace is :slow | :fast }
-
-  if entries.any(entry => entry.was_slowed and entry.pace != :rising) { return none }
-  effect_between(at_pace(entries, :slow), at_pace(entries, :fast))
-}
-
-expect [95, 96, 104, 105].map(percent => effect_of(100, percent))
-  == [:shorter, :alike, :alike, :longer]
-
-expect average([1, 2]) == 2 and average([1, 1, 2]) == 1
-expect Summary.of([]) is none

@@ -1,5 +1,6 @@
 // The record of every shift that the player has finished.
 import json { Json }
+import ./passage { Gap, Pace }
 import ./shift { Direction, Entry, Shift, logbook_of, train_count }
 
 // The marks are kept with the drawings, since marking a hundred shifts again would take too long.
@@ -16,6 +17,12 @@ pub type FinishedShift {
   }
 
 pub FinishedShift is Json
+
+pub fn FinishedShift.train(self, gap: Gap, pace: Pace) -> read Entry {
+  claim @entries.has(result) and result.gap == gap and result.pace == pace
+
+  @entries[@direction.slot_of(gap, pace)]
+}
 
 // The shifts are oldest first, and each is known by its seed.
 pub type Record { pub readonly shifts: List<FinishedShift> = [] }
@@ -54,6 +61,12 @@ pub fn Record.add(edit self, shift: Shift) {
   if not shift.is_finished() or @has(shift.seed) { return }
   entries = logbook_of(shift.direction, shift.attempts)
   @shifts.push(FinishedShift { seed: shift.seed, direction: shift.direction, entries })
+}
+
+pub fn Record.including(self, shift: Shift) -> Record {
+  var record = copy self
+  record.add(shift)
+  record
 }
 
 pub fn Record.next_direction(self) -> Direction {

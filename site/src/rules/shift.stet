@@ -28,14 +28,11 @@ fn Direction.place_of(self, slot: Slot) -> Slot {
 pub fn Direction.gap_of(self, slot: Slot) -> Gap { Gap.all[@place_of(slot) / 3] }
 pub fn Direction.pace_of(self, slot: Slot) -> Pace { Pace.all[@place_of(slot) % 3] }
 
-claim every direction: Direction {
-  every gap: Gap {
-    every pace: Pace {
-      any slot: Slot {
-        direction.gap_of(slot) == gap and direction.pace_of(slot) == pace
-      }
-    }
-  }
+// Each gap and pace has just one train.
+pub fn Direction.slot_of(self, gap: Gap, pace: Pace) -> Slot {
+  claim every slot: Slot { (slot == result) == (@gap_of(slot) == gap and @pace_of(slot) == pace) }
+
+  @place_of(3 * Int(gap) + Int(pace))
 }
 
 // Loads are short, middling or long. Each gap and each pace gets one of each, so that their results
