@@ -29,7 +29,7 @@ h2, h3 { font-family: var(--font-heading) }
   padding: 20px 24px 40px;
 }
 
-.night > header, .logbook, .about { grid-column: 1 / -1 }
+.night > header, .logbook, .history, .about { grid-column: 1 / -1 }
 .night > header { display: flex; gap: 12px; align-items: center }
 
 /* Each train is a little crack of its own width, which lights up once it's done. */
@@ -38,7 +38,7 @@ h2, h3 { font-family: var(--font-heading) }
 .timetable .done { background: var(--lamp); box-shadow: 0 0 8px #f5a83c88 }
 
 .logbook, .about { margin-top: 16px }
-.logbook h2, .about h2 { margin: 0 0 6px; font-size: 1.25rem }
+.logbook h2, .history section > h2, .about h2 { margin: 0 0 6px; font-size: 1.25rem }
 .about { display: grid; grid-template-columns: repeat(auto-fit, minmax(260px, 1fr)); gap: 16px 40px }
 .about p { margin: 0; color: var(--muted-foreground); font-size: 0.92rem }
 
@@ -123,6 +123,37 @@ h1 { margin: 0; color: var(--lamp); font-size: 1.9rem }
 .squeeze b { text-align: right }
 .gauge { display: flex; justify-content: center; justify-self: center; width: 68%; height: 16px; border-radius: 2px; background: #1d7580 }
 .gauge div { flex: none; max-width: 146%; margin-block: 3px; border: 2px solid var(--chalk); border-radius: 2px }
+
+.history { display: grid; grid-template-columns: 332px minmax(0, 1fr); gap: 24px 20px }
+.history .panel { max-height: none }
+.history .panel header { display: flex; align-items: center; justify-content: space-between }
+.history h2:focus { outline: none }
+.history .findings { gap: 12px }
+.history .findings p { font-size: 1.1rem }
+.averages .aside { margin: 6px 0 0 }
+
+/* A card can fill its cell only if the table has a height. */
+.averages table { table-layout: fixed; height: 1px }
+.averages :is(th, td) { padding: 4px; border: 0; background: none; box-shadow: none; text-align: center }
+.averages :is(th, td):first-child { width: 4.4rem; padding-left: 0; text-align: left }
+.average { container-type: inline-size; display: grid; gap: 4px; align-content: center; height: 100%; min-height: 96px; padding: 8px 4px; border: 1px solid var(--edge); border-radius: 10px; background: var(--panel) }
+.average b { font-size: 1.35rem; line-height: 1.2 }
+.average .gauge { width: 60% }
+.average p { margin: 0; color: var(--muted-foreground); font-size: 0.8rem }
+.average span + span::before { content: "· " }
+
+@container (width < 240px) {
+  .average span { display: block }
+  .average span + span::before { content: none }
+}
+
+@media (width < 900px) {
+  .history { grid-template-columns: minmax(0, 1fr) }
+}
+
+@media (width < 560px) {
+  .averages :is(th, td) { padding: 2px; font-size: 0.85rem }
+}
 
 .sideways { display: none }
 

@@ -3,6 +3,7 @@ import widgets/dialog
 import widgets/shortcuts
 import ./easel
 import ./game
+import ./history { History }
 import ./logbook { Logbook }
 import ./panel { Panel }
 import ./rules/shift { Direction, Shift, train_count }
@@ -30,9 +31,13 @@ view Page() {
       <Timetable direction={game.direction} done={game.logbook.size}/>
       <sound.Switch/>
     </header>
-    <Stage/>
-    <Panel/>
-    if not game.logbook.is_empty() { <Logbook entries={game.logbook}/> }
+    if game.screen is :record {
+      <History/>
+    } else {
+      <Stage/>
+      <Panel/>
+      if not game.logbook.is_empty() { <Logbook entries={game.logbook}/> }
+    }
     <About/>
     <dialog.ConfirmDialog/>
   </main>

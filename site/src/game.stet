@@ -12,7 +12,7 @@ import ./rules/shift { Attempt, Bookmark, Draft, Entry, MovedOn, Shift, Step, lo
 import ./rules/wheels { has_axle_crossed }
 import ./sound
 
-pub type Screen = welcome(Demonstration) | playing(Round) | report | left_behind
+pub type Screen = welcome(Demonstration) | playing(Round) | report | left_behind | record
 
 pub var screen = Screen.welcome(Demonstration())
 pub var motion = Motion {}
@@ -63,7 +63,7 @@ pub live uncovered: Entry? = match @screen {
 // A verdict stands for as long as its train is in the logbook.
 fn has_moved_on() -> Bool {
   match @screen {
-    :welcome(_) | :left_behind => false
+    :welcome(_) | :left_behind | :record => false
     :playing(round) if round.phase == :comparing => @uncovered is none
     :playing(_) | :report => @saved.value?.bookmark() != @bookmark
   }
@@ -166,6 +166,22 @@ pub fn carry_on() {
   easel.start_from(shift.draft?.drawing else Outline.blank())
 }
 
+pub fn show_record() {
+  @saved.read_again()
+  archive.read_again()
+  @screen = :record
+}
+
+// Goes back to the report that the player came from, if its shift is still the one that's saved.
+pub fn leave_record() {
+  if @bookmark is some(place) and @saved.value?.bookmark() == place { @screen = :report } else { show_welcome() }
+}
+
+fn show_welcome() {
+  @bookmark = none
+  @screen = :welcome(Demonstration())
+}
+
 pub fn send_train() {
   is_waiting = @screen is :playing(round) and round.phase == :waiting
   if is_waiting and take_step(:send) and edit @screen is :playing(round) {
@@ -199,6 +215,6 @@ pub fn advance(elapsed: Microseconds) {
       if has_axle_crossed(before, round.passage.position()) { sound.clack() }
       @motion.advance(round, @is_fitted, F64(elapsed) / 1_000_000.0)
     }
-    :report | :left_behind => {}
+    :report | :left_behind | :record => {}
   }
 }

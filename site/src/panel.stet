@@ -1,4 +1,5 @@
 // The panel beside the stage, which says what to do next.
+import icons { Icon }
 import ./archive
 import ./easel
 import ./game
@@ -30,8 +31,10 @@ pub view Panel() {
         }
         <Report entries={game.logbook} is_latest/>
         <Proceed takes_focus={false} on.proceed={game.start_shift()}>"Work another shift"</Proceed>
+        <ShowRecord/>
       }
       :left_behind => <LeftBehind/>
+      :record => {}
     }
   </section>
 }
@@ -55,6 +58,13 @@ view Welcome() {
     }
   </p>
   <WaysIn/>
+  <ShowRecord/>
+}
+
+view ShowRecord() {
+  if not game.record.shifts.is_empty() {
+    <button on.click={game.show_record()}><Icon name={icons.book_open}/>"Your record"</button>
+  }
 }
 
 view LeftBehind() {

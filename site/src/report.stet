@@ -34,7 +34,6 @@ pub view Findings() {
   </section>
 }
 
-// The gauge is the real length, and the drawn length is laid over it.
 view Squeeze(title: Str, summary: Summary?) {
   group = summary else return
 
@@ -48,9 +47,14 @@ view Squeeze(title: Str, summary: Summary?) {
         </small>
       }
     </span>
-    <div class="gauge"><div style.width="{group.percent_of_length}%"></div></div>
+    <Gauge percent={group.percent_of_length}/>
     <b>"{group.percent_of_length}%"</b>
   </div>
+}
+
+// The gauge is the real length, and the drawn length is laid over it.
+pub view Gauge(percent: Int) {
+  <div class="gauge"><div style.width="{percent}%"></div></div>
 }
 
 table headline(percent: Int) -> Text {

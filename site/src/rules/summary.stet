@@ -1,5 +1,6 @@
 // The averages that a report and the record show.
 import ./passage { Gap, Pace }
+import ./record { Record }
 import ./shift { Entry }
 
 // The averages over some trains, how many of them had every part in order, and how many the screen
@@ -41,6 +42,14 @@ pub fn through_gap(entries: [Entry], gap: Gap) -> Summary? {
 
 pub fn at_pace(entries: [Entry], pace: Pace) -> Summary? {
   Summary.of(entries.filter(entry => entry.pace == pace))
+}
+
+// The record's trains at one gap and pace, without any that were slowed.
+pub fn across_shifts(record: Record, gap: Gap, pace: Pace) -> Summary? {
+  spec trains = record.shifts.count(shift => not shift.train(gap, pace).was_slowed)
+  claim if result is some(summary) { summary.trains == trains and summary.slowed == 0 } else { trains == 0 }
+
+  Summary.of(record.shifts.map(shift => copy shift.train(gap, pace)).filter(entry => not entry.was_slowed))
 }
 
 expect average([1, 2]) == 2 and average([1, 1, 2]) == 1

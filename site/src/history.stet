@@ -1,0 +1,66 @@
+// "Your record": what all of the finished shifts show together.
+import fields
+import icons { Icon }
+import extra/data_table { column }
+import ./game
+import ./report { Findings, Gauge }
+import ./rules/passage { Gap, Pace }
+import ./rules/summary { Summary, across_shifts }
+
+pub view History() {
+  <div class="history">
+    <section class="panel">
+      <header>
+        <h2 tabindex="-1" autofocus>"Your record"</h2>
+        <button on.click={game.leave_record()}><Icon name={icons.arrow_left}/>"Back"</button>
+      </header>
+      <Findings/>
+      <p class="aside muted">
+        "Each pair is two trains from one shift that differ only in their gap, or only in their speed. A point is one percent of a load’s length. Even a clear finding can be chance, so see if it lasts."
+      </p>
+    </section>
+    <Averages/>
+  </div>
+}
+
+data GapRow { gap: Text }
+GapRow is fields.Fields
+
+const gap_columns = [column("gap", "Gap", sortable: false)]
+  + Pace.all.map(pace => column(pace.name, pace.label, has_data: false))
+
+view Averages() {
+  live table =
+    data_table.table(Gap.all.map(gap => GapRow { gap: gap.name }), row => row.gap, gap_columns)
+
+  <section class="averages">
+    <h2>"By gap and speed"</h2>
+    <data_table.Table table={@table} label="By gap and speed" cards={false}>
+      view cell(row, field) {
+        gap = Gap.from_name(row.gap) else return
+        if Pace.from_name(field) is some(pace) {
+          <Average summary={across_shifts(game.record, gap, pace)}/>
+        } else {
+          {gap.label}
+        }
+      }
+    </data_table.Table>
+    <p class="aside muted">"Your average length and mark for shape. Slowed trains are left out."</p>
+  </section>
+}
+
+view Average(summary: Summary?) {
+  <div class="average">
+    if summary is some(group) {
+      <b>"{group.percent_of_length}%"</b>
+      <Gauge percent={group.percent_of_length}/>
+      <p>
+        <span>{group.trains.with_noun("train")}</span>" "
+        <span>"shape {group.shape}"</span>" "
+        <span>"{group.in_order} in order"</span>
+      </p>
+    } else {
+      <b class="muted">"—"</b>
+    }
+  </div>
+}
