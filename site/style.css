@@ -63,6 +63,10 @@ h1 { margin: 0; color: var(--lamp); font-size: 1.9rem }
 .panel h2, .panel p, .panel ul { margin: 0 }
 .panel h2 { font-size: 1.5rem; line-height: 1.15 }
 
+.panel header { display: flex; align-items: center; justify-content: space-between }
+.panel header h3 { margin: 0; color: var(--lamp); font-size: 1.25rem }
+.panel header :is(h2, h3):focus { outline: none }
+
 .hints { display: grid; gap: 8px; padding: 0; list-style: none; color: var(--muted-foreground) }
 .steps { display: grid; gap: 12px; margin: 0; padding-left: 1.3em; color: var(--muted-foreground) }
 .steps li::marker { color: var(--lamp); font-weight: 700 }
@@ -126,11 +130,13 @@ h1 { margin: 0; color: var(--lamp); font-size: 1.9rem }
 
 .history { display: grid; grid-template-columns: 332px minmax(0, 1fr); gap: 24px 20px }
 .history .panel { max-height: none }
-.history .panel header { display: flex; align-items: center; justify-content: space-between }
-.history h2:focus { outline: none }
+.history .shifts { grid-column: 1 / -1 }
 .history .findings { gap: 12px }
 .history .findings p { font-size: 1.1rem }
 .averages .aside { margin: 6px 0 0 }
+
+.shifts .row-link { color: var(--lamp); text-decoration: underline }
+.shifts > :nth-child(3) { margin-top: 10px }
 
 /* A card can fill its cell only if the table has a height. */
 .averages table { table-layout: fixed; height: 1px }
@@ -153,6 +159,8 @@ h1 { margin: 0; color: var(--lamp); font-size: 1.9rem }
 
 @media (width < 560px) {
   .averages :is(th, td) { padding: 2px; font-size: 0.85rem }
+  .shifts :is(th, td) { padding-inline: 2px; font-size: 0.85rem }
+  .shifts :is(th, td):nth-child(2) { display: none }
 }
 
 .sideways { display: none }

@@ -20,6 +20,7 @@ view Page() {
   var listener = shortcuts.Listener()
 
   <main
+    id="top"
     class="night"
     on.keydown={
       if not game.is_drawing { return }
@@ -28,7 +29,7 @@ view Page() {
   >
     <header>
       <h1>"Train Through a Crack"</h1>
-      <Timetable direction={game.direction} done={game.logbook.size}/>
+      <Timetable direction={game.shown_direction} done={game.shown_entries.size}/>
       <sound.Switch/>
     </header>
     if game.screen is :record {
@@ -36,7 +37,7 @@ view Page() {
     } else {
       <Stage/>
       <Panel/>
-      if not game.logbook.is_empty() { <Logbook entries={game.logbook}/> }
+      if not game.shown_entries.is_empty() { <Logbook entries={game.shown_entries}/> }
     }
     <About/>
     <dialog.ConfirmDialog/>

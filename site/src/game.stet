@@ -12,7 +12,8 @@ import ./rules/shift { Attempt, Bookmark, Draft, Entry, MovedOn, Shift, Step, lo
 import ./rules/wheels { has_axle_crossed }
 import ./sound
 
-pub type Screen = welcome(Demonstration) | playing(Round) | report | left_behind | record
+// `past` has the number of one of the record's shifts.
+pub type Screen = welcome(Demonstration) | playing(Round) | report | left_behind | record | past(number: Int)
 
 pub var screen = Screen.welcome(Demonstration())
 pub var motion = Motion {}
@@ -53,6 +54,11 @@ pub live logbook = logbook_of(@direction, @attempts)
 pub live is_drawing = @screen is :playing(round) and round.phase == :drawing
 pub live is_uncovered = @motion.lift == 1.0
 
+// The shift that the gallery, the logbook and the timetable show.
+live chosen = if @screen is :past(number) { @record.shifts.get(number - 1) } else { none }
+pub live shown_entries = @chosen?.entries else @logbook
+pub live shown_direction = @chosen?.direction else @direction
+
 // The train that this tab has uncovered. Another tab may have added more since.
 pub live uncovered: Entry? = match @screen {
   :playing(round) if round.phase == :comparing =>
@@ -63,7 +69,7 @@ pub live uncovered: Entry? = match @screen {
 // A verdict stands for as long as its train is in the logbook.
 fn has_moved_on() -> Bool {
   match @screen {
-    :welcome(_) | :left_behind | :record => false
+    :welcome(_) | :left_behind | :record | :past(_) => false
     :playing(round) if round.phase == :comparing => @uncovered is none
     :playing(_) | :report => @saved.value?.bookmark() != @bookmark
   }
@@ -170,6 +176,12 @@ pub fn show_record() {
   @saved.read_again()
   archive.read_again()
   @screen = :record
+  Window.scroll_to("top")
+}
+
+pub fn show_past(number: Int) {
+  @screen = :past(number)
+  Window.scroll_to("top")
 }
 
 // Goes back to the report that the player came from, if its shift is still the one that's saved.
@@ -215,6 +227,6 @@ pub fn advance(elapsed: Microseconds) {
       if has_axle_crossed(before, round.passage.position()) { sound.clack() }
       @motion.advance(round, @is_fitted, F64(elapsed) / 1_000_000.0)
     }
-    :report | :left_behind | :record => {}
+    :report | :left_behind | :record | :past(_) => {}
   }
 }

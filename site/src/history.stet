@@ -6,13 +6,14 @@ import ./game
 import ./report { Findings, Gauge }
 import ./rules/passage { Gap, Pace }
 import ./rules/summary { Summary, across_shifts }
+import ./shift_list { ShiftList }
 
 pub view History() {
   <div class="history">
     <section class="panel">
       <header>
         <h2 tabindex="-1" autofocus>"Your record"</h2>
-        <button on.click={game.leave_record()}><Icon name={icons.arrow_left}/>"Back"</button>
+        <button on.click={leave()}><Icon name={icons.arrow_left}/>"Back"</button>
       </header>
       <Findings/>
       <p class="aside muted">
@@ -20,7 +21,13 @@ pub view History() {
       </p>
     </section>
     <Averages/>
+    <ShiftList shifts={game.record.shifts}/>
   </div>
+}
+
+fn leave() {
+  shift_list.reset()
+  game.leave_record()
 }
 
 data GapRow { gap: Text }

@@ -34,6 +34,13 @@ pub view Panel() {
         <ShowRecord/>
       }
       :left_behind => <LeftBehind/>
+      :past(number) => {
+        <header>
+          <h3 tabindex="-1" autofocus>"Shift {number}"</h3>
+          <ShowRecord/>
+        </header>
+        <Report entries={game.shown_entries} is_latest={number == game.record.shifts.size}/>
+      }
       :record => {}
     }
   </section>

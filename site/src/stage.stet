@@ -26,7 +26,7 @@ live picture: Picture = match game.screen {
     selected: easel.sketch.selected,
     motion: game.motion,
   })
-  :report | :left_behind | :record => :gallery(game.logbook)
+  :report | :left_behind | :record | :past(_) => :gallery(game.shown_entries)
 }
 
 pub view Stage() {
@@ -56,7 +56,7 @@ fn describe(screen: game.Screen) -> Str {
     :playing(round) if round.phase == :drawing => "Your outline, in chalk on the wall"
     :playing(round) if round.phase == :comparing => "Your outline, over the real load"
     :playing(_) => "A crack in a tunnel wall, above a train’s wheels"
-    :report | :record => "All nine loads, with your outlines over them"
+    :report | :record | :past(_) => "All nine loads, with your outlines over them"
     :left_behind => "The shift’s loads so far, with your outlines over them"
   }
 }

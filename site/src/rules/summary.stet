@@ -1,6 +1,6 @@
 // The averages that a report and the record show.
 import ./passage { Gap, Pace }
-import ./record { Record }
+import ./record { FinishedShift, Record }
 import ./shift { Entry }
 
 // The averages over some trains, how many of them had every part in order, and how many the screen
@@ -27,6 +27,10 @@ pub fn Summary.of(entries: [Entry]) -> Summary? {
     in_order: entries.count(entry => entry.marks.is_in_order()),
     slowed: entries.count(entry => entry.was_slowed),
   }
+}
+
+pub fn Summary.of_shift(shift: FinishedShift) -> Summary {
+  Summary.of(shift.entries) else panic("a finished shift has nine trains")
 }
 
 // A half is rounded up.
