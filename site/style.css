@@ -130,10 +130,27 @@ h1 { margin: 0; color: var(--lamp); font-size: 1.9rem }
 
 .history { display: grid; grid-template-columns: 332px minmax(0, 1fr); gap: 24px 20px }
 .history .panel { max-height: none }
-.history .shifts { grid-column: 1 / -1 }
+.chart, .shifts { grid-column: 1 / -1 }
 .history .findings { gap: 12px }
 .history .findings p { font-size: 1.1rem }
 .averages .aside { margin: 6px 0 0 }
+
+.chart { padding: 16px 16px 36px; border: 1px solid var(--edge); border-radius: 12px; background: var(--panel) }
+.chart header { display: flex; flex-wrap: wrap; gap: 4px 20px; align-items: baseline; justify-content: space-between }
+.chart h2 { margin: 0; font-size: 1.25rem }
+.chart p { display: flex; gap: 16px; margin: 0; font-size: 0.85rem }
+.chart span::before { content: ""; display: inline-block; width: 20px; margin-right: 6px; border-top: 3px solid; vertical-align: middle }
+.chart .length { color: var(--lamp) }
+.chart .shape { color: var(--load) }
+.chart svg { overflow: visible }
+.chart > svg { display: block; width: calc(100% - 32px); height: 200px; margin: 20px 0 0 30px }
+.chart line { stroke: var(--edge) }
+.chart text { fill: var(--muted-foreground); font-size: 0.85rem }
+.chart .x { text-anchor: middle }
+.chart .y { text-anchor: end; dominant-baseline: middle }
+.chart polyline { fill: none; stroke: currentColor; stroke-width: 1.5; stroke-linejoin: round; vector-effect: non-scaling-stroke }
+.chart .length polyline { stroke-width: 2.5 }
+.chart circle { fill: currentColor }
 
 .shifts .row-link { color: var(--lamp); text-decoration: underline }
 .shifts > :nth-child(3) { margin-top: 10px }

@@ -2,6 +2,7 @@
 import fields
 import icons { Icon }
 import extra/data_table { column }
+import ./chart { Chart }
 import ./game
 import ./report { Findings, Gauge }
 import ./rules/passage { Gap, Pace }
@@ -21,6 +22,7 @@ pub view History() {
       </p>
     </section>
     <Averages/>
+    <Chart shifts={game.record.shifts}/>
     <ShiftList shifts={game.record.shifts}/>
   </div>
 }

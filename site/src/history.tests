@@ -121,3 +121,16 @@ test "a long list comes back from a report to the same page, and begins afresh t
   tab.click("Your record")
   expect listed(tab)[0].starts_with("Shift 12 ")
 }
+
+test "the chart has each shift's marks for length and shape, from the oldest to the newest" {
+  record = Record().including(shift_drawn_at(shift_a))
+  tab = open_record(record, shift: played(record.next_shift(7), shift_b))
+  expect tab.attribute(css(".chart .length polyline"), "points") == "25.00,14 75.00,11"
+  expect tab.attribute(css(".chart .shape polyline"), "points") == "25.00,22 75.00,100"
+
+  // The second shift got 0 for shape, so its dot is above its number, and level with the 0.
+  dot = tab.bounding_boxes(css(".chart .shape circle"))[1]
+  (zero, two) =
+    (tab.bounding_box(css(".chart .y", text: "0")), tab.bounding_box(css(".chart .x", text: "2")))
+  expect zero.y < dot.y + 3.0 < zero.y + zero.height and two.x < dot.x + 3.0 < two.x + two.width
+}
