@@ -131,6 +131,7 @@ h1 { margin: 0; color: var(--lamp); font-size: 1.9rem }
 .history { display: grid; grid-template-columns: 332px minmax(0, 1fr); gap: 24px 20px }
 .history .panel { max-height: none }
 .chart, .shifts { grid-column: 1 / -1 }
+.erase { display: grid; gap: 8px; margin-top: auto; justify-items: start }
 .history .findings { gap: 12px }
 .history .findings p { font-size: 1.1rem }
 .averages .aside { margin: 6px 0 0 }

@@ -1,6 +1,7 @@
 // The page: a stage, the panel beside it, and the logbook below.
 import widgets/dialog
 import widgets/shortcuts
+import ./archive
 import ./easel
 import ./game
 import ./history { History }
@@ -15,6 +16,8 @@ import ./stage { Stage }
 claim before Shift.new(_, _) {
   game.has_unkept_drawings returned false or dialog.confirm returned true
 }
+
+claim before archive.erase() { dialog.confirm returned true }
 
 view Page() {
   var listener = shortcuts.Listener()

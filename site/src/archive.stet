@@ -12,12 +12,22 @@ live slot = storage.slot(key, Record(), area: :device)
 
 pub live kept = @slot.value
 
+// This stays true once the record has been erased.
+pub live has_been_kept = @slot.found is not none
+
 pub fn read_again() { @slot.read_again() }
 
 // Adds a finished shift, if there's room. A record that can't be read is never written over.
 pub fn keep(shift: Shift) {
   read_again()
-  if @slot.is_unreadable { return }
-  _ = Storage.set(:device, key, json.encode(@kept.including(shift)))
+  if not @slot.is_unreadable { _ = save(@kept.including(shift)) }
+}
+
+// Returns false if the browser refuses.
+pub fn erase() -> Bool { save(Record()) }
+
+fn save(record: Record) -> Bool {
+  is_saved = Storage.set(:device, key, json.encode(record))
   read_again()
+  is_saved
 }

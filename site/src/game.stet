@@ -15,9 +15,13 @@ import ./sound
 // `past` has the number of one of the record's shifts.
 pub type Screen = welcome(Demonstration) | playing(Round) | report | left_behind | record | past(number: Int)
 
+// Why the record wasn't erased, though the player had agreed.
+pub type Refusal = has_grown | not_saved
+
 pub var screen = Screen.welcome(Demonstration())
 pub var motion = Motion {}
 pub var is_fitted = false
+pub var refusal: Refusal? = none
 var bookmark: Bookmark? = none
 var likes_stillness = Window.matches_media("(prefers-reduced-motion: reduce)")
 
@@ -95,8 +99,9 @@ fn take_step(step: Step) -> Bool {
 // Earlier versions of the page kept a shift in each tab.
 live left_in_tab = storage.slot<Shift?>("shift", none, area: :session, shows_notice: false)
 
+// A device whose record has been erased may have no shift, and an old one mustn't come back to it.
 task take_over {
-  if @saved.value is none and @left_in_tab.value is some(shift) {
+  if @saved.value is none and not archive.has_been_kept and @left_in_tab.value is some(shift) {
     @saved.set(shift)
     if not @saved.has_failed { @left_in_tab.set(none) }
   }
@@ -104,11 +109,15 @@ task take_over {
   catch_up()
 }
 
+fn read_again() {
+  @saved.read_again()
+  archive.read_again()
+}
+
 // Reads what's saved, and adds the shift to the record if it's finished. A tab never does this on
 // hearing of another's save, since it may not have heard of the next one yet.
 fn catch_up() {
-  @saved.read_again()
-  archive.read_again()
+  read_again()
   if @unkept is some(shift) { archive.keep(shift) }
 }
 
@@ -173,9 +182,9 @@ pub fn carry_on() {
 }
 
 pub fn show_record() {
-  @saved.read_again()
-  archive.read_again()
+  read_again()
   @screen = :record
+  @refusal = none
   Window.scroll_to("top")
 }
 
@@ -192,6 +201,45 @@ pub fn leave_record() {
 fn show_welcome() {
   @bookmark = none
   @screen = :welcome(Demonstration())
+}
+
+live is_erased = match @screen {
+  :record => @record.shifts.is_empty()
+  :past(_) => @chosen is none
+  :left_behind => not @has_shift
+  else => false
+}
+
+task leave_erased {
+  run while @is_erased
+
+  erase_record.stop()
+  show_welcome()
+}
+
+pub action erase_record() {
+  skip if running
+
+  @refusal = none
+  read_again()
+  asked_about = @record.shifts.map(shift => shift.seed)
+  is_agreed = await dialog.confirm(
+    "Erase your record?",
+    detail: "This removes {asked_about.size.with_noun("finished shift")} for good, in all your tabs. An unfinished shift stays.",
+    accept: "Erase for good",
+    is_destructive: true,
+  )
+  if not is_agreed { return }
+
+  read_again()
+  if @record.shifts.any(shift => not asked_about.has(shift.seed)) {
+    @refusal = :has_grown
+  } else if archive.erase() {
+    // A finished shift would otherwise be added to the record again.
+    @saved.change(it => if it is some(shift) and shift.is_finished() { it = none })
+  } else {
+    @refusal = :not_saved
+  }
 }
 
 pub fn send_train() {

@@ -20,6 +20,7 @@ pub view History() {
       <p class="aside muted">
         "Each pair is two trains from one shift that differ only in their gap, or only in their speed. A point is one percent of a load’s length. Even a clear finding can be chance, so see if it lasts."
       </p>
+      <Erase/>
     </section>
     <Averages/>
     <Chart shifts={game.record.shifts}/>
@@ -30,6 +31,18 @@ pub view History() {
 fn leave() {
   shift_list.reset()
   game.leave_record()
+}
+
+view Erase() {
+  <div class="erase">
+    if game.refusal is some(reason) { <p class="unsaved" role="alert">{refusal_words(reason)}</p> }
+    <button class="ghost small" on.click={game.erase_record()}><Icon name={icons.eraser}/>"Erase my record"</button>
+  </div>
+}
+
+table refusal_words(refusal: game.Refusal) -> Str {
+  :has_grown => "Nothing was erased, because another tab finished a shift while you were being asked."
+  :not_saved => "Nothing was erased, because this browser wouldn’t save the change."
 }
 
 data GapRow { gap: Text }

@@ -1,0 +1,168 @@
+// Erasing the record removes every finished shift for good, and nothing that wasn't asked about.
+import json
+import test_tabs { BrowserTab, css, open_tab, role, wait }
+import ./history { listed, open_record }
+import ./playing { open_with, saved_percents, saved_shift, uncover, with_draft }
+import ./rules/helpers { played, record_of, shift_a, shift_b }
+import ./rules/record { Record }
+import ./rules/shift { Shift }
+
+with test_tabs
+
+const question = "Erase your record?"
+
+// B runs backward, after A.
+fn b_after(trains: Int) -> Shift {
+  played(Shift(7, direction: :backward), shift_b, trains: trains)
+}
+
+fn erase(tab: BrowserTab) {
+  tab.click("Erase my record")
+  tab.click("Erase for good")
+}
+
+fn join(presses: [Text]) -> BrowserTab {
+  tab = open_tab("/")
+  tab.set_frame_rate(4)
+  for label in presses {
+    tab.click(label)
+    wait(1s)
+  }
+
+  tab
+}
+
+fn is_fresh(tab: BrowserTab) -> Bool {
+  tab.is_visible("Can you draw something you never saw whole?")
+    and tab.is_visible("Start the shift")
+    and not tab.is_visible("Your record")
+    and not tab.is_visible(css(".logbook"))
+}
+
+test "nothing is erased unless the player agrees" {
+  tab = open_record(record_of([shift_a]))
+  tab.click("Erase my record")
+  expect tab.is_visible(question)
+  tab.press("escape")
+  expect listed(tab).size == 1 and saved_percents(tab) == [shift_a]
+}
+
+// Each of these takes a tab from the first screen to somewhere that shows a finished shift.
+const ways: List<List<Text>> = [
+  [],
+  ["See your report"],
+  ["Your record"],
+  ["Your record", "Shift 1"],
+  ["Your record", "Erase my record"],
+]
+
+test "no tab shows an erased shift, wherever it was, even after a reload" {
+  set_time_limit(3m)
+  eraser = open_record(record_of([shift_a]), shift: b_after(9))
+  other = join(each(ways))
+  erase(eraser)
+  for tab in [other, eraser] {
+    expect is_fresh(tab) and not tab.is_visible(question)
+    tab.reload()
+    expect is_fresh(tab)
+    tab.close()
+  }
+}
+
+test "nor does a tab that has the ninth train's verdict, or one that it left behind" {
+  set_time_limit(3m)
+  first = open_with(record_of([shift_a]), shift: with_draft(b_after(8), 104))
+  first.click("Carry on with train 9")
+  second = join(["Carry on with train 9"])
+  uncover(first)
+  erase(join(["Your record"]))
+  expect is_fresh(first) and is_fresh(second)
+}
+
+test "an unfinished shift stays, still runs backward, and becomes shift 1" {
+  set_time_limit(2m)
+  tab = open_record(record_of([shift_a]), shift: b_after(3))
+  player = join(["Carry on with train 4"])
+  erase(tab)
+  expect player.is_visible("Send the train") and not tab.is_visible("Your record")
+  player.close()
+  tab.click("Carry on with train 4")
+  expect tab.texts(css(".facts dd")) == ["Narrow, 20 cm", "Speeding up"]
+
+  tab.store(
+    :device,
+    "shift",
+    json.encode(with_draft(played(saved_shift(tab), shift_b, trains: 8), 104)),
+  )
+  tab.reload()
+  tab.click("Carry on with train 9")
+  uncover(tab)
+  tab.click("See your report")
+  wait(1s)
+  tab.click("Your record")
+  expect listed(tab) == ["Shift 1 Backward 96% 89 0 0 of 9"]
+  tab.click("Back")
+  tab.click("Work another shift")
+  expect tab.texts(css(".facts dd")) == ["Wide, 44 cm", "Slow"]
+}
+
+test "nothing is erased if another tab finishes a shift while the question is open" {
+  set_time_limit(2m)
+  tab = open_record(record_of([shift_a]), shift: with_draft(b_after(8), 104))
+  tab.click("Erase my record")
+  player = join(["Carry on with train 9"])
+  uncover(player)
+  player.close()
+  tab.click("Erase for good")
+  expect tab.has_text(role(:alert), "Nothing was erased, because another tab finished a shift")
+  expect listed(tab).size == 2 and saved_percents(tab).size == 2
+  wait(1s)
+  erase(tab)
+  expect is_fresh(tab)
+}
+
+test "that holds even if this tab missed the news, or the shift isn't in the saved record yet" {
+  tab = open_record(record_of([shift_a]))
+  tab.click("Erase my record")
+  (key, text) =
+    each(("record", json.encode(record_of([shift_a, shift_b]))), ("shift", json.encode(b_after(9))))
+  tab.store(:device, key, text, is_heard: false)
+  tab.click("Erase for good")
+  expect tab.has_text(role(:alert), "another tab finished a shift") and listed(tab).size == 2
+}
+
+test "a train that another tab hands in doesn't stop the erasing, unless it's the ninth" {
+  tab = open_record(record_of([shift_a]), shift: b_after(7))
+  tab.click("Erase my record")
+  tab.store(:device, "shift", json.encode(b_after(8)), is_heard: false)
+  tab.click("Erase for good")
+  expect tab.is_visible("Carry on with train 9") and saved_percents(tab).is_empty()
+}
+
+test "a tab that couldn't save the record still hears that it has been erased" {
+  set_time_limit(2m)
+  full = open_with(record_of([shift_a]))
+  full.store(:device, "shift", json.encode(b_after(9)))
+  full.set_storage_full(true)
+  full.reload()
+  full.click("Your record")
+  expect listed(full).size == 2 and saved_percents(full).size == 1
+  full.set_storage_full(false)
+  erase(join(["Your record"]))
+  expect is_fresh(full)
+}
+
+test "the page says so if the browser won't let the record be erased" {
+  tab = open_record(record_of([shift_a]), shift: b_after(9))
+  tab.set_storage_full(true)
+  erase(tab)
+  expect tab.has_text(role(:alert), "wouldn’t save") and listed(tab).size == 2
+}
+
+test "a shift that an early version left in the tab doesn't come back once the record is erased" {
+  tab = open_record(Record(), shift: played(Shift(7), shift_a))
+  tab.store(:session, "shift", json.encode(played(Shift(8), shift_b)))
+  erase(tab)
+  tab.reload()
+  expect is_fresh(tab)
+}
