@@ -1,0 +1,108 @@
+// Three tabs finish shifts, start others and erase the record at random, and leave their questions
+// open meanwhile. As in crowding.tests, the test carries each save to the others, who may miss it.
+import json
+import random
+import test_tabs { BrowserTab, css, open_blank_tab, wait }
+import ./playing { saved_record, with_draft }
+import ./rules/helpers { played, shift_a }
+import ./rules/shift { Shift }
+
+with test_tabs
+
+// A tab presses the first of these that it offers, or now and then the second.
+const labels = [
+  "Erase for good",
+  "Erase and start",
+  "Cancel",
+  "Erase my record",
+  "Back",
+  "Slide the wall away",
+  "Carry on with train 9",
+  "Work another shift",
+  "Start the shift",
+  "Start a new shift",
+  "See your report",
+]
+
+fn buttons_in(tab: BrowserTab) -> List<Text> {
+  tab.texts(css("dialog button, body:not(:has(dialog)) .panel button"))
+}
+
+fn shift_in(tab: BrowserTab) -> Shift? {
+  json.decode<Shift?>(tab.stored(:device, "shift") else return none)
+}
+
+test "the record has each finished shift once, until the player agrees to erase that shift" {
+  set_time_limit(5m)
+  var rng = random.new(u32(each(0..3))), finished = 0, erased = 0
+
+  // What the record should hold, and what it held when each tab last asked about erasing it.
+  var model = List<Shift>(), asked = List.filled(3, List<Shift>())
+  tabs = List.filled_by(3, i => open_blank_tab(browser: "tab {i}"))
+  for tab in tabs {
+    tab.visit("/")
+    tab.resize(480, 300)
+    tab.set_frame_rate(2)
+    tab.hide()
+  }
+
+  for _ in 0..60 {
+    if finished >= 4 and erased >= 2 { break }
+    turn = rng.below(tabs.size)
+    tab = tabs[turn]
+    tab.show()
+    for _ in 0..=rng.below(3) {
+      before = shift_in(tab)
+      buttons = buttons_in(tab)
+      offered = labels.filter(label => buttons.has(label))
+      if offered.is_empty() or rng.chance(0.05) {
+        tab.reload()
+        tab.set_frame_rate(2)
+        continue
+      }
+
+      label = if buttons.has("Your record") and rng.chance(0.3) {
+        "Your record"
+      } else {
+        offered[if offered.size > 1 and rng.chance(0.2) { 1 } else { 0 }]
+      }
+
+      tab.click(label)
+      wait(1s)
+      if label == "Erase my record" { asked[turn] = model }
+      if label == "Erase for good" and model.all(shift => asked[turn].has(shift)) {
+        erased += model.size
+        model.clear()
+      }
+
+      if shift_in(tab) is some(shift) {
+        if shift.is_finished() and before != shift {
+          model.push(shift)
+          finished += 1
+        } else if shift.attempts.is_empty() {
+          expect (shift.direction == :backward) == (model.last()?.direction == :forward)
+
+          // The test plays the first eight trains itself.
+          nearly_done = with_draft(played(shift, shift_a, trains: 8), 100 + finished)
+          tab.store(:device, "shift", json.encode(nearly_done))
+        }
+      }
+
+      expect saved_record(tab).shifts
+          .map(shift => (shift.direction, shift.entries.map(entry => entry.drawing)))
+        == model.map(shift => (shift.direction, shift.attempts.map(attempt => attempt.drawing)))
+    }
+
+    tab.hide()
+    for other in tabs {
+      if other == tab { continue }
+      is_heard = rng.chance(0.5)
+      for key in ["shift", "record"] {
+        other.store(:device, key, tab.stored(:device, key), is_heard: is_heard)
+      }
+    }
+  }
+
+  // Tabs that refused everything would pass all of the above.
+  expect finished >= 4 and erased >= 2
+}
