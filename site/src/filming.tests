@@ -9,7 +9,10 @@ import ./rules/shift { Direction, Shift }
 // A shift whose next round is one that `is_wanted`, at this gap and pace.
 pub fn shift_at(gap: Gap, pace: Pace, is_wanted: fn(Round) -> Bool) -> Shift {
   var slot = 0
-  while Direction.forward.gap_of(slot) != gap or Direction.forward.pace_of(slot) != pace { slot += 1 }
+  while Direction.forward.gap_of(slot) != gap or Direction.forward.pace_of(slot) != pace {
+    slot += 1
+  }
+
   var shift = shift_drawn_at(List.filled(slot, 100))
   while not is_wanted(round_of(shift)) { shift.take_step(shift.bookmark(), :send) }
   shift

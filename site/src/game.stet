@@ -13,7 +13,13 @@ import ./rules/wheels { has_axle_crossed }
 import ./sound
 
 // `past` has the number of one of the record's shifts.
-pub type Screen = welcome(Demonstration) | playing(Round) | report | left_behind | record | past(number: Int)
+pub type Screen =
+  | welcome(Demonstration)
+  | playing(Round)
+  | report
+  | left_behind
+  | record
+  | past(number: Int)
 
 // Why the record wasn't erased, though the player had agreed.
 pub type Refusal = has_grown | not_saved
@@ -136,7 +142,11 @@ task keep_draft {
 // Whether a new shift would erase a drawing that isn't in the device's record.
 pub fn has_unkept_drawings() -> Bool {
   shift = @saved.value else return false
-  if shift.is_finished() { @is_unkept } else { not shift.attempts.is_empty() or shift.draft is not none }
+  if shift.is_finished() {
+    @is_unkept
+  } else {
+    not shift.attempts.is_empty() or shift.draft is not none
+  }
 }
 
 pub action start_shift() {
@@ -195,7 +205,11 @@ pub fn show_past(number: Int) {
 
 // Goes back to the report that the player came from, if its shift is still the one that's saved.
 pub fn leave_record() {
-  if @bookmark is some(place) and @saved.value?.bookmark() == place { @screen = :report } else { show_welcome() }
+  if @bookmark is some(place) and @saved.value?.bookmark() == place {
+    @screen = :report
+  } else {
+    show_welcome()
+  }
 }
 
 fn show_welcome() {

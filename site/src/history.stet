@@ -35,8 +35,12 @@ fn leave() {
 
 view Erase() {
   <div class="erase">
-    if game.refusal is some(reason) { <p class="unsaved" role="alert">{refusal_words(reason)}</p> }
-    <button class="ghost small" on.click={game.erase_record()}><Icon name={icons.eraser}/>"Erase my record"</button>
+    if game.refusal is some(reason) {
+      <p class="unsaved" role="alert">{refusal_words(reason)}</p>
+    }
+    <button class="ghost small" on.click={game.erase_record()}>
+      <Icon name={icons.eraser}/>"Erase my record"
+    </button>
   </div>
 }
 

@@ -39,20 +39,31 @@ pub fn reset() { @query = first_page }
 
 pub view ShiftList(shifts: List<FinishedShift>) {
   live rows = List.filled_by(shifts.size, i => row_of(i + 1, shifts[i]))
-  live table = data_table.table(@rows, row => "{row.number}", columns, query: @query, default_sort: "-number", on.query: @query = value)
+  live table = data_table.table(
+    @rows,
+    row => "{row.number}",
+    columns,
+    query: @query,
+    default_sort: "-number",
+    on.query: @query = value,
+  )
 
   <section class="shifts">
     <h2>"Shifts"</h2>
     <data_table.Table table={@table} label="Shifts" cards={false}>
       view cell(row, field) {
         match field {
-          "number" => <button class="link row-link" on.click={game.show_past(row.number)}>"Shift {row.number}"</button>
+          "number" => <button class="link row-link" on.click={game.show_past(row.number)}>
+            "Shift {row.number}"
+          </button>
           "drawn" => "{row.drawn}%"
           "order" => "{row.order} of {train_count}"
           else => "{@table.cell_text(row, field)}"
         }
       }
     </data_table.Table>
-    if shifts.size > first_page.page_size { <data_table.Footer table={@table} label="Pages of shifts"/> }
+    if shifts.size > first_page.page_size {
+      <data_table.Footer table={@table} label="Pages of shifts"/>
+    }
   </section>
 }

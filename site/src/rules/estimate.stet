@@ -36,19 +36,23 @@ pub fn Estimate.of(differences: [Int]) -> Estimate {
   (n, total) = (Int(differences.size), differences.sum())
   distance = (2 * total.abs() + n) / (2 * n)
   scatter = differences.sum(each => (n * each - total) * (n * each - total))
+  prove scatter == scatter_of(differences)
+  prove scatter >= 0
   Estimate {
     mean: if total < 0 { -distance } else { distance },
-    margin: root_rounded_up((4 * scatter).ceil_div(n * n * n * (n - 1))),
+    margin: root_rounded_up(4 * scatter, n * n * n * (n - 1)),
   }
 }
 
-fn root_rounded_up(number: Int) -> Int {
-  require number >= 0
-  claim result >= 0 and result * result >= number
-  claim result == 0 or (result - 1) * (result - 1) < number
+// The square root of a fraction.
+fn root_rounded_up(top: Int, bottom: Int) -> Int {
+  require top >= 0 and bottom > 0
+  claim result >= 0 and result * result * bottom >= top
+  claim result == 0 or (result - 1) * (result - 1) * bottom < top
 
-  root = number.isqrt()
-  if root * root == number { root } else { root + 1 }
+  whole = top.ceil_div(bottom)
+  root = whole.isqrt()
+  if root * root == whole { root } else { root + 1 }
 }
 
 pub type Effect = shorter | longer | alike
@@ -70,4 +74,14 @@ pub proof fn rounding_makes_no_effect(estimate: Estimate, differences: [Int]) {
   spec (n, total) = (differences.size, differences.sum())
   claim (total < 0) == (estimate.effect() == :shorter)
   claim total * total * n * (n - 1) > 4 * scatter_of(differences)
+
+  prove total.abs() > estimate.margin * n
+  farther_is_farther_squared(total.abs(), estimate.margin, n)
+}
+
+proof fn farther_is_farther_squared(total: Int, margin: Int, n: Int) {
+  require n >= 2 and margin >= 0 and total > margin * n
+  claim total * total * n * (n - 1) > margin * margin * (n * n * n * (n - 1))
+
+  prove total * total > (margin * n) * (margin * n)
 }

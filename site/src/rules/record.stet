@@ -64,6 +64,9 @@ pub fn Record.add(edit self, shift: Shift) {
 }
 
 pub fn Record.including(self, shift: Shift) -> Record {
+  claim result.shifts.size >= @shifts.size and result.shifts[..@shifts.size] == @shifts
+  claim result.has(shift.seed) == (@has(shift.seed) or shift.attempts.size == train_count)
+
   var record = copy self
   record.add(shift)
   record

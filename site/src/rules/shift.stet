@@ -30,7 +30,9 @@ pub fn Direction.pace_of(self, slot: Slot) -> Pace { Pace.all[@place_of(slot) % 
 
 // Each gap and pace has just one train.
 pub fn Direction.slot_of(self, gap: Gap, pace: Pace) -> Slot {
-  claim every slot: Slot { (slot == result) == (@gap_of(slot) == gap and @pace_of(slot) == pace) }
+  claim every slot: Slot {
+    (slot == result) == (@gap_of(slot) == gap and @pace_of(slot) == pace)
+  }
 
   @place_of(3 * Int(gap) + Int(pace))
 }
@@ -184,7 +186,8 @@ pub Entry is Json
 pub fn logbook_of(direction: Direction, attempts: [Attempt]) -> List<Entry> {
   claim result.size == attempts.size
   claim every i, entry in result {
-    entry.load == attempts[i].load and entry.drawing == attempts[i].drawing
+    entry.load == attempts[i].load
+      and entry.drawing == attempts[i].drawing
       and entry.marks == Marks.of(entry.load, entry.drawing)
   }
 

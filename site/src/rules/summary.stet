@@ -51,9 +51,15 @@ pub fn at_pace(entries: [Entry], pace: Pace) -> Summary? {
 // The record's trains at one gap and pace, without any that were slowed.
 pub fn across_shifts(record: Record, gap: Gap, pace: Pace) -> Summary? {
   spec trains = record.shifts.count(shift => not shift.train(gap, pace).was_slowed)
-  claim if result is some(summary) { summary.trains == trains and summary.slowed == 0 } else { trains == 0 }
+  claim if result is some(summary) {
+    summary.trains == trains and summary.slowed == 0
+  } else {
+    trains == 0
+  }
 
-  Summary.of(record.shifts.map(shift => copy shift.train(gap, pace)).filter(entry => not entry.was_slowed))
+  Summary.of(
+    record.shifts.map(shift => copy shift.train(gap, pace)).filter(entry => not entry.was_slowed)
+  )
 }
 
 expect average([1, 2]) == 2 and average([1, 1, 2]) == 1
