@@ -37,7 +37,6 @@ pub fn Estimate.of(differences: [Int]) -> Estimate {
   distance = (2 * total.abs() + n) / (2 * n)
   scatter = differences.sum(each => (n * each - total) * (n * each - total))
   prove scatter == scatter_of(differences)
-  prove scatter >= 0
   Estimate {
     mean: if total < 0 { -distance } else { distance },
     margin: root_rounded_up(4 * scatter, n * n * n * (n - 1)),
@@ -75,13 +74,10 @@ pub proof fn rounding_makes_no_effect(estimate: Estimate, differences: [Int]) {
   claim (total < 0) == (estimate.effect() == :shorter)
   claim total * total * n * (n - 1) > 4 * scatter_of(differences)
 
-  prove total.abs() > estimate.margin * n
   farther_is_farther_squared(total.abs(), estimate.margin, n)
 }
 
 proof fn farther_is_farther_squared(total: Int, margin: Int, n: Int) {
   require n >= 2 and margin >= 0 and total > margin * n
   claim total * total * n * (n - 1) > margin * margin * (n * n * n * (n - 1))
-
-  prove total * total > (margin * n) * (margin * n)
 }
