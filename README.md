@@ -75,14 +75,31 @@ the train, and the page says so if more than ten frames were late.
   columns. It does that for all nine trains, and for each gap in both directions, on a plain screen
   and on a dense one. The train's speeds are only tested too.
 
-**The page never compares fast with slow when one of those trains was slowed.** A train whose
-verdict says that it was slowed has "(slowed)" after its speed in the logbook. Each row of the
-report says how many of its trains were, though they still count in its average. Trains that an
-earlier version saved count as not slowed.
+**Every finished shift is in the record exactly once, with each train's own gap, speed and marks,
+until the player agrees to erase it.** A shift is known by its seed. It's added as its ninth train is
+handed in. If that fails, it's tried again whenever the page opens and before a new shift starts.
 
-- Proved: the report's finding on speed is withheld just when a Slow or a Fast train was recorded as
-  slowed.
-- Only tested: that a slowed train is recorded as one, and what the logbook and the report then say.
+- Proved: a record never holds one shift twice. Adding a shift puts it last, with its drawings, their
+  marks and each train's gap and speed, just when it's finished and isn't there yet. No earlier shift
+  is changed or renumbered. A new shift has a seed that isn't in the record, runs the opposite way to
+  the latest, and never changes direction. The page erases the record only after a question has been
+  answered yes.
+- Only tested: that the page adds each shift and saves the result, that erasing reaches every tab and
+  spares an unfinished shift, and that nothing is erased if a shift was finished meanwhile.
+  sharing.tests has three tabs do these things at random, and miss half of each other's news.
+- Not covered: the lack of a lock and a killed browser, as for the shift below.
+
+**A finding uses only its pairs, never a slowed train, and never claims a difference that's within
+its margin.** A train whose verdict says that it was slowed has "(slowed)" after its speed in the
+logbook. Each row of a shift's report says how many of its trains were, though they still count in
+that report's averages. Trains that an earlier version saved count as not slowed.
+
+- Proved: each shift gives a finding its three pairs, once each. Those with a train that was recorded
+  as slowed are left out and counted, and there's a mean and a margin just when six or more are left.
+  Both are exactly as described above. A difference is found just when the mean is beyond the margin,
+  and then the unrounded mean is more than two standard errors from zero too, on the same side.
+- Only tested: that a slowed train is recorded as one, the findings' wording, the averages for each
+  gap and speed, the chart and the list.
 
 **Only the crack shows the load, until the player slides the wall away.**
 
@@ -135,8 +152,8 @@ that's still true of the saved shift. Otherwise it says that the shift has moved
 - Proved: a step is taken just when its bookmark is current, and a refused one changes nothing. Once
   a train has been sent or handed in, that bookmark is never current again in that shift. No step
   changes or drops a recorded train. The round that's offered at a bookmark has the gap and speed
-  that it would be recorded under. A new shift starts only if the player agreed or no saved drawing
-  was found.
+  that it would be recorded under. A new shift starts only if the player agreed, or no saved drawing
+  was found that isn't in the record.
 - Only tested: that the page keeps each round with its bookmark, finds the saved drawings, and never
   passes one load in two tabs. crowding.tests has three tabs take turns at random, and miss half of
   each other's news.
@@ -156,29 +173,41 @@ and nobody has listened to it.
   though its undo steps aren't. A train that was still passing when its tab was closed or reloaded
   is replaced by one with a new load.
 - An earlier version kept a shift in each tab. That one is moved to the device as the page opens, if
-  the device has none. Otherwise it's left in its tab, and isn't shown.
+  the device has none and has never had a record. Otherwise it's left in its tab, and isn't shown.
 - If a save has failed, a reload or another tab may send a load that has already passed.
-- Starting a new shift erases the last one, so it asks first if anything was drawn. If another tab
-  sends or hands in a train while that question is open, nothing is erased, and the page says that
-  the shift has moved on.
+- Starting a new shift erases an unfinished one, or one that couldn't be saved in the record, so it
+  asks first if anything was drawn. If another tab sends or hands in a train while that question is
+  open, nothing is erased, and the page says that the shift has moved on.
+- The record is in the browser's local storage, where Chromium has room for about 380 shifts of
+  40-point drawings, and more of plainer ones. A shift that doesn't fit is shown in the record until
+  another is started, and its report says that it couldn't be saved. The same goes if the saved
+  record can't be read, since only erasing writes over that.
+- A recorded shift keeps the marks that it was given. With 100 shifts, the first screen took under
+  0.8 seconds and the record under 0.2, timed by hand. The tests' clock is simulated, so they don't
+  check that.
+- Once the record is erased, a tab that was showing a finished shift goes to the first screen.
+- A version from before the record would take a backward shift for a forward one.
 - Two tabs can draw one train. Each shows its own drawing, and the one that was changed last is
   saved. Sending the train again drops that drawing.
-- A verdict stays while another tab plays on. It's left behind only when a new shift begins.
+- A verdict stays while another tab plays on. It's left behind only when a new shift begins, or its
+  shift is erased.
 - In a window of at least 560 by 540, the stage is at least 480 pixels wide, and sending a train
   brings all of it into view. Under 900 pixels of width, that puts the panel below the stage.
+  **Slide the wall away** never covers the drawing's other buttons, even if that takes it out of view.
 - Heights count as they're drawn, since the crack shows them in full. So the exact shape at half its
   height gets little for shape, and the right props, all drawn equally tall, usually get 0 for
   order. The verdict says that its "Yours" row is the nearest match, judged mostly by height.
 - The first screen's load shows through the wall, to explain the game. It isn't scored.
 - Each gap and each speed gets one short, one middling and one long load. With three trains in each
-  group, the report is a hint about you and not a measurement.
+  group, one shift's report is a hint about you and not a measurement.
 
 ## The code
 
 - site/src/rules has the rules and their claims, with no vars or views. The lemmas behind the mark
   for order are in its proofs/.
 - site/src/paint draws on the canvas.
-- site/src has the state, in game.stet and easel.stet, and the views.
+- site/src has the state, in game.stet, easel.stet and archive.stet, and the views.
 
 It uses Stet's look, icons, dialog, shortcuts, data_table and undo. The outline's points are dragged
-by the page's own code, because they're painted on the canvas.
+by the page's own code, because they're painted on the canvas. Stet has no part for charts, so that's
+plain SVG.
