@@ -76,16 +76,16 @@ the train, and the page says so if more than ten frames were late.
   and on a dense one. The train's speeds are only tested too.
 
 **Every finished shift is in the record exactly once, with each train's own gap, speed and marks,
-until the player agrees to erase it.** A shift is known by its seed. It's added as its ninth train is
-handed in. If that fails, it's tried again whenever the page opens and before a new shift starts.
+until the player agrees to erase it.** A shift is known by its seed. It's added as its ninth train
+is handed in. If that fails, it's tried again whenever the page opens and before a new shift starts.
 
-- Proved: a record never holds one shift twice. Adding a shift puts it last, with its drawings, their
-  marks and each train's gap and speed, just when it's finished and isn't there yet. No earlier shift
-  is changed or renumbered. A new shift has a seed that isn't in the record, runs the opposite way to
-  the latest, and never changes direction. The page erases the record only after a question has been
-  answered yes.
-- Only tested: that the page adds each shift and saves the result, that erasing reaches every tab and
-  spares an unfinished shift, and that nothing is erased if a shift was finished meanwhile.
+- Proved: a record never holds one shift twice. Adding a shift puts it last, with its drawings,
+  their marks and each train's gap and speed, just when it's finished and isn't there yet. No
+  earlier shift is changed or renumbered. A new shift has a seed that isn't in the record, runs the
+  opposite way to the latest, and never changes direction. The page erases the record only after a
+  question has been answered yes.
+- Only tested: that the page adds each shift and saves the result, that erasing reaches every tab
+  and spares an unfinished shift, and that nothing is erased if a shift was finished meanwhile.
   sharing.tests has three tabs do these things at random, and miss half of each other's news.
 - Not covered: the lack of a lock and a killed browser, as for the shift below.
 
@@ -94,10 +94,11 @@ its margin.** A train whose verdict says that it was slowed has "(slowed)" after
 logbook. Each row of a shift's report says how many of its trains were, though they still count in
 that report's averages. Trains that an earlier version saved count as not slowed.
 
-- Proved: each shift gives a finding its three pairs, once each. Those with a train that was recorded
-  as slowed are left out and counted, and there's a mean and a margin just when six or more are left.
-  Both are exactly as described above. A difference is found just when the mean is beyond the margin,
-  and then the unrounded mean is more than two standard errors from zero too, on the same side.
+- Proved: each shift gives a finding its three pairs, once each. Those with a train that was
+  recorded as slowed are left out and counted, and there's a mean and a margin just when six or more
+  are left. Both are exactly as described above. A difference is found just when the mean is beyond
+  the margin, and then the unrounded mean is more than two standard errors from zero too, on the
+  same side.
 - Only tested: that a slowed train is recorded as one, the findings' wording, the averages for each
   gap and speed, the chart and the list.
 
@@ -193,7 +194,8 @@ and nobody has listened to it.
   shift is erased.
 - In a window of at least 560 by 540, the stage is at least 480 pixels wide, and sending a train
   brings all of it into view. Under 900 pixels of width, that puts the panel below the stage.
-  **Slide the wall away** never covers the drawing's other buttons, even if that takes it out of view.
+  **Slide the wall away** never covers the drawing's other buttons, even if that takes it out of
+  view.
 - Heights count as they're drawn, since the crack shows them in full. So the exact shape at half its
   height gets little for shape, and the right props, all drawn equally tall, usually get 0 for
   order. The verdict says that its "Yours" row is the nearest match, judged mostly by height.
@@ -209,5 +211,5 @@ and nobody has listened to it.
 - site/src has the state, in game.stet, easel.stet and archive.stet, and the views.
 
 It uses Stet's look, icons, dialog, shortcuts, data_table and undo. The outline's points are dragged
-by the page's own code, because they're painted on the canvas. Stet has no part for charts, so that's
-plain SVG.
+by the page's own code, because they're painted on the canvas. Stet has no part for charts, so
+that's plain SVG.
