@@ -37,6 +37,21 @@ The rule only caps the number of parts, and the match is still a guess. A dip wi
 too, such as the one between a cat's ears, so three parts with three dips can be taken for four. And
 parts that are drawn with no dip between them count as one, however well they're placed.
 
+## The close-up
+
+In an upright window up to 560 pixels wide, a waiting train has a **Close-up** switch. It starts
+off, and the device remembers it for all tabs. A train keeps the setting that it was sent with.
+
+With it on, the wall, the crack and what shows through it are three times as large while a train
+waits or passes. The stage keeps its width and grows taller, with the whole crack in its middle. If
+it would then be taller than the window, the wall is enlarged less. Once the load has gone by, the
+stage is back to its usual view. Any other window has no switch and no close-up, so turning the
+phone changes the view, and the train carries on. Loads, gaps, timing and marks are the same.
+
+**The wheels stay at their usual size,** in their opening under the enlarged wall. At three times
+the size, none would be in view while the middle of the load passed. So they show the train's speed
+at the scale that you draw in, and the load crosses the screen up to three times as fast as they do.
+
 ## Your record
 
 Handing in the ninth train adds the shift to a record on the device, which all tabs share. Shifts
