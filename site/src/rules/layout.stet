@@ -4,15 +4,19 @@ import ./passage { left_end }
 import ./shape { Point, span }
 import ./wheels { view_width }
 
+// The stage's height in rows, which are as tall as a column is wide, and how many the wall covers.
+pub const view_height = 600
+pub const wall_height = 478
+
 pub const width = F64(view_width)
-pub const height = 600.0
+pub const height = F64(view_height)
 pub const middle = width / 2.0
 
 // A load stands on the deck. The wall ends above the wheels, so that they always show.
 pub const deck = 410.0
 pub const ruler = 438.0
 pub const crack_top = 60.0
-pub const wall_foot = 478.0
+pub const wall_foot = F64(wall_height)
 pub const rail = 552.0
 
 pub data Spot { x: F64, y: F64 }
