@@ -84,6 +84,12 @@ h1 { margin: 0; color: var(--lamp); font-size: 1.9rem }
 /* A sticky button can't leave its box, so this keeps it off the tools. */
 .hand-in { display: flex; flex: 1; flex-direction: column; gap: inherit }
 
+/* The close-up's switch stays in view with the button, over whatever of the panel is behind them. */
+#departure { display: contents }
+#departure.with-switch { position: sticky; bottom: 0; display: grid; gap: 6px; margin: 0 -6px -6px; padding: 0 6px 6px; background: var(--panel) }
+#departure .switch { min-height: 30px }
+#departure.with-switch .proceed { position: static }
+
 .cue { display: grid; place-items: center; color: var(--lamp); font-style: italic }
 
 .unsaved { color: var(--miss) }
@@ -181,8 +187,6 @@ h1 { margin: 0; color: var(--lamp); font-size: 1.9rem }
   .shifts :is(th, td):nth-child(2) { display: none }
 }
 
-.sideways { display: none }
-
 /* An upright phone or tablet has the panel under the stage. So does a window with no room for the
    panel, a scroll bar and a stage of 480 pixels side by side. If it's low, the page narrows to keep
    the stage and the panel's button in view. */
@@ -203,7 +207,6 @@ h1 { margin: 0; color: var(--lamp); font-size: 1.9rem }
 @media (max-width: 560px) and (orientation: portrait) {
   h1 { font-size: 1.3rem }
   .timetable { gap: 3px; zoom: 0.7 }
-  .panel .sideways { display: block }
 }
 
 /* A phone on its side gives the stage nearly all its height, and the panel scrolls beside it. */

@@ -2,6 +2,7 @@
 import storage
 import widgets/dialog
 import ./archive
+import ./close_up
 import ./easel
 import ./paint/demonstration { Demonstration }
 import ./paint/motion { Motion }
@@ -29,6 +30,7 @@ pub var motion = Motion {}
 pub var is_fitted = false
 pub var refusal: Refusal? = none
 var bookmark: Bookmark? = none
+var was_sent_in_close_up = false
 var likes_stillness = Window.matches_media("(prefers-reduced-motion: reduce)")
 
 tested claim if @screen is :playing(round) { @motion.is_fair_to(round) }
@@ -63,6 +65,13 @@ pub live is_unsaved = @saved.has_failed
 pub live logbook = logbook_of(@direction, @attempts)
 pub live is_drawing = @screen is :playing(round) and round.phase == :drawing
 pub live is_uncovered = @motion.lift == 1.0
+
+// A train keeps the setting that it was sent with, whatever another tab does to the switch.
+pub live is_close_up = close_up.is_offered and match @screen {
+  :playing(round) if round.phase == :waiting => close_up.is_on
+  :playing(round) if round.phase == :passing => @was_sent_in_close_up
+  else => false
+}
 
 // The shift that the gallery, the logbook and the timetable show.
 live chosen = if @screen is :past(number) { @record.shifts.get(number - 1) } else { none }
@@ -260,6 +269,7 @@ pub fn send_train() {
   is_waiting = @screen is :playing(round) and round.phase == :waiting
   if is_waiting and take_step(:send) and edit @screen is :playing(round) {
     round.send()
+    @was_sent_in_close_up = close_up.is_on
     sound.whistle()
     Window.scroll_into_view("stage")
   }

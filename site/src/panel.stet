@@ -1,6 +1,7 @@
 // The panel beside the stage, which says what to do next.
 import icons { Icon }
 import ./archive
+import ./close_up
 import ./easel
 import ./game
 import ./report { Report }
@@ -105,9 +106,11 @@ view Watching(plan: Plan, is_sent: Bool) {
     "Keep your eyes on the crack, because the load goes by only once. The wheels will tell you which way it’s going, and how fast."
   </p>
   <p class="tip">{tip_for(plan.pace)}</p>
-  <p class="aside sideways muted">"Turn your phone on its side for a bigger wall."</p>
   if not is_sent {
-    <Proceed on.proceed={game.send_train()}>"Send the train"</Proceed>
+    <div id="departure" class.with-switch={close_up.is_offered}>
+      if close_up.is_offered { <close_up.Switch/> }
+      <Proceed on.proceed={game.send_train()}>"Send the train"</Proceed>
+    </div>
   } else {
     <p class="cue" role="status">"Here it comes…"</p>
   }

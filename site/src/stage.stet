@@ -6,6 +6,7 @@ import ./paint/demonstration { Demonstration }
 import ./paint/gallery { paint_gallery }
 import ./paint/pen { Pen }
 import ./paint/scene { Scene }
+import ./rules/framing { Framing }
 import ./rules/layout
 import ./rules/shift { Entry }
 
@@ -65,23 +66,31 @@ fn describe(screen: game.Screen) -> Str {
 // in the gap was on the screen.
 fn animate(canvas: HTMLCanvasElement) {
   pen = canvas.get_context("2d") else return
-  var painted: (Picture, Int)? = none
+  var painted: (Picture, Framing, Int)? = none
   var last_frame = await Window.next_frame()
   loop {
     now = await Window.next_frame()
     game.advance(((now - last_frame) * 1000.0).to_int_clamped(0, longest_frame))
     last_frame = now
-    frame = (@picture, canvas.client_width)
-    if fit_to_screen(canvas, pen) or painted != frame {
-      paint(pen, F64(canvas.client_width))
+    framing = framing_of(canvas)
+    frame = (@picture, framing, canvas.client_width)
+    if fit_to_screen(canvas, pen, framing) or painted != frame {
+      paint(pen, framing, F64(canvas.client_width))
       painted = frame
     }
   }
 }
 
-fn paint(pen: Pen, screen_width: F64) {
+// Unlike the window's own height, the root's doesn't change as a phone's bars come and go.
+fn framing_of(canvas: HTMLCanvasElement) -> Framing {
+  if not game.is_close_up { return Framing.usual() }
+  Framing.close_up(canvas.client_width, document.document_element.client_height)
+}
+
+fn paint(pen: Pen, framing: Framing, screen_width: F64) {
   match @picture {
     :demonstration(demonstration) => demonstration.paint(pen)
+    :round(scene) if framing.is_close_up() => scene.paint_close_up(pen, framing)
     :round(scene) => scene.paint(pen, (full_size_width / screen_width).clamp(1.0, largest_zoom))
     :gallery(entries) => paint_gallery(pen, entries)
   }
@@ -90,12 +99,17 @@ fn paint(pen: Pen, screen_width: F64) {
 // Gives each column one or two whole pixels, so that the crack's edges are exact. On a small stage,
 // columns share a pixel, since a browser drops some if it shrinks a canvas by more than half.
 // Returns true if that has wiped the canvas.
-fn fit_to_screen(canvas: HTMLCanvasElement, pen: Pen) -> Bool {
+fn fit_to_screen(canvas: HTMLCanvasElement, pen: Pen, framing: Framing) -> Bool {
   screen_pixels = F64(canvas.client_width) * window.device_pixel_ratio
-  scale = [0.125, 0.25, 0.5, 1.0].first_where(each => each * layout.width >= screen_pixels) else 2.0
-  if F64(canvas.width) == scale * layout.width { return false }
-  canvas.width = scale * layout.width
-  canvas.height = scale * layout.height
+
+  // A close-up's columns are already wide, and more pixels to paint could slow the train.
+  finest = if framing.is_close_up() { 1.0 } else { 2.0 }
+  scale =
+    [0.125, 0.25, 0.5, 1.0].first_where(each => each * layout.width >= screen_pixels) else finest
+  (width, height) = (scale * layout.width, (scale * F64(framing.height())).floor())
+  if F64(canvas.width) == width and F64(canvas.height) == height { return false }
+  canvas.width = width
+  canvas.height = height
   pen.scale(scale, scale)
   true
 }

@@ -1,6 +1,7 @@
 // Everything that's on the stage in one frame of a round.
 import browser
-import ../rules/layout { Extent, wall_foot }
+import ../rules/framing { Framing }
+import ../rules/layout { Extent, height, middle, wall_foot, width }
 import ../rules/load { Load }
 import ../rules/outline { Outline }
 import ../rules/passage { reach }
@@ -28,6 +29,35 @@ pub fn Scene.paint(self, pen: Pen, zoom: F64) {
   })
 
   isolated(pen, () => @paint_chalk(pen, zoom))
+}
+
+// The same while the train waits or passes, with the wall enlarged and the crack in its middle.
+pub fn Scene.paint_close_up(self, pen: Pen, framing: Framing) {
+  claim paint_opening(_, @round.passage.position()) called
+
+  isolated(pen, () => {
+    pen.translate(middle, 0)
+    pen.scale(framing.enlargement(), framing.enlargement())
+    pen.translate(-middle, 0)
+    @paint(pen, 1.0)
+  })
+
+  isolated(pen, () => {
+    pen.translate(0, F64(framing.wall) - wall_foot)
+    paint_opening(pen, @round.passage.position())
+  })
+}
+
+// Just what shows under the wall.
+fn paint_opening(pen: Pen, position: Int) {
+  claim paint_wagons(_, position, 0) called
+
+  pen.begin_path()
+  pen.rect(0, wall_foot, width, height - wall_foot)
+  pen.clip()
+  paint_tunnel(pen, 0)
+  paint_track(pen, 0)
+  paint_wagons(pen, position, 0)
 }
 
 // All that's behind the wall.

@@ -1,0 +1,191 @@
+// When the close-up is offered and shown, and how large it is. Sizes are in the page's pixels.
+import test_tabs { BrowserTab, TestColor, css, open_blank_tab, open_tab, role, wait }
+import ./playing { open_game, open_with, paint_on, shift_drawn_at, stage }
+import ./rules/helpers { record_of, shift_a }
+import ./rules/shift { Shift }
+
+with test_tabs
+
+fn flip_switch(tab: BrowserTab) {
+  tab.click("Close-up")
+  wait(1s)
+}
+
+fn resize(tab: BrowserTab, width: Int, height: Int) {
+  tab.resize(width, height)
+  wait(1s)
+}
+
+// A waiting train at 390 by 800, with the switch on.
+fn open_close_up(shift: Shift = Shift(7)) -> BrowserTab {
+  tab = open_game(shift)
+  resize(tab, 390, 800)
+  flip_switch(tab)
+  tab
+}
+
+fn stage_size(tab: BrowserTab) -> (Int, Int) {
+  box = tab.bounding_box(stage)
+  (box.width.round().to_int_clamped(), box.height.round().to_int_clamped())
+}
+
+// How wide the light in the crack is, above any load. It has to be in the stage's middle.
+fn gap_across(tab: BrowserTab) -> F64 {
+  box = tab.bounding_box(stage)
+  sides = [-1.0, 1.0].map(sign => {
+    var lit = 0.0
+    while paint_on(tab, box.width / 2.0 + sign * (lit + 0.125), 0.24 * box.height) == :light {
+      lit += 0.25
+    }
+
+    lit
+  })
+
+  expect (sides[0] - sides[1]).abs() <= 0.5
+  sides[0] + sides[1]
+}
+
+fn has_gap_of(tab: BrowserTab, across: F64) -> Bool { (gap_across(tab) - across).abs() <= 1.0 }
+
+// The layout counts in fractions of a pixel, and scrolls by whole ones.
+fn is_in_view(tab: BrowserTab, target: Str, window_height: Int) -> Bool {
+  box = tab.bounding_box(target)
+  box.y >= -0.5 and box.y + box.height <= F64(window_height) + 0.5
+}
+
+// The stage's size, and a grid of its pixels.
+fn picture(tab: BrowserTab) -> ((Int, Int), List<TestColor>) {
+  box = tab.bounding_box(stage)
+  colors = List.filled_by(
+    15 * 8,
+    i => tab.color_at(
+      stage,
+      box.width * (F64(i % 15) + 0.5) / 15.0,
+      box.height * (F64(i / 15) + 0.9) / 8.0,
+    ),
+  )
+
+  (stage_size(tab), colors)
+}
+
+test "the switch starts off, triples the gap, and puts the stage back as it was" {
+  set_time_limit(2m)
+  tab = open_blank_tab()
+  tab.resize(390, 800, pixel_ratio: each(1.0, 3.0))
+  tab.visit("/")
+  tab.set_frame_rate(4)
+  expect not tab.is_visible("Close-up")
+  tab.click("Start the shift")
+  wait(1s)
+  expect not tab.is_checked(role(:switch, "Close-up"))
+  expect not tab.has_text(css("main"), "Turn your phone")
+  expect stage_size(tab) == (370, 231) and has_gap_of(tab, 17.0)
+  before = picture(tab)
+
+  flip_switch(tab)
+  expect stage_size(tab) == (370, 600) and has_gap_of(tab, 51.0)
+  expect [stage, "Close-up", "Send the train"].all(target => is_in_view(tab, target, 800))
+  expect not tab.bounding_box(css("#departure")).overlaps(tab.bounding_box(stage))
+  expect not tab.overflows_horizontally(css("html"))
+
+  // The crack runs from 60 to 464 rows down the usual stage, which is 69 to 536 pixels here.
+  expect [67.0, 71.0].map(y => paint_on(tab, 185.0, y) == :dark) == [true, false]
+  expect [472.0, 476.0].map(y => paint_on(tab, 185.0, y) == :light) == [true, false]
+
+  flip_switch(tab)
+  expect picture(tab) == before
+}
+
+test "each gap is three times as wide, on a small phone too" {
+  set_time_limit(2m)
+  (trains, width, height, across) =
+    each((3, 390, 800, 23.0), (6, 390, 800, 9.0), (0, 320, 568, 41.0))
+  tab = open_close_up(shift_drawn_at(List.filled(trains, 100)))
+  resize(tab, width, height)
+  expect stage_size(tab).0 == width - 20 and has_gap_of(tab, across)
+  expect stage_size(tab).1 <= height and not tab.overflows_horizontally(css("html"))
+}
+
+test "a window that's too low for three times gets as much as fits" {
+  set_time_limit(2m)
+  tab = open_close_up()
+  resize(tab, 560, 600)
+  expect has_gap_of(tab, 49.0) and 598.0 <= tab.bounding_box(stage).height <= 600.0
+}
+
+test "the device remembers the switch, after a reload, in a second tab and with the record erased" {
+  set_time_limit(2m)
+  tab = open_with(record_of([shift_a]), shift: Shift(7))
+  resize(tab, 390, 800)
+  tab.click("Carry on with train 1")
+  flip_switch(tab)
+  tab.reload()
+  wait(1s)
+  expect stage_size(tab) == (370, 231)
+  expect_close_up_ahead(tab)
+
+  second = open_tab("/")
+  resize(second, 390, 800)
+  expect_close_up_ahead(second)
+  second.close()
+
+  tab.reload()
+  for label in ["Your record", "Erase my record", "Erase for good"] { tab.click(label) }
+  expect_close_up_ahead(tab)
+  tab.reload()
+  expect not tab.is_visible("Your record")
+  expect_close_up_ahead(tab)
+}
+
+fn expect_close_up_ahead(tab: BrowserTab) {
+  tab.set_frame_rate(4)
+  tab.click("Carry on with train 1")
+  wait(1s)
+  expect tab.is_checked("Close-up") and stage_size(tab) == (370, 600) and has_gap_of(tab, 51.0)
+}
+
+test "no other window has the switch or the close-up, whatever is remembered" {
+  set_time_limit(3m)
+  tab = open_game()
+  windows = [(1360, 800), (800, 390), (561, 900), (540, 400)]
+  usual = windows.map(((width, height)) => {
+    resize(tab, width, height)
+    picture(tab)
+  })
+
+  resize(tab, 390, 800)
+  flip_switch(tab)
+  for i, (width, height) in windows {
+    resize(tab, width, height)
+    expect not tab.is_visible("Close-up") and picture(tab) == usual[i]
+  }
+
+  resize(tab, 560, 900)
+  expect tab.is_checked("Close-up") and has_gap_of(tab, 74.0)
+}
+
+test "a waiting train follows another tab's switch, and one that's been sent doesn't" {
+  set_time_limit(2m)
+  is_sent_on = each(false, true)
+  (saved, other_saved) = ("{is_sent_on}", "{not is_sent_on}")
+  (size, other_size) = if is_sent_on { ((370, 600), (370, 231)) } else { ((370, 231), (370, 600)) }
+  tab = open_game()
+  resize(tab, 390, 800)
+  tab.store(:device, "close-up", other_saved)
+  wait(1s)
+  expect stage_size(tab) == other_size
+  tab.store(:device, "close-up", saved)
+  tab.click("Send the train")
+  tab.store(:device, "close-up", other_saved)
+  wait(2s)
+  expect tab.is_visible("Here it comes…") and not tab.is_visible("Close-up")
+  expect stage_size(tab) == size
+}
+
+test "the switch works even if it can't be saved, and no notice covers the stage" {
+  tab = open_game()
+  resize(tab, 390, 800)
+  tab.set_storage_full(true)
+  flip_switch(tab)
+  expect stage_size(tab) == (370, 600) and not tab.is_visible(role(:alert))
+}
