@@ -1,6 +1,11 @@
 // When the close-up is offered and shown, and how large it is. Sizes are in the page's pixels.
-import test_tabs { BrowserTab, TestColor, css, open_blank_tab, open_tab, role, wait }
-import ./playing { open_game, open_with, paint_on, shift_drawn_at, stage }
+import json
+import test_tabs { BrowserTab, TestColor, becomes_true, css, open_blank_tab, open_tab, role, wait }
+import ./playing {
+  first_round, open_game, open_with, paint_on, saved_shift, shift_drawn_at, stage, uncover,
+  watch_train, with_draft,
+}
+import ./filming { shift_at }
 import ./rules/helpers { record_of, shift_a }
 import ./rules/shift { Shift }
 
@@ -188,4 +193,110 @@ test "the switch works even if it can't be saved, and no notice covers the stage
   tab.set_storage_full(true)
   flip_switch(tab)
   expect stage_size(tab) == (370, 600) and not tab.is_visible(role(:alert))
+}
+
+fn scroll_away(tab: BrowserTab) { tab.scroll_by(css(".about section:last-child"), 0.0, 2000.0) }
+
+test "the switch and the button stay in view as the stage grows, and sending shows all of the stage" {
+  set_time_limit(3m)
+  (width, height) = each((390, 800), (390, 664), (320, 568), (560, 600))
+  tab = open_game(shift_drawn_at([100; 3]))
+  tab.set_frame_rate(4)
+  resize(tab, width, height)
+  flip_switch(tab)
+  for _ in 0..2 {
+    expect is_in_view(tab, "Close-up", height) and is_in_view(tab, "Send the train", height)
+    expect is_in_view(tab, stage, height) or height < 800
+    tab.reload()
+    tab.set_frame_rate(4)
+    tab.click("Carry on with train 4")
+    wait(1s)
+  }
+
+  scroll_away(tab)
+  expect not is_in_view(tab, stage, height)
+  tab.press("enter")
+  wait(1s)
+  expect tab.is_visible("Here it comes…") and is_in_view(tab, stage, height)
+  expect stage_size(tab).1 > width
+}
+
+test "the usual stage comes back into view once the load has gone by, wherever the page was" {
+  set_time_limit(3m)
+  (width, height, usual) = each((390, 800, (370, 231)), (560, 600, (540, 338)))
+  tab = open_close_up(shift_drawn_at([100; 3]))
+  resize(tab, width, height)
+  tab.click("Send the train")
+  tab.click(stage)
+  tab.scroll_by(stage, 0.0, each(0.0, 150.0, 2000.0))
+  expect becomes_true(30s, () => tab.is_visible("Draw what went by"))
+  expect stage_size(tab) == usual and is_in_view(tab, stage, height)
+  expect not tab.is_visible("Close-up")
+}
+
+// Drags between two places on a stage of 370 pixels, which are given in columns and rows.
+fn drag(tab: BrowserTab, from: (F64, F64), to: (F64, F64)) {
+  tab.point_at(stage, from.0 * 370.0 / 960.0, from.1 * 370.0 / 960.0)
+  tab.pointer_down()
+  tab.point_at(stage, to.0 * 370.0 / 960.0, to.1 * 370.0 / 960.0)
+  tab.pointer_up()
+}
+
+fn logbook_rows(tab: BrowserTab) -> List<Text> { tab.texts(css(".logbook tbody tr")) }
+
+// No shift sends a load of just 5 m, so that one is put on the device as one that has gone by.
+test "a load is drawn as usual after a close-up, and the next train waits in close-up" {
+  set_time_limit(3m)
+  length = each(500, 600)
+  tab = open_game()
+  resize(tab, 390, 800)
+  flip_switch(tab)
+  if length == 500 {
+    carry_on_from(tab, with_draft(Shift(7), 112))
+  } else {
+    carry_on_from(tab, shift_at(:wide, :slow, round => round.load.length == length))
+    expect stage_size(tab) == (370, 600)
+    watch_train(tab)
+  }
+
+  expect stage_size(tab) == (370, 231) and not tab.is_visible("Close-up")
+  drag(tab, (480.0, 366.0), (480.0, 210.0))
+  drag(tab, (760.0, 438.0), (480.0 + 0.45 * F64(length), 438.0))
+  expect tab.has_text(css(".readout"), "Point 5 of 9 is 2.00 m high.")
+  uncover(tab)
+  expect tab.is_visible("You squeezed it to 90% of its length.")
+  expect tab.texts(css(".score"))[0] == "80 / 100" and stage_size(tab) == (370, 231)
+  tab.click("Next train")
+  wait(1s)
+  expect tab.is_checked("Close-up") and stage_size(tab) == (370, 600)
+  expect [stage, "Close-up", "Send the train"].all(target => is_in_view(tab, target, 800))
+}
+
+fn carry_on_from(tab: BrowserTab, shift: Shift) {
+  tab.store(:device, "shift", json.encode(shift))
+  tab.reload()
+  tab.set_frame_rate(20)
+  tab.click("Carry on with train 1")
+  wait(2s)
+}
+
+test "turning the phone changes the view, and the same train carries on" {
+  set_time_limit(3m)
+  upright = (390, 800, (370, 600))
+  on_its_side = (800, 390, (526, 329))
+  (from, to) = each((upright, on_its_side), (on_its_side, upright))
+  tab = open_close_up()
+  resize(tab, from.0, from.1)
+  tab.click("Send the train")
+  wait(200ms)
+  expect stage_size(tab) == from.2
+  scroll_away(tab)
+  tab.resize(to.0, to.1)
+  wait(200ms)
+  expect stage_size(tab) == to.2 and is_in_view(tab, stage, to.1)
+  expect becomes_true(30s, () => tab.is_visible("Draw what went by"))
+  wait(3s)
+  uncover(tab)
+  expect logbook_rows(tab).size == 1
+  expect saved_shift(tab).attempts.map(attempt => attempt.load) == [first_round().load]
 }

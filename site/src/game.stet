@@ -63,6 +63,7 @@ pub live direction = @saved.value?.direction else archive.kept.next_direction()
 pub live has_shift = @saved.value is not none
 pub live is_unsaved = @saved.has_failed
 pub live logbook = logbook_of(@direction, @attempts)
+pub live is_waiting = @screen is :playing(round) and round.phase == :waiting
 pub live is_drawing = @screen is :playing(round) and round.phase == :drawing
 pub live is_uncovered = @motion.lift == 1.0
 
@@ -266,8 +267,7 @@ pub action erase_record() {
 }
 
 pub fn send_train() {
-  is_waiting = @screen is :playing(round) and round.phase == :waiting
-  if is_waiting and take_step(:send) and edit @screen is :playing(round) {
+  if @is_waiting and take_step(:send) and edit @screen is :playing(round) {
     round.send()
     @was_sent_in_close_up = close_up.is_on
     sound.whistle()

@@ -67,6 +67,7 @@ fn describe(screen: game.Screen) -> Str {
 fn animate(canvas: HTMLCanvasElement) {
   pen = canvas.get_context("2d") else return
   var painted: (Picture, Framing, Int)? = none
+  var last_framing = Framing.usual()
   var last_frame = await Window.next_frame()
   loop {
     now = await Window.next_frame()
@@ -78,7 +79,17 @@ fn animate(canvas: HTMLCanvasElement) {
       paint(pen, framing, F64(canvas.client_width))
       painted = frame
     }
+
+    if framing != last_framing { bring_into_view() }
+    last_framing = framing
   }
+}
+
+// A stage that grows or shrinks moves the page about. A waiting train's switch and button come last,
+// since a low window may not have room for them as well.
+fn bring_into_view() {
+  Window.scroll_into_view("stage")
+  if game.is_waiting { Window.scroll_into_view("departure") }
 }
 
 // Unlike the window's own height, the root's doesn't change as a phone's bars come and go.
