@@ -95,3 +95,40 @@ test "nothing but the crack depends on the load until the wall slides away" {
   // The grid is fine enough to tell the two loads apart.
   expect differences(short_uncovered, long_uncovered) >= 10
 }
+
+// Reads a grid over all of a close-up of 370 by 600 pixels, but for the crack's columns down to the
+// deck. Even the shortest load is still passing at 700 columns.
+fn play_in_close_up(shift: Shift) -> List<Snapshot> {
+  var film = Film.close_up(shift, :phone, 2.0), snapshots = List<Snapshot>(), frame = 0
+  film.send(250)
+  while film.round.passage.traveled < 700 {
+    if frame % 4 == 0 {
+      var colors = List<TestColor>()
+      for x in 7 * frame % 30..370 by 30 {
+        for y in 11 * frame % 40..599 by 40 {
+          is_in_crack = 159 <= x <= 210 and y <= 475
+          if not is_in_crack { colors.push(film.tab.color_at(stage, F64(x), F64(y))) }
+        }
+      }
+
+      snapshots.push(Snapshot { moment: "frame {frame}", words: film.tab.screen(), colors })
+    }
+
+    film.next_frame()
+    frame += 1
+  }
+
+  film.tab.close()
+  snapshots
+}
+
+test "nor does anything but the crack in a close-up" {
+  set_time_limit(10m)
+  short = play_in_close_up(shift_with(:leftward, 400, 450))
+  long = play_in_close_up(shift_with(:leftward, 670, 720))
+  expect short.size == long.size and short.size >= 10
+  for i, one in short {
+    expect (one.moment, differences(one, long[i])) == (one.moment, 0)
+    expect one.words == long[i].words
+  }
+}

@@ -1,9 +1,9 @@
 // These check that the painted wheels are the ones that the proofs are about. Their sizes are
 // written out here, so that a change to the painting or to the rules alone is noticed.
 import math { tau }
-import test_tabs { BrowserTab }
-import ./filming { Film, shift_at }
-import ./playing { Paint, paint_on, uncover }
+import test_tabs
+import ./filming { Device, Film, shift_at }
+import ./playing { Paint, uncover }
 import ./rules/passage { Gap, Heading, Pace }
 
 with test_tabs
@@ -18,14 +18,14 @@ fn whole_wheels(film: Film) -> List<Int> {
 
 // What's between a wheel's hub and its rim, which is 192 columns round. `along_rim` goes clockwise
 // from the right.
-fn paint_toward(tab: BrowserTab, axle: Int, along_rim: Int) -> Paint {
+fn paint_toward(film: Film, axle: Int, along_rim: Int) -> Paint {
   angle = tau * F64(along_rim) / 192.0
-  paint_on(tab, F64(axle) + 19.0 * angle.cos(), 521.4 + 19.0 * angle.sin())
+  film.under_wall(F64(axle) + 19.0 * angle.cos(), 521.4 + 19.0 * angle.sin())
 }
 
 // Goes round a wheel in steps that are finer than a spoke, and counts the spokes that it crosses.
-fn count_spokes(tab: BrowserTab, axle: Int) -> Int {
-  is_bare = List.filled_by(64, i => paint_toward(tab, axle, 3 * i) == :light)
+fn count_spokes(film: Film, axle: Int) -> Int {
+  is_bare = List.filled_by(64, i => paint_toward(film, axle, 3 * i) == :light)
   List.filled_by(64, i => is_bare[i] and not is_bare[(i + 1) % 64]).count(begins => begins)
 }
 
@@ -34,23 +34,16 @@ fn expect_wheels(film: Film, frame: Int) {
   (wheels, position) = (whole_wheels(film), film.round.passage.position())
   expect wheels.size >= 4
   for axle in wheels {
-    paints = [0, 16, 96].map(along_rim => paint_toward(film.tab, axle, position + along_rim))
+    paints = [0, 16, 96].map(along_rim => paint_toward(film, axle, position + along_rim))
     expect (axle, paints) == (axle, [:red, :light, :dark])
   }
 
   axle = wheels[frame % wheels.size]
-  expect count_spokes(film.tab, axle) == 6
-  expect [32, 64, 128, 160].all(spoke => paint_toward(film.tab, axle, position + spoke) == :dark)
+  expect count_spokes(film, axle) == 6
+  expect [32, 64, 128, 160].all(spoke => paint_toward(film, axle, position + spoke) == :dark)
 }
 
-test "every wheel shows six spokes that roll with the train, from the signal until the wall is up" {
-  set_time_limit(10m)
-  (gap, pace, heading, frame_ms, is_dense) = each(
-    (Gap.wide, Pace.slow, Heading.leftward, 50, false),
-    (Gap.narrow, Pace.rising, Heading.rightward, 100, true),
-  )
-  var film =
-    Film(shift_at(gap, pace, round => round.passage.plan.heading == heading), is_dense: is_dense)
+fn expect_wheels_throughout(edit film: Film, frame_ms: Int) {
   film.send(frame_ms)
   var frame = 0
   while not film.round.passage.has_stopped() {
@@ -62,4 +55,24 @@ test "every wheel shows six spokes that roll with the train, from the signal unt
   uncover(film.tab)
   expect film.tab.is_visible("Next train")
   expect_wheels(film, frame)
+}
+
+test "every wheel shows six spokes that roll with the train, from the signal until the wall is up" {
+  set_time_limit(10m)
+  (gap, pace, heading, frame_ms, is_dense) = each(
+    (Gap.wide, Pace.slow, Heading.leftward, 50, false),
+    (Gap.narrow, Pace.rising, Heading.rightward, 100, true),
+  )
+  var film =
+    Film(shift_at(gap, pace, round => round.passage.plan.heading == heading), is_dense: is_dense)
+  expect_wheels_throughout(edit film, frame_ms)
+}
+
+// At three times the size, no wheel would be on the stage as the middle of the load passed.
+test "a close-up shows the same wheels, under its larger wall" {
+  set_time_limit(10m)
+  (heading, device) = each((Heading.leftward, Device.phone), (Heading.rightward, Device.low_phone))
+  shift = shift_at(:wide, :fast, round => round.passage.plan.heading == heading)
+  var film = Film.close_up(shift, device, 2.0)
+  expect_wheels_throughout(edit film, 100)
 }
