@@ -76,7 +76,8 @@ growing record is one more chance for it. Nor does "no clear difference" show th
 The proofs cover calls that return, and don't rule out a panic. None of them reaches the pixels, so
 tests read those. They read the canvas's own pixels, and check that the browser never has to shrink
 it by more than half, which would drop columns. On a stage of 480 pixels or less, neighboring
-columns are blended, and at 240 or less so are the crack's edges.
+columns are blended, and at 240 or less so are the crack's edges. A close-up that's enlarged less
+than three times may blend both, by a pixel.
 
 **Every column of the load passes the gap once, and none is skipped between frames.** The train
 moves by whole columns, and never further in one frame than the gap is wide. A slow screen slows
@@ -88,7 +89,8 @@ the train, and the page says so if more than ten frames were late.
 - Only tested: that each step is painted, and that the painted crack shows those columns and no
   others. crack.tests reads right across the crack in every frame, and the skyline in three of its
   columns. It does that for all nine trains, and for each gap in both directions, on a plain screen
-  and on a dense one. The train's speeds are only tested too.
+  and on a dense one. It does the same for each gap in close-up, and as the phone is turned. The
+  train's speeds are only tested too.
 
 **Every finished shift is in the record exactly once, with each train's own gap, speed and marks,
 until the player agrees to erase it.** A shift is known by its seed. It's added as its ninth train
@@ -123,7 +125,8 @@ that report's averages. Trains that an earlier version saved count as not slowed
   has gone by, or starts to lift the wall before the drawing is handed in.
 - Only tested: that each round starts with the wall down, and that the wall is solid. hiding.tests
   plays a short load and a long one, and expects the same words and the same grid of pixels while
-  they wait, pass, are followed and are drawn. A hole that's finer than the grid could be missed.
+  they wait, pass, are followed and are drawn, and while they pass in close-up. A hole that's finer
+  than the grid could be missed.
 
 **Errors of length are scored separately from errors of shape.** An outline is stored as a shape
 with no length, and a length.
@@ -155,10 +158,23 @@ is worked out from the train's position.
 - Proved: wherever the train is, at least four whole wheels are within the stage's width, and they
   move with the load. The train never moves so far in one frame that the spokes seem to stop, slow
   down or turn backward. A round's painting asks for every one of those wheels, at the train's turn,
-  and for the evenly spaced spokes that this proof assumes.
+  and for the evenly spaced spokes that this proof assumes. A close-up asks for them again, to go
+  under its wall.
 - Only tested: that those strokes land in the right places, and that nothing covers them.
-  rolling.tests finds every whole wheel in every frame of two journeys, one each way, and counts the
-  spokes of one wheel in each frame.
+  rolling.tests finds every whole wheel in every frame of four journeys, one each way with the
+  close-up and without, and counts the spokes of one wheel in each frame.
+
+**The close-up changes only the view, and fits the window.** No rule of a train or of its marks is
+given the setting.
+
+- Proved, for any width of stage and height of window: the wall's height is three times the usual if
+  that fits, and otherwise as much as fits, but never less than usual. The stage is no taller than a
+  window that has room for the usual one, and the wheels' opening keeps its height.
+- Only tested: that the page measures those sizes rightly and paints to them, when the switch and
+  the close-up show, what's remembered, and the scrolling. So is that a train's load, gap, timing
+  and marks are the same, and that turning the switch off puts the stage back as it was.
+- Timed by hand: in Chromium's imitation of four upright windows, a fast train at the hairline gap
+  took as long with the close-up as without, and wasn't slowed. No real phone has been tried.
 
 **However many tabs are open, a train is recorded at most once, under the gap and speed that it was
 sent with, and no recorded train is lost unless the player agrees.** All tabs share one shift. A tab
@@ -211,6 +227,11 @@ and nobody has listened to it.
   brings all of it into view. Under 900 pixels of width, that puts the panel below the stage.
   **Slide the wall away** never covers the drawing's other buttons, even if that takes it out of
   view.
+- When a close-up begins, ends or changes size, the page scrolls to show the stage. While a train
+  waits, its switch and button stay in view, over the panel's words if need be. In a low window they
+  push the top of the stage out of view until the train is sent.
+- A train that's sent with the phone on its side keeps the remembered setting too, so it goes into
+  close-up if that's on and the phone is turned upright.
 - Heights count as they're drawn, since the crack shows them in full. So the exact shape at half its
   height gets little for shape, and the right props, all drawn equally tall, usually get 0 for
   order. The verdict says that its "Yours" row is the nearest match, judged mostly by height.
@@ -223,8 +244,9 @@ and nobody has listened to it.
 - site/src/rules has the rules and their claims, with no vars or views. The lemmas behind the mark
   for order are in its proofs/.
 - site/src/paint draws on the canvas.
-- site/src has the state, in game.stet, easel.stet and archive.stet, and the views.
+- site/src has the state, in game.stet, easel.stet, archive.stet and close_up.stet, and the views.
 
 It uses Stet's look, icons, dialog, shortcuts, data_table and undo. The outline's points are dragged
 by the page's own code, because they're painted on the canvas. Stet has no part for charts, so
-that's plain SVG.
+that's plain SVG. The close-up doesn't use extra/zoomable, which lets people pan and zoom a whole
+picture by hand, and would take the wheels out of view.

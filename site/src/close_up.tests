@@ -197,7 +197,7 @@ test "the switch works even if it can't be saved, and no notice covers the stage
 
 fn scroll_away(tab: BrowserTab) { tab.scroll_by(css(".about section:last-child"), 0.0, 2000.0) }
 
-test "the switch and the button stay in view as the stage grows, and sending shows all of the stage" {
+test "the switch and the button stay in view as the stage grows, and sending shows all the stage" {
   set_time_limit(3m)
   (width, height) = each((390, 800), (390, 664), (320, 568), (560, 600))
   tab = open_game(shift_drawn_at([100; 3]))

@@ -21,11 +21,11 @@ pub fn shift_at(gap: Gap, pace: Pace, is_wanted: fn(Round) -> Bool) -> Shift {
 fn round_of(shift: Shift) -> Round { shift.next_round() else panic("the shift isn't over") }
 
 // Some windows, with the stage's width in each, and how many rows its wall covers in a close-up.
-pub table Device | width: Int | height: Int | stage_width: F64 | close_up_wall: F64 {
-  laptop | 1360 | 800 | 960.0 | 478.0
-  phone | 390 | 800 | 370.0 | 1434.0
-  phone_on_its_side | 800 | 390 | 526.0 | 478.0
-  low_phone | 560 | 600 | 540.0 | 944.0
+pub table Device    | width: Int | height: Int | stage_width: F64 | close_up_wall: F64 {
+  laptop            | 1360       | 800         | 960.0            | 478.0
+  phone             | 390        | 800         | 370.0            | 1434.0
+  phone_on_its_side | 800        | 390         | 526.0            | 478.0
+  low_phone         | 560        | 600         | 540.0            | 944.0
 }
 
 // A page, and beside it the round that the rules say it should be showing.

@@ -85,8 +85,8 @@ fn animate(canvas: HTMLCanvasElement) {
   }
 }
 
-// A stage that grows or shrinks moves the page about. A waiting train's switch and button come last,
-// since a low window may not have room for them as well.
+// A stage that grows or shrinks moves the page about. A waiting train's switch and button come
+// last, since a low window may not have room for them as well.
 fn bring_into_view() {
   Window.scroll_into_view("stage")
   if game.is_waiting { Window.scroll_into_view("departure") }
