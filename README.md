@@ -73,11 +73,18 @@ growing record is one more chance for it. Nor does "no clear difference" show th
 
 ## The rules, and how they're kept
 
-The proofs cover calls that return, and don't rule out a panic. None of them reaches the pixels, so
-tests read those. They read the canvas's own pixels, and check that the browser never has to shrink
-it by more than half, which would drop columns. On a stage of 480 pixels or less, neighboring
-columns are blended, and at 240 or less so are the crack's edges. A close-up that's enlarged less
-than three times may blend both, by a pixel.
+Three limits apply to all of the rules below.
+
+- The proofs say what happens when the code finishes. They don't rule out a crash or a hang.
+- No proof reaches the screen. Tests read the canvas's pixels, and check that the browser never has
+  to shrink it by more than half, which would drop columns. On a stage of 480 pixels or less,
+  neighboring columns are blended, and at 240 or less so are the crack's edges. A close-up that's
+  enlarged less than three times may blend both, by a pixel.
+- No proof reaches the browser's storage, so each is about one tab's copy of the shift and the
+  record. If two tabs save within a few milliseconds, one save may be undone. A browser that's
+  killed can lose its last minute of saves. And **a tab whose save has failed stops following the
+  others.** It can then erase their trains without asking, hand in a train that they've handed in,
+  or bring back an erased shift. REVIEWS.md has those bugs.
 
 **Every column of the load passes the gap once, and none is skipped between frames.** The train
 moves by whole columns, and never further in one frame than the gap is wide. A slow screen slows
@@ -85,37 +92,36 @@ the train, and the page says so if more than ten frames were late.
 
 - Proved, however the frames are timed: no column is in the gap at the start, and all are past it
   at the end. A column that has gone by was in the gap in some frame, and it never comes back.
-  Drawing begins when the whole load has gone by, and no sooner. A round can't be sent twice.
-- Only tested: that each step is painted, and that the painted crack shows those columns and no
+  Drawing begins when the whole load has gone by, and no sooner. A load can't be restarted.
+- Only tested: that each move is painted, and that the painted crack shows those columns and no
   others. crack.tests reads right across the crack in every frame, and the skyline in three of its
   columns. It does that for all nine trains, and for each gap in both directions, on a plain screen
   and on a dense one. It does the same for each gap in close-up, and as the phone is turned. The
   train's speeds are only tested too.
 
 **Every finished shift is in the record exactly once, with each train's own gap, speed and marks,
-until the player agrees to erase it.** A shift is known by its seed. It's added as its ninth train
-is handed in. If that fails, it's tried again whenever the page opens and before a new shift starts.
+until the player agrees to erase it.** A shift is added as its ninth train is handed in. If that
+fails, it's tried again whenever the page opens and before a new shift starts.
 
-- Proved: a record never holds one shift twice. Adding a shift puts it last, with its drawings,
-  their marks and each train's gap and speed, just when it's finished and isn't there yet. No
-  earlier shift is changed or renumbered. A new shift has a seed that isn't in the record, runs the
-  opposite way to the latest, and never changes direction. The page erases the record only after a
-  question has been answered yes.
-- Only tested: that the page adds each shift and saves the result, that erasing reaches every tab
-  and spares an unfinished shift, and that nothing is erased if a shift was finished meanwhile.
-  sharing.tests has three tabs do these things at random, and miss half of each other's news.
-- Not covered: the lack of a lock and a killed browser, as for the shift below.
+- Proved: a record never holds one shift twice. Adding a finished shift puts it last, with its
+  drawings, their marks and each train's gap and speed. Adding an unfinished one does nothing. No
+  earlier shift is changed or renumbered. A new shift can't be taken for a recorded one, runs the
+  opposite way to the latest, and never changes direction. **Erase my record** waits for a yes.
+- Only tested: that the page adds each shift, and that saving it loses no other. That erasing
+  reaches every tab, spares an unfinished shift, and is called off if a shift was finished
+  meanwhile. sharing.tests has three tabs do these things at random, and miss half of each other's
+  news.
 
 **A finding uses only its pairs, never a slowed train, and never claims a difference that's within
-its margin.** A train whose verdict says that it was slowed has "(slowed)" after its speed in the
-logbook. Each row of a shift's report says how many of its trains were, though they still count in
-that report's averages. Trains that an earlier version saved count as not slowed.
+its margin.** A train counts as slowed only if more than ten frames were late, so a few long stalls
+go unnoticed. A slowed train has "(slowed)" after its speed in the logbook. Each row of a shift's
+report says how many of its trains were slowed, though they still count in that report's averages.
+Trains that an earlier version saved count as not slowed.
 
-- Proved: each shift gives a finding its three pairs, once each. Those with a train that was
-  recorded as slowed are left out and counted, and there's a mean and a margin just when six or more
-  are left. Both are exactly as described above. A difference is found just when the mean is beyond
-  the margin, and then the unrounded mean is more than two standard errors from zero too, on the
-  same side.
+- Proved: each shift gives a finding its three pairs, once each. Pairs with a train that was
+  recorded as slowed are left out and counted. With six or more left, the mean and the margin are
+  exactly as described above, and with fewer there are none. A difference is found just when the
+  mean is beyond the margin, and rounding never makes one appear.
 - Only tested: that a slowed train is recorded as one, the findings' wording, the averages for each
   gap and speed, the chart and the list.
 
@@ -123,7 +129,7 @@ that report's averages. Trains that an earlier version saved count as not slowed
 
 - Proved: time alone never ends the drawing. No frame moves the view off the crack before the load
   has gone by, or starts to lift the wall before the drawing is handed in.
-- Only tested: that each round starts with the wall down, and that the wall is solid. hiding.tests
+- Only tested: that each train starts with the wall down, and that the wall is solid. hiding.tests
   plays a short load and a long one, and expects the same words and the same grid of pixels while
   they wait, pass, are followed and are drawn, and while they pass in close-up. A hole that's finer
   than the grid could be missed.
@@ -147,22 +153,22 @@ with no length, and a length.
   none. An exact drawing of the parts in any other order, with none or all of them turned round, is
   found to be in that order. The mark counts the pairs that are the right way round in the order
   that was found, and isn't 6 if that order lacks a part.
-- Only tested: that an exact drawing of some of the parts is found to have just those. So is the
-  order that's found in a drawing that isn't exact, which is a best guess and can be wrong about a
-  rough one. The proof's mirror image is the parts reversed and each turned round. Reflecting the
-  outline's points can differ from that by a 480th of the length, and is only tested.
+- Only tested: the order that's found in any other drawing, even an exact one of just some of the
+  parts, or a mirror image whose points are a centimeter out. It's a best guess. A drawing that has
+  one part twice and lacks another can still get 6.
 
 **The wheels always show the train's direction and speed.** The wall ends above them, and their turn
 is worked out from the train's position.
 
-- Proved: wherever the train is, at least four whole wheels are within the stage's width, and they
-  move with the load. The train never moves so far in one frame that the spokes seem to stop, slow
-  down or turn backward. A round's painting asks for every one of those wheels, at the train's turn,
-  and for the evenly spaced spokes that this proof assumes. A close-up asks for them again, to go
-  under its wall.
-- Only tested: that those strokes land in the right places, and that nothing covers them.
-  rolling.tests finds every whole wheel in every frame of four journeys, one each way with the
-  close-up and without, and counts the spokes of one wheel in each frame.
+- Proved: wherever the train is, at least four whole wheels are within the stage's width. They go as
+  many centimeters as the wagon does, though a close-up shows them at a smaller scale. The train
+  never moves so far in one frame that the spokes seem to stop, slow down or turn backward. The code
+  that paints a train, in close-up or not, draws each of those wheels with six evenly spaced spokes,
+  turned as far as the train has rolled.
+- Only tested: that the wheels land in the right places, that nothing covers them, and that they're
+  in the window. rolling.tests finds every whole wheel in every frame of four journeys, one each way
+  with the close-up and without, and counts the spokes of one wheel in each frame.
+- Known bug: resizing the window during a close-up can leave the wheels below its edge.
 
 **The close-up changes only the view, and fits the window.** No rule of a train or of its marks is
 given the setting.
@@ -171,26 +177,24 @@ given the setting.
   that fits, and otherwise as much as fits, but never less than usual. The stage is no taller than a
   window that has room for the usual one, and the wheels' opening keeps its height.
 - Only tested: that the page measures those sizes rightly and paints to them, when the switch and
-  the close-up show, what's remembered, and the scrolling. So is that a train's load, gap, timing
-  and marks are the same, and that turning the switch off puts the stage back as it was.
+  the close-up show, what's remembered, and the scrolling. That a train's load, gap, timing and
+  marks are the same, and that turning the switch off puts the stage back as it was.
 - Timed by hand: in Chromium's imitation of four upright windows, a fast train at the hairline gap
   took as long with the close-up as without, and wasn't slowed. No real phone has been tried.
 
 **However many tabs are open, a train is recorded at most once, under the gap and speed that it was
-sent with, and no recorded train is lost unless the player agrees.** All tabs share one shift. A tab
-keeps a bookmark of how far the shift had got, and can send, save a drawing or hand in only while
-that's still true of the saved shift. Otherwise it says that the shift has moved on.
+sent with, and no recorded train is lost unless the player agrees.** All tabs share one shift. Each
+keeps a bookmark of how far the shift had got. Once another tab has sent a train or handed one in,
+that bookmark is out of date, and its tab says that the shift has moved on.
 
-- Proved: a step is taken just when its bookmark is current, and a refused one changes nothing. Once
-  a train has been sent or handed in, that bookmark is never current again in that shift. No step
-  changes or drops a recorded train. The round that's offered at a bookmark has the gap and speed
-  that it would be recorded under. A new shift starts only if the player agreed, or no saved drawing
-  was found that isn't in the record.
-- Only tested: that the page keeps each round with its bookmark, finds the saved drawings, and never
-  passes one load in two tabs. crowding.tests has three tabs take turns at random, and miss half of
-  each other's news.
-- Not covered: a browser has no lock on this storage, so of two tabs that save within a few
-  milliseconds, one may be undone. A browser that's killed can lose its last minute of saves.
+- Proved: sending a train, saving a drawing and handing it in each work just when the bookmark is up
+  to date, and otherwise change nothing. Sending or handing in puts the old bookmark out of date for
+  the rest of the shift. None of the three changes or drops a recorded train. The train that's
+  offered has the gap and speed that it would be recorded under. A new shift starts only after a
+  yes, or after the page has looked for drawings that it would erase and found none.
+- Only tested: that the page finds those drawings, checks each bookmark against the latest saved
+  shift, and never passes one load in two tabs. crowding.tests has three tabs take turns at random,
+  and miss half of each other's news.
 
 It's also proved that an outline's points never cross. Dragging, undo, the keys, saving, what a
 reload or a new tab keeps and the layout are only tested. Nothing checks how the sound comes out,
