@@ -71,3 +71,72 @@ README.md names each of these gaps. I tried them, and they could hurt a player.
   1 of 9" in half.
 - **A killed browser loses its last saves.** Killed a second after the ninth train was handed in, it
   came back with that train still to hand in, and the shift not in the record.
+
+## 2027-01-09, of e76d773
+
+A second review of the same code, which looked where the one above didn't. Its three bugs weren't
+tried again. I played the built page in Chromium, with no real phone. These all went right:
+
+- A train's speed after eight visits to the record, and sorting the logbook by four of its columns.
+- Erasing the record from the third page of its list, while another tab is frozen, and while one
+  has left the page and then comes back by the browser's Back button. Coming back to a train that
+  was passing, after it had been played elsewhere.
+- A tab left open from before the record, beside a backward shift. It offers the wrong gap, but
+  says that it couldn't save, and the shift is unharmed.
+- A double tap on "Carry on" where "Slide the wall away" takes its place, Caps Lock, and Undo or a
+  second mouse button during a drag.
+- A train and the record in 18 windows, from 340 by 200 to 2560 by 1300, but for the last gap below.
+- The mark for order of 198 loads: exact, without the first, second or third part, with both ends
+  on the deck, roughly mirrored, and with two neighbors swapped.
+
+### Bugs, worst first
+
+**1. Parts that are drawn in the right order, at the right heights, are marked as out of order if
+their widths are uneven.** That's the very error that a Speeding up train invites.
+
+- Input: the load is a bottle, a shark fin, a volcano and a boot, equally wide and none turned
+  round, rising 125, 215, 170 and 80 cm. Drag the nine points to the heights 44, 169, 44, 259, 44,
+  214, 44, 124, 44, with each peak midway between its neighbors. Make the four peaks 15, 20, 25 and
+  40% of the length. Then try 40, 25, 20 and 15%.
+- Right: 6 of 6 both times, with the widths costing only for shape. SPEC.md says that changing
+  speeds reveal whether the parts were remembered in order. README.md calls the match a guess, but
+  one "judged mostly by height", and these heights are exact.
+- Seen: the first gets 4 of 6, and "Yours" is shark fin, volcano, bottle, boot. The second gets 0,
+  with "The load's parts can't be made out in your drawing."
+- How often: I drew 198 loads with their exact props and heights, but with each stretch as wide as
+  the time that it spends in the crack on a Speeding up train. **Only 31 got 6.** With half of that
+  distortion 153 did, and with a third 194. So a player who forgets nothing can be shown as losing
+  the order at that speed, in the report and the record.
+- At worst, four of the 198 were told "You drew it back to front." One was a crown, a ghost turned
+  round, a volcano and a staircase, with shares 6, 5, 5 and 4, and the rises above. Its parts were
+  drawn to end at steps 207, 326, 418 and 480.
+- A bare margin does it too. With an exact copy in the middle three quarters of the outline, and
+  plinth on each side, 90 of 198 got 6, and 64 couldn't be made out.
+
+**2. After the browser's graphics restart, the stage is painted at the wrong size, and shows the
+load outside the crack.** That can follow a driver's reset or waking from sleep. I caused it with
+DevTools' `Browser.crashGpuProcess`. The browser gave the canvas back by itself.
+
+- Input: at 1360 by 800 on a screen of double density, let a leftward train wait. Restart the
+  graphics, wait four seconds, and send the train.
+- Right: the stage is as before. SPEC.md says that only a thin strip is ever visible and that the
+  wheels always show, and README.md that only the crack shows the load.
+- Seen: the stage is blank while the train waits. Once it's sent, the scene fills only the top left
+  quarter, and the rear of the load is in plain view beside the wall. The points aren't where
+  they're painted, so dragging the middle one added a new point, 2.68 m high, near the left end.
+- A phone of 390 by 800 at triple density also gets the quarter. On a plain screen of that size the
+  scene is doubled, with the crack cut by the stage's edge and no wheels. In both, the drawing was
+  recorded and the next train was painted just as wrongly. A reload mends it, but nothing says so.
+
+### For the owner to decide
+
+- **More than one player in four is told of an effect that isn't there.** README.md says that a
+  finding can be chance, but not how often. I simulated 20,000 players with 10% scatter, whom
+  neither gap nor speed affected. 14% got a clear finding after two shifts, and 28% had seen one by
+  their tenth. The page agreed with my calculation on the 20 records that I gave it.
+- **Pressing Enter twice hands in an unfinished drawing.** After a reload, the first press is "Carry
+  on", and a second one 0.1 seconds later slides the wall away for good. A double tap doesn't.
+- **Enlarging the page shrinks the stage.** A window of 1360 by 800 at 400% is 340 by 200, where the
+  stage is 51 by 32 and can't be drawn on. At 300% it's 164 by 103. README.md promises a size only
+  from 560 by 540. In those windows, and on a phone on its side, the record also scrolls sideways
+  by 2 pixels.
