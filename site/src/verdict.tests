@@ -1,8 +1,9 @@
 // The first load is 5.80 m long: a ghost, a wardrobe, a crown and a cat.
 import test_tabs { BrowserTab, css, wait }
 import ./playing { draw, first_round, open_game, paint_at, stage, uncover, watch_train }
-import ./rules/helpers { bottle_first, evenly_spaced }
+import ./rules/helpers { bottle_first, evenly_spaced, peaks_at }
 import ./rules/outline { Outline }
+import ./rules/shape { Shape }
 import ./rules/shift { Draft, Shift }
 
 with test_tabs
@@ -112,10 +113,10 @@ test "the next train starts with the wall down and a blank outline" {
   expect not tab.is_checked("Stretch mine to fit")
 }
 
-// Hands in evenly spaced points, for a bottle, a shark fin, a volcano and a boot.
-fn verdict_on_heights(heights: [Int]) -> BrowserTab {
+// Hands in a drawing of a bottle, a shark fin, a volcano and a boot.
+fn verdict_on_shape(take shape: Shape) -> BrowserTab {
   var shift = Shift(7)
-  drawing = Outline { shape: evenly_spaced(heights), length: 600 }
+  drawing = Outline { shape, length: 600 }
   draft = Draft { load: bottle_first, heading: :leftward, late_frames: 0, drawing }
   shift.take_step(shift.bookmark(), :keep(draft))
   tab = open_game(shift)
@@ -126,12 +127,24 @@ fn verdict_on_heights(heights: [Int]) -> BrowserTab {
 test "three peaks are matched to three parts, and the verdict says how, but a hump has no match" {
   set_time_limit(120s)
   caveat = "“Yours” is the nearest match, judged mostly by height."
-  peaks = verdict_on_heights([44, 169, 44, 259, 44, 124, 44])
+  peaks = verdict_on_shape(evenly_spaced([44, 169, 44, 259, 44, 124, 44]))
   expect scores(peaks)[2] == "3 / 6" and parts_in(peaks, "Yours") == ["bottle", "shark fin", "boot"]
   expect peaks.is_visible(caveat)
   peaks.close()
 
-  hump = verdict_on_heights([44, 259, 44])
+  hump = verdict_on_shape(evenly_spaced([44, 259, 44]))
   expect scores(hump)[1..] == ["70 / 100", "0 / 6"] and not hump.is_visible(caveat)
   expect hump.is_visible("The load’s parts can’t be made out in your drawing.")
+}
+
+test "the verdict on four peaks of uneven widths goes by their heights" {
+  set_time_limit(120s)
+  (heights, score, words, yours) = each(
+    ([169, 259, 214, 124], "6 / 6", "Every part is in its place.", "bottle, shark fin, volcano, boot"),
+    ([169, 214, 259, 124], "5 / 6", "5 pairs of parts the right way round.", "bottle, volcano, shark fin, boot"),
+    ([124, 214, 259, 169], "0 / 6", "You drew it back to front.", "boot, volcano, shark fin, bottle"),
+  )
+  tab = verdict_on_shape(peaks_at(heights, [40, 25, 20, 15]))
+  expect scores(tab)[2] == score and tab.is_visible(words)
+  expect parts_in(tab, "Yours").join(", ") == yours
 }

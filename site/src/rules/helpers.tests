@@ -26,6 +26,17 @@ pub fn evenly_spaced(heights: [Int]) -> Shape {
   shape_through(List.filled_by(heights.size, i => (480 * i / (heights.size - 1), heights[i])))
 }
 
+// Four peaks that take these percents of the length. Each is midway between two points on the plinth.
+pub fn peaks_at(heights: [Int], percents: [Int]) -> Shape {
+  var pairs: List<(Int, Int)> = [(0, 44)]
+  for i, height in heights {
+    (from, to) = (480 * percents[..i].sum() / 100, 480 * percents[..i + 1].sum() / 100)
+    pairs.extend([((from + to) / 2, height), (to, 44)])
+  }
+
+  shape_through(pairs)
+}
+
 pub const bottle_first = Load {
   parts: [
     Part { prop: :bottle, share: 5, rise: 125 },

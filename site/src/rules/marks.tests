@@ -1,5 +1,5 @@
 import random
-import ./helpers { bottle_first, evenly_spaced, sample_load, shape_through }
+import ./helpers { bottle_first, evenly_spaced, peaks_at, sample_load, shape_through }
 import ./load { Part, bounds_of }
 
 test "the right shape at the wrong length loses only for length" {
@@ -101,4 +101,59 @@ test "heights count for shape, and their proportions for order" {
   expect (halved.pairs_in_order(), halved.shape) == (6, 18)
   level = marks_for(shape_of(bottle_first.parts.map(part => Part { ..part, rise: 150 })))
   expect (level.pairs_in_order(), level.shape) == (0, 78)
+}
+
+const narrowing = [40, 25, 20, 15]
+
+test "four peaks of uneven widths lose only for shape" {
+  marks = marks_for(peaks_at([169, 259, 214, 124], each([15, 20, 25, 40], narrowing)))
+  expect (marks.pairs_in_order(), marks.shape) == (6, 0)
+}
+
+fn order_of_peaks(heights: [Int]) -> Order? { marks_for(peaks_at(heights, narrowing)).order }
+
+test "four humps are matched to the parts by which is taller" {
+  expect order_of_peaks([130, 200, 165, 100]) == [0, 1, 2, 3]
+  expect order_of_peaks([169, 214, 259, 124]) == [0, 2, 1, 3]
+  expect order_of_peaks([124, 214, 259, 169]) == [3, 2, 1, 0]
+}
+
+test "tops that are 10 cm apart give the order, and ones that are 9 apart don't" {
+  expect order_of_peaks([180, 200, 190, 170]) == [0, 1, 2, 3]
+  expect order_of_peaks([180, 200, 190, 171]) is none
+}
+
+test "a point that's 74 cm high parts two humps, and one of 75 doesn't" {
+  var shape = peaks_at([169, 259, 214, 124], narrowing)
+  shape.move_point(2, 192, 74)
+  expect marks_for(shape).pairs_in_order() == 6
+  shape.move_point(2, 192, 75)
+  expect marks_for(shape).pairs_in_order() == 0
+}
+
+// Draws each part exactly, but stretched to end at one of these steps.
+fn stretched(load: Load, ends: [Int]) -> Shape {
+  var pairs: List<(Int, Int)> = [(0, 44)], from = 0
+  for i, part in load.parts {
+    points = shape_of([part]).points[1..]
+    pairs.extend(
+      points.map(point => (from + (ends[i] - from) * point.along / 480, Int(point.height)))
+    )
+    from = ends[i]
+  }
+
+  shape_through(pairs)
+}
+
+test "a load that's drawn as a Speeding up train shows it isn't back to front" {
+  parts: List<Part> = [
+    Part { prop: :crown, share: 6, rise: 125 },
+    Part { prop: :ghost, share: 5, rise: 215, is_flipped: true },
+    Part { prop: :volcano, share: 5, rise: 170 },
+    Part { prop: :stairs, share: 4, rise: 80 },
+  ]
+
+  load = Load { parts, length: 600 }
+  shape = stretched(load, [207, 326, 418, 480])
+  expect Marks.of(load, Outline { shape, length: 600 }).pairs_in_order() == 6
 }
