@@ -104,3 +104,45 @@ test "no drawing is credited with more parts than its dips allow" (seed: u32) {
   for _ in 0..rng.below(30) { drawn.remove_point(rng.below(drawn.points.size)) }
   expect (remembered_order(load, drawn)?.size else 0) <= dips_in(drawn) + 1
 }
+
+// Places these heights anywhere along an outline.
+fn scattered(heights: [Int], edit rng: Rng) -> Shape {
+  inner = rng.sample(List.filled_by(span - 1, i => i + 1), heights.size - 2).sorted()
+  places = [0] + inner + [span]
+  shape_through(List.filled_by(heights.size, i => (places[i], heights[i])))
+}
+
+// The heights of four bumpy humps with these tops. Either end may have low ground or none.
+fn bumpy_humps(tops: [Int], edit rng: Rng) -> List<Int> {
+  var heights = List.filled_by(rng.below(3), _ => rng.below(75))
+  for i, top in tops {
+    if i > 0 {
+      heights.extend(List.filled_by(1 + rng.below(3), _ => rng.below(75)))
+    }
+
+    var hump = List.filled_by(rng.below(5), _ => 75 + rng.below(top - 74))
+    hump.insert(rng.below(hump.size + 1), top)
+    heights.append(hump)
+  }
+
+  heights + List.filled_by(rng.below(3), _ => rng.below(75))
+}
+
+test "four humps of clearly different heights give the order, wherever they lie" (seed: u32) {
+  var rng = random.new(seed)
+  load = Load.drawn_from(edit rng, 400)
+  order = rng.choice(orders_of(4)) else panic("there are orders")
+
+  // A load's parts rise 80, 125, 170 and 215 cm, and these are their humps' tops.
+  var tops = List<Int>()
+  for _ in 0..4 {
+    tops.push((tops.last() else 65) + 10 + rng.below(2) * rng.below(50))
+  }
+
+  heights = bumpy_humps(order.map(i => tops[(load.parts[i].rise - 80) / 45]), edit rng)
+  for _ in 0..3 {
+    drawn = scattered(heights, edit rng)
+    found = remembered_order(load, drawn)
+    if dips_in(drawn) >= 3 { expect found == order } else { expect (found?.size else 0) < 4 }
+  }
+}
