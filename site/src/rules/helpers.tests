@@ -26,7 +26,8 @@ pub fn evenly_spaced(heights: [Int]) -> Shape {
   shape_through(List.filled_by(heights.size, i => (480 * i / (heights.size - 1), heights[i])))
 }
 
-// Four peaks that take these percents of the length. Each is midway between two points on the plinth.
+// Four peaks that take these percents of the length. Each is midway between two points on the
+// plinth.
 pub fn peaks_at(heights: [Int], percents: [Int]) -> Shape {
   var pairs: List<(Int, Int)> = [(0, 44)]
   for i, height in heights {

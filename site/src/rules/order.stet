@@ -1,7 +1,9 @@
-// Whether a load's parts were remembered in order. Every way of arranging all or some of the parts
-// is tried, so long as the drawing has the dips to set them apart. The one that's most like the
-// drawing is taken as what the player remembered.
+// Whether a load's parts were remembered in order. Four humps of clearly different heights are
+// matched to the parts by height alone. For any other drawing, every way of arranging all or some
+// of the parts is tried, so long as the drawing has the dips to set them apart. The one that's most
+// like the drawing is taken as what the player remembered.
 import ./dips { dips_in, parts_have_dips_between, stand_out }
+import ./humps { telling_tops }
 import ./load {
   Load, Part, alike_parts_are_as_tall, greatest_rise, is_varied, part_count, shape_of,
   skyline_is_above_lowest, varied_parts_span_the_same_heights,
@@ -157,6 +159,12 @@ fn nearest_fragment(load: Load, drawn: Shape, most_parts: Size, limit: Int) -> O
   nearest
 }
 
+// Takes the tallest hump for the tallest part, the next for the next, and so on.
+fn order_by_height(load: Load, tops: [Int]) -> Order {
+  lowest_first = orders_of(part_count)[0].sorted_by(index => load.parts[index].rise)
+  tops.map(top => lowest_first[tops.count(other => other < top)])
+}
+
 // Returns none if the drawing isn't enough like any arrangement to tell, or has only one part. A
 // tie goes to the true order.
 pub fn remembered_order(load: Load, drawn: Shape) -> Order? {
@@ -175,6 +183,7 @@ pub fn remembered_order(load: Load, drawn: Shape) -> Order? {
     }
   }
 
+  if telling_tops(drawn) is some(tops) { return order_by_height(load, tops) }
   signature = signature_of(drawn)
   most_parts = dips_in(drawn) + 1
   proof exact_drawings_have_dips(load, drawn)

@@ -36,13 +36,11 @@ pub fn Shape.of(take points: List<Point>) -> Shape? {
 
 pub fn Shape.is_end(self, index: Int) -> Bool { index == 0 or index == @points.size - 1 }
 
-pub fn Shape.lowest(self) -> Int {
-  @points.map(point => Int(point.height)).min() else panic("a shape has points")
-}
+pub fn Shape.heights(self) -> List<Int> { @points.map(point => Int(point.height)) }
 
-pub fn Shape.highest(self) -> Int {
-  @points.map(point => Int(point.height)).max() else panic("a shape has points")
-}
+pub fn Shape.lowest(self) -> Int { @heights().min() else panic("a shape has points") }
+
+pub fn Shape.highest(self) -> Int { @heights().max() else panic("a shape has points") }
 
 pub proof fn points_ascend(shape: Shape) {
   claim every later in 0..shape.points.size {
