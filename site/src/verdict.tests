@@ -140,9 +140,24 @@ test "three peaks are matched to three parts, and the verdict says how, but a hu
 test "the verdict on four peaks of uneven widths goes by their heights" {
   set_time_limit(120s)
   (heights, score, words, yours) = each(
-    ([169, 259, 214, 124], "6 / 6", "Every part is in its place.", "bottle, shark fin, volcano, boot"),
-    ([169, 214, 259, 124], "5 / 6", "5 pairs of parts the right way round.", "bottle, volcano, shark fin, boot"),
-    ([124, 214, 259, 169], "0 / 6", "You drew it back to front.", "boot, volcano, shark fin, bottle"),
+    (
+      [169, 259, 214, 124],
+      "6 / 6",
+      "Every part is in its place.",
+      "bottle, shark fin, volcano, boot",
+    ),
+    (
+      [169, 214, 259, 124],
+      "5 / 6",
+      "5 pairs of parts the right way round.",
+      "bottle, volcano, shark fin, boot",
+    ),
+    (
+      [124, 214, 259, 169],
+      "0 / 6",
+      "You drew it back to front.",
+      "boot, volcano, shark fin, bottle",
+    ),
   )
   tab = verdict_on_shape(peaks_at(heights, [40, 25, 20, 15]))
   expect scores(tab)[2] == score and tab.is_visible(words)

@@ -1,7 +1,9 @@
 // The humps in an outline. Four of clearly different heights give a drawing's order by themselves.
-import ./dips { dips_in }
-import ./load { part_count, plinth }
-import ./shape { Shape }
+import ./dips { dips_in, peak_of }
+import ./load { Part, edge, edges_are_spread, has_hump, has_parts, part_count, plinth }
+import ./shape { Point, Shape, points_ascend }
+
+part proofs/humps
 
 // In centimeters.
 pub const hump_floor = plinth + 30
@@ -44,9 +46,10 @@ pub fn humps_in(heights: [Int]) -> List<Hump> {
 // The tops of a drawing's humps from left to right, if they're enough to tell its order.
 pub fn telling_tops(drawn: Shape) -> List<Int>? {
   spec humps = humps_in(drawn.heights())
-  claim (result is not none) == (humps.size == 4 and dips_in(drawn) >= 3 and every later in 0..4 {
-    every earlier in 0..later { (humps[earlier].top - humps[later].top).abs() >= 10 }
-  })
+  claim (result is not none)
+    == (humps.size == 4 and dips_in(drawn) >= 3 and every later in 0..4 {
+      every earlier in 0..later { (humps[earlier].top - humps[later].top).abs() >= 10 }
+    })
 
   claim if result is some(found) { found == humps.map(hump => hump.top) }
 

@@ -1,6 +1,7 @@
 // A load is four props in a row on one plinth, and together they make a single shape.
 import json { Json }
 import random { Rng }
+import ./humps { has_no_false_tops, is_no_false_top, parts_have_no_false_tops }
 import ./outline { Length, Outline }
 import ./props { Prop }
 import ./shape { Along, Point, Shape, is_on_line, points_ascend, span, tallest }
@@ -91,6 +92,7 @@ pub spec fn has_parts(shape: Shape, parts: [Part]) -> Bool {
 
 pub fn shape_of(parts: [Part]) -> Shape {
   claim if parts.size == part_count { has_parts(result, parts) }
+  claim if parts.size == part_count { parts_have_no_false_tops(result, parts) }
 
   var points: List<Point> = [Point { along: 0, height: plinth }]
   for i, part in parts {
@@ -100,6 +102,12 @@ pub fn shape_of(parts: [Part]) -> Shape {
         and every done in 0..i {
           has_hump(points, parts[done].rise, edge(parts, done), edge(parts, done + 1))
         }
+    }
+
+    invariant if parts.size == part_count {
+      every done in 0..i {
+        has_no_false_tops(points, parts[done].rise, edge(parts, done), edge(parts, done + 1))
+      }
     }
 
     (from, to) = bounds_of(parts, i)
@@ -117,6 +125,7 @@ fn Part.points_between(self, from: Int, to: Int) -> List<Point> {
 
   claim every point in result { plinth + @rise * 24 / 100 <= point.height <= plinth + @rise }
   claim any point in result { point.height == plinth + @rise }
+  claim every at in 0..result.size { is_no_false_top(result, at, @rise) }
 
   points = @prop.corners().map(((across, up)) => {
     inset = (to - from) * across / 100

@@ -2,10 +2,10 @@
 // matched to the parts by height alone. For any other drawing, every way of arranging all or some
 // of the parts is tried, so long as the drawing has the dips to set them apart. The one that's most
 // like the drawing is taken as what the player remembered.
-import ./dips { dips_in, parts_have_dips_between, stand_out }
-import ./humps { telling_tops }
+import ./dips { dips_in, parts_have_dips_between, spacing_leaves_dips_alone, stand_out }
+import ./humps { humps_are_the_parts, telling_tops }
 import ./load {
-  Load, Part, alike_parts_are_as_tall, greatest_rise, is_varied, part_count, shape_of,
+  Load, Part, alike_parts_are_as_tall, greatest_rise, is_varied, part_count, plinth, shape_of,
   skyline_is_above_lowest, varied_parts_span_the_same_heights,
 }
 import ./score { area_between }
@@ -159,9 +159,27 @@ fn nearest_fragment(load: Load, drawn: Shape, most_parts: Size, limit: Int) -> O
   nearest
 }
 
+spec fn goes_by_height(load: Load, tops: [Int], order: [Size]) -> Bool {
+  require tops.size == part_count and is_order(order)
+
+  every i in 0..part_count {
+    every j in 0..part_count {
+      if tops[i] < tops[j] { load.parts[order[i]].rise <= load.parts[order[j]].rise }
+    }
+  }
+}
+
 // Takes the tallest hump for the tallest part, the next for the next, and so on.
 fn order_by_height(load: Load, tops: [Int]) -> Order {
-  lowest_first = orders_of(part_count)[0].sorted_by(index => load.parts[index].rise)
+  require tops.size == part_count
+  require every later in 0..part_count {
+    every earlier in 0..later { tops[earlier] != tops[later] }
+  }
+
+  claim is_order(result) and goes_by_height(load, tops, result)
+
+  indexes: Order = [0, 1, 2, 3]
+  lowest_first = indexes.sorted_by(index => load.parts[index].rise)
   tops.map(top => lowest_first[tops.count(other => other < top)])
 }
 
@@ -174,6 +192,11 @@ pub fn remembered_order(load: Load, drawn: Shape) -> Order? {
     if drawn == outline.shape and stand_out(load.parts) { result == [0, 1, 2, 3] }
   }
 
+  // Of two humps that tell the order, the lower is never taken for the taller part.
+  claim if telling_tops(drawn) is some(tops) {
+    result is some(order) and is_order(order) and goes_by_height(load, tops, order)
+  }
+
   // An exact drawing of one arrangement never ties with one that's in another order.
   claim if is_varied(load.parts) {
     every arrangement in arrangements {
@@ -183,7 +206,11 @@ pub fn remembered_order(load: Load, drawn: Shape) -> Order? {
     }
   }
 
-  if telling_tops(drawn) is some(tops) { return order_by_height(load, tops) }
+  if telling_tops(drawn) is some(tops) {
+    proof exact_drawings_go_by_height(load, drawn, tops, order_by_height(load, tops))
+    return order_by_height(load, tops)
+  }
+
   signature = signature_of(drawn)
   most_parts = dips_in(drawn) + 1
   proof exact_drawings_have_dips(load, drawn)
@@ -237,6 +264,20 @@ pub proof fn every_order_is_recognized(load: Load, order: Order, is_turned: Bool
   parts_have_dips_between(drawn, rearranged(load, order, is_turned))
   prove dips_in(drawn) >= part_count - 1
   prove if arrangement.shape(load) returns shape { shape == drawn }
+  if telling_tops(drawn) is some(tops) and remembered_order(load, drawn) returns some(found) {
+    humps_are_the_parts(drawn, rearranged(load, order, is_turned), tops)
+    one_order_goes_by_height(load, tops, found, order)
+  }
+}
+
+// Four humps that tell the order tell the same one, however their points are spaced.
+pub proof fn spacing_leaves_order_alone(load: Load, drawn: Shape, respaced: Shape) {
+  require telling_tops(drawn) is not none and respaced.heights() == drawn.heights()
+  claim if remembered_order(load, drawn) returns first {
+    if remembered_order(load, respaced) returns second { first == second }
+  }
+
+  spacing_leaves_dips_alone(drawn, respaced)
 }
 
 // How many pairs of parts are the right way round.

@@ -23,7 +23,7 @@ pub proof fn parts_have_dips_between(shape: Shape, parts: [Part]) {
 }
 
 // The index of a part's highest point.
-spec fn peak_of(shape: Shape, parts: [Part], index: Size) -> Int {
+pub spec fn peak_of(shape: Shape, parts: [Part], index: Size) -> Int {
   require index < parts.size and has_parts(shape, parts)
   claim 0 <= result < shape.points.size
   claim edge(parts, index) <= shape.points[result].along <= edge(parts, index + 1)
@@ -44,4 +44,25 @@ spec fn foot_of(shape: Shape, parts: [Part], index: Size) -> Int {
 
   shape.points.find_where(point => point.along == edge(parts, index + 1) and point.height == plinth)
     else 0
+}
+
+pub proof fn spacing_leaves_dips_alone(one: Shape, other: Shape) {
+  require one.heights() == other.heights()
+  claim dips_in(one) == dips_in(other)
+
+  dips_go_by_heights(one, other, dips_in(one), one.points.size - 1)
+  dips_go_by_heights(other, one, dips_in(other), one.points.size - 1)
+}
+
+proof fn dips_go_by_heights(one: Shape, other: Shape, count: Size, last: Int) {
+  require one.heights() == other.heights() and last < one.points.size
+  claim if has_dips(one.points, count, last) { has_dips(other.points, count, last) }
+
+  if count > 0 {
+    prove every top in 0..last {
+      if has_dips(one.points, count - 1, top) { has_dips(other.points, count - 1, top) }
+    } by {
+      dips_go_by_heights(one, other, count - 1, top)
+    }
+  }
 }

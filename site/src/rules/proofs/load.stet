@@ -3,7 +3,7 @@
 part of load
 
 // However the shares fall, each edge between parts keeps to a stretch of its own.
-proof fn edges_are_spread(parts: [Part]) {
+pub proof fn edges_are_spread(parts: [Part]) {
   claim if parts.size == part_count {
     edge(parts, 0) == 0
       and 87 <= edge(parts, 1) <= 160
