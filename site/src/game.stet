@@ -9,7 +9,7 @@ import ./paint/motion { Motion }
 import ./rules/outline { Outline }
 import ./rules/passage { Microseconds }
 import ./rules/round { Round }
-import ./rules/shift { Attempt, Bookmark, Draft, Entry, MovedOn, Shift, Step, logbook_of }
+import ./rules/shift { Attempt, Bookmark, Draft, Entry, MovedOn, Shift, Step }
 import ./rules/wheels { has_axle_crossed }
 import ./sound
 
@@ -62,7 +62,7 @@ pub live is_unkept = @unkept is not none
 pub live direction = @saved.value?.direction else archive.kept.next_direction()
 pub live has_shift = @saved.value is not none
 pub live is_unsaved = @saved.has_failed
-pub live logbook = logbook_of(@direction, @attempts)
+pub live logbook = archive.kept.logbook_for(@direction, @attempts)
 pub live is_waiting = @screen is :playing(round) and round.phase == :waiting
 pub live is_drawing = @screen is :playing(round) and round.phase == :drawing
 pub live is_uncovered = @motion.lift == 1.0

@@ -1,6 +1,11 @@
-// An earlier version of the page kept its shift in the tab, as this text.
+// What earlier versions of the page have saved.
+import json
 import test_tabs { BrowserTab, css, open_blank_tab, open_tab, role }
-import ./playing { open_game }
+import ./playing { open_game, open_with }
+import ./rules/helpers { bottle_first, peaks_at }
+import ./rules/outline { Outline }
+import ./rules/record { Record }
+import ./rules/shift { Attempt, Shift }
 
 with test_tabs
 
@@ -12,6 +17,7 @@ const load = `{"parts":[{"prop":"bottle","share":5,"rise":125,"is_flipped":false
 const hump = `{"shape":{"points":[{"along":0,"height":44},{"along":240,"height":259},`
   + `{"along":480,"height":44}]},"length":600}`
 
+// One of them kept its shift in the tab, as this text.
 const old_shift = `{"seed":7,"sent":2,"attempts":[{"load":`
   + load
   + `,"drawing":`
@@ -63,4 +69,39 @@ test "a shift stays in the tab until the device has room for it" {
   tab.set_storage_full(false)
   tab.reload()
   expect open_tab("/").is_visible("Carry on with train 2")
+}
+
+// The first train's peaks widen from left to right, and the other trains' peaks narrow.
+fn uneven_shift(trains: Int) -> Shift {
+  var shift = Shift(7)
+  for slot in 0..trains {
+    percents = if slot == 0 { [15, 20, 25, 40] } else { [40, 25, 20, 15] }
+    drawing = Outline { shape: peaks_at([169, 259, 214, 124], percents), length: 600 }
+    shift.take_step(shift.bookmark(), :record(Attempt { load: bottle_first, drawing }))
+  }
+
+  shift
+}
+
+fn marks_for_order(tab: BrowserTab) -> List<Text> { tab.texts(css(".logbook tbody td:last-child")) }
+
+test "a shift that was recorded before humps gave the order keeps its marks, wherever it's shown" {
+  set_time_limit(2m)
+  in_order = `"order":[0,1,2,3]`
+  (first, others) = json.encode(Record().including(uneven_shift(9))).cut_text(in_order)
+  old_text = first + `"order":[1,2,0,3]` + (others else "").replace(in_order, `"order":null`)
+  old_marks = List<Text>.filled_by(9, slot => if slot == 0 { "4 / 6" } else { "0 / 6" })
+
+  tab = open_with(json.decode<Record>(old_text), shift: uneven_shift(9))
+  expect marks_for_order(tab) == old_marks
+  tab.click("See your report")
+  expect marks_for_order(tab) == old_marks and tab.texts(css(".totals dd"))[2] == "0 of 9"
+  tab.click("Your record")
+  expect tab.texts(css(".shifts tbody tr")) == ["Shift 1 Forward 100% 100 0 0 of 9"]
+  tab.click("Shift 1")
+  expect marks_for_order(tab) == old_marks
+}
+
+test "an unfinished shift has no saved marks, so it gets today's" {
+  expect marks_for_order(open_with(Record(), shift: uneven_shift(2))) == ["6 / 6", "6 / 6"]
 }

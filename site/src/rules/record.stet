@@ -1,7 +1,7 @@
 // The record of every shift that the player has finished.
 import json { Json }
 import ./passage { Gap, Pace }
-import ./shift { Direction, Entry, Shift, logbook_of, train_count }
+import ./shift { Attempt, Direction, Entry, Shift, logbook_of, train_count }
 
 // The marks are kept with the drawings, since marking a hundred shifts again would take too long.
 pub type FinishedShift {
@@ -22,6 +22,10 @@ pub fn FinishedShift.train(self, gap: Gap, pace: Pace) -> read Entry {
   claim @entries.has(result) and result.gap == gap and result.pace == pace
 
   @entries[@direction.slot_of(gap, pace)]
+}
+
+fn FinishedShift.is_of(self, direction: Direction, attempts: [Attempt]) -> Bool {
+  @direction == direction and @entries.map(entry => Attempt { load: entry.load, drawing: entry.drawing, was_slowed: entry.was_slowed }) == attempts
 }
 
 // The shifts are oldest first, and each is known by its seed.
@@ -70,6 +74,15 @@ pub fn Record.including(self, shift: Shift) -> Record {
   var record = copy self
   record.add(shift)
   record
+}
+
+// The logbook of these trains. If they're a recorded shift's, they keep the marks that they were
+// given, though the rules may have changed since.
+pub fn Record.logbook_for(self, direction: Direction, attempts: [Attempt]) -> List<Entry> {
+  spec recorded = @shifts.filter(shift => shift.is_of(direction, attempts))
+  claim if recorded.is_empty() { result == logbook_of(direction, attempts) } else { any shift in recorded { result == shift.entries } }
+
+  @shifts.last_where(shift => shift.is_of(direction, attempts))?.entries else logbook_of(direction, attempts)
 }
 
 pub fn Record.next_direction(self) -> Direction {
