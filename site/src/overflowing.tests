@@ -1,0 +1,180 @@
+// A tab whose save has failed plays on, but only until another tab moves the shift on. Each tab is
+// in a browser of its own, and the test carries the saves, so that it can have one miss the news.
+import json
+import test_tabs { BrowserTab, css, open_blank_tab, wait }
+import ./playing {
+  open_game, open_with, saved_percents, saved_shift, shift_drawn_at, uncover, watch_train,
+}
+import ./rules/helpers { played, record_of, shift_a, shift_b }
+import ./rules/shift { Shift }
+
+with test_tabs
+
+const moved_on = "The shift has moved on in another tab"
+const warning = "This shift couldn’t be saved, so a reload may lose it."
+
+fn carry(from: BrowserTab, to: BrowserTab, is_heard: Bool) {
+  for key in ["record", "shift"] {
+    to.store(:device, key, from.stored(:device, key), is_heard: is_heard)
+  }
+}
+
+fn click_all(tab: BrowserTab, labels: [Text]) {
+  for label in labels {
+    tab.click(label)
+    wait(1s)
+  }
+}
+
+// A small stage is quicker to paint.
+fn make_quick(tab: BrowserTab) {
+  tab.resize(480, 300)
+  tab.set_frame_rate(5)
+}
+
+// Hides the tab, and opens another on what it has saved.
+fn open_beside(first: BrowserTab) -> BrowserTab {
+  first.hide()
+  tab = open_blank_tab(browser: "second")
+  carry(first, tab, false)
+  tab.visit("/")
+  make_quick(tab)
+  tab
+}
+
+// Goes back to the tab that was full, which now has room.
+fn go_back(from: BrowserTab, to: BrowserTab, is_heard: Bool) {
+  from.hide()
+  to.set_storage_full(false)
+  carry(from, to, is_heard)
+  to.show()
+  wait(1s)
+}
+
+fn play_train(tab: BrowserTab) {
+  watch_train(tab)
+  uncover(tab)
+}
+
+fn erase_record(tab: BrowserTab) {
+  click_all(tab, ["Your record", "Erase my record", "Erase for good"])
+}
+
+// The record has two shifts, and the ninth train of a third has gone by with storage full.
+fn open_drawing_the_ninth() -> BrowserTab {
+  record = record_of([shift_a, shift_b])
+  tab = open_with(record, shift: played(record.next_shift(7), shift_a, trains: 8))
+  make_quick(tab)
+  tab.set_storage_full(true)
+  click_all(tab, ["Carry on with train 9"])
+  watch_train(tab)
+  tab
+}
+
+test "a tab whose save failed doesn't erase another's trains without asking" {
+  set_time_limit(3m)
+  is_heard = each(true, false)
+  a = open_drawing_the_ninth()
+  uncover(a)
+  click_all(a, ["See your report"])
+  expect a.is_visible(warning) and a.is_visible("This shift couldn’t be saved in your record.")
+
+  b = open_beside(a)
+  erase_record(b)
+  click_all(b, ["Start a new shift", "Erase and start"])
+  for _ in 0..2 {
+    play_train(b)
+    click_all(b, ["Next train"])
+  }
+
+  go_back(b, a, is_heard)
+  if not is_heard {
+    a.click("Work another shift")
+    expect a.is_visible("Start a new shift?")
+    a.press("escape")
+  }
+
+  expect a.is_visible(moved_on) and not a.is_visible(warning)
+  a.reload()
+  expect a.is_visible("Carry on with train 3") and not a.is_visible("Your record")
+  expect saved_shift(a) == saved_shift(b) and saved_percents(a).is_empty()
+}
+
+test "a tab whose save failed doesn't bring back a shift that another has finished and erased" {
+  set_time_limit(3m)
+  is_heard = each(true, false)
+  a = open_drawing_the_ninth()
+  b = open_beside(a)
+  erase_record(b)
+  click_all(b, ["Carry on with train 9"])
+  play_train(b)
+  click_all(b, ["See your report"])
+  erase_record(b)
+
+  go_back(b, a, is_heard)
+  if not is_heard { uncover(a) }
+  for _ in 0..2 {
+    expect a.is_visible("Start the shift") and not a.is_visible("Your record")
+    expect saved_percents(a).is_empty()
+    a.reload()
+  }
+}
+
+test "a tab whose save failed is left behind by one that sends the same train" {
+  set_time_limit(3m)
+  is_heard = each(true, false)
+  a = open_drawing_the_ninth()
+  b = open_beside(a)
+  click_all(b, ["Carry on with train 9", "Send the train"])
+
+  go_back(b, a, is_heard)
+  if not is_heard { uncover(a) }
+  expect a.is_visible(moved_on) and saved_shift(a) == saved_shift(b)
+}
+
+test "a tab whose save failed plays on while another only erases the record, and then saves" {
+  set_time_limit(3m)
+  a = open_drawing_the_ninth()
+  b = open_beside(a)
+  erase_record(b)
+  click_all(b, ["Carry on with train 9"])
+
+  go_back(b, a, each(true, false))
+  expect a.is_visible(warning)
+  uncover(a)
+  expect a.is_visible("See your report") and not a.is_visible(warning)
+  expect saved_shift(a).is_finished() and saved_percents(a).size == 1
+}
+
+test "a new shift that couldn't be saved outlasts the erasing of the finished one before it" {
+  set_time_limit(3m)
+  a = open_with(record_of([]), shift: played(Shift(7), shift_a))
+  make_quick(a)
+  a.set_storage_full(true)
+  click_all(a, ["Start a new shift"])
+  b = open_beside(a)
+  erase_record(b)
+
+  go_back(b, a, each(true, false))
+  expect a.is_visible(warning)
+  a.click("Send the train")
+  expect a.is_visible("Here it comes…") and saved_shift(a).direction == :backward
+}
+
+test "trains that were played with storage full are all saved once there's room" {
+  set_time_limit(3m)
+  tab = open_game(shift_drawn_at([100, 100]))
+  make_quick(tab)
+  tab.set_storage_full(true)
+  for _ in 0..3 {
+    play_train(tab)
+    click_all(tab, ["Next train"])
+  }
+
+  expect tab.is_visible(warning) and saved_shift(tab).attempts.size == 2
+  tab.set_storage_full(false)
+  play_train(tab)
+  expect not tab.is_visible(warning)
+  tab.reload()
+  expect tab.count(css(".logbook tbody tr")) == 6
+}
