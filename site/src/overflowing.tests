@@ -1,12 +1,15 @@
 // A tab whose save has failed plays on, but only until another tab moves the shift on. Each tab is
 // in a browser of its own, and the test carries the saves, so that it can have one miss the news.
 import json
-import test_tabs { BrowserTab, css, open_blank_tab, wait }
+import random
+import test_tabs { BrowserTab, becomes_true, css, open_blank_tab, wait }
 import ./playing {
-  open_game, open_with, saved_percents, saved_shift, shift_drawn_at, uncover, watch_train,
+  open_game, open_with, saved_percents, saved_record, saved_shift, shift_drawn_at, uncover,
+  watch_train, with_draft,
 }
+import ./sharing { buttons_in, shift_in }
 import ./rules/helpers { played, record_of, shift_a, shift_b }
-import ./rules/shift { Shift }
+import ./rules/shift { Bookmark, Shift }
 
 with test_tabs
 
@@ -19,8 +22,8 @@ fn carry(from: BrowserTab, to: BrowserTab, is_heard: Bool) {
   }
 }
 
-fn click_all(tab: BrowserTab, labels: [Text]) {
-  for label in labels {
+fn click_all(tab: BrowserTab, presses: [Text]) {
+  for label in presses {
     tab.click(label)
     wait(1s)
   }
@@ -177,4 +180,105 @@ test "trains that were played with storage full are all saved once there's room"
   expect not tab.is_visible(warning)
   tab.reload()
   expect tab.count(css(".logbook tbody tr")) == 6
+}
+
+// A tab presses the first of these that it offers, or now and then another.
+const labels = [
+  "Erase for good",
+  "Erase and start",
+  "Erase my record",
+  "Slide the wall away",
+  "Send the train",
+  "Next train",
+  "Carry on with train 8",
+  "Carry on with train 9",
+  "Work another shift",
+  "See your report",
+  "Start the shift",
+  "Your record",
+  "Start a new shift",
+  "Cancel",
+  "Back",
+]
+
+test "however storage fills and empties, no saved train goes unasked, and no erased shift returns" {
+  set_time_limit(5m)
+  var rng = random.new(u32(each(0..4))), overtaken = 0, saved_late = 0
+
+  // The shifts that have left the device and the record, and what each tab last agreed to erase.
+  var replaced = Set<u32>(), erased = Set<u32>(), agreed = List<Bookmark?>.filled(3, none)
+  tabs = List.filled_by(3, i => open_blank_tab(browser: "tab {i}"))
+  for tab in tabs {
+    tab.visit("/")
+    make_quick(tab)
+    tab.hide()
+  }
+
+  for round in 0..80 {
+    if round >= 20 and overtaken >= 3 and saved_late >= 1 and erased.size >= 1 { break }
+    turn = rng.below(tabs.size)
+    tab = tabs[turn]
+    at_start = shift_in(tab)?.bookmark()
+    tab.show()
+    tab.set_storage_full(rng.chance(0.4))
+    for _ in 0..=rng.below(5) {
+      (before, record, was_unsaved) = (shift_in(tab), saved_record(tab), tab.is_visible(warning))
+      buttons = buttons_in(tab)
+      offered = labels.filter(label => buttons.has(label))
+      label = (if rng.chance(0.4) { rng.choice(offered) } else { offered.first() }) else {
+        wait(3s)
+        continue
+      }
+
+      if label is "Erase for good" | "Erase and start" { agreed[turn] = before?.bookmark() }
+      tab.click(label)
+      expect becomes_true(30s, () => not tab.is_visible("Here it comes…"))
+      wait(if label == "Slide the wall away" { 3s } else { 1s })
+
+      after = shift_in(tab)
+      if before is some(shift) {
+        if after is some(same) and same.seed == shift.seed {
+          expect same.attempts.starts_with(shift.attempts)
+          if was_unsaved and same != shift { saved_late += 1 }
+        } else {
+          expect shift.attempts.is_empty()
+            or saved_record(tab).has(shift.seed)
+            or agreed[turn] == shift.bookmark()
+          if not shift.attempts.is_empty() { replaced.add(shift.seed) }
+        }
+      }
+
+      for shift in record.shifts {
+        if saved_record(tab).has(shift.seed) { continue }
+        expect label == "Erase for good"
+        erased.add(shift.seed)
+      }
+
+      expect saved_record(tab).shifts.all(shift => not erased.has(shift.seed))
+      if after is some(shift) {
+        expect not erased.has(shift.seed) and not replaced.has(shift.seed)
+
+        // The test plays the first seven trains itself, under a seed that no tab has used.
+        if shift.attempts.size < 7 {
+          begun = played(Shift(u32(1000 + replaced.size), direction: :backward), shift_a, trains: 7)
+          tab.store(:device, "shift", json.encode(with_draft(begun, 100)))
+        }
+      }
+    }
+
+    tab.hide()
+    has_moved_on = shift_in(tab) is some(shift) and shift.bookmark() != at_start
+    for other in tabs {
+      if other == tab { continue }
+      (is_heard, was_unsaved) = (rng.chance(0.5), other.is_visible(warning))
+      carry(tab, other, is_heard)
+      if has_moved_on and was_unsaved { overtaken += 1 }
+      if has_moved_on and is_heard {
+        expect not other.is_visible(warning) and not other.is_visible("Draw what went by")
+      }
+    }
+  }
+
+  // Tabs that refused everything would pass all of the above.
+  expect overtaken >= 3 and saved_late >= 1 and erased.size >= 1
 }

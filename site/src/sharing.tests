@@ -24,11 +24,11 @@ const labels = [
   "See your report",
 ]
 
-fn buttons_in(tab: BrowserTab) -> List<Text> {
+pub fn buttons_in(tab: BrowserTab) -> List<Text> {
   tab.texts(css("dialog button, body:not(:has(dialog)) .panel button"))
 }
 
-fn shift_in(tab: BrowserTab) -> Shift? {
+pub fn shift_in(tab: BrowserTab) -> Shift? {
   json.decode<Shift?>(tab.stored(:device, "shift") else return none)
 }
 
