@@ -10,6 +10,7 @@ import ./rules/outline { Outline }
 import ./rules/passage { Microseconds }
 import ./rules/round { Round }
 import ./rules/shift { Attempt, Bookmark, Draft, Entry, MovedOn, Shift, Step }
+import ./rules/unsaved { Unsaved }
 import ./rules/wheels { has_axle_crossed }
 import ./sound
 
@@ -39,29 +40,28 @@ tested claim if @screen is :playing(round) and round.phase != :comparing {
   @bookmark is some(place) and place.is_for(round)
 }
 
-// All tabs share one shift, which is kept on the device. The panel says if a save fails, since the
-// usual notice could cover the wheels.
-live saved = storage.slot<Shift?>(
-  "shift",
-  none,
-  area: :device,
-  shows_notice: false,
-  on.outside_change: if has_moved_on() { @screen = :left_behind },
-)
+// All tabs share one shift, which is kept on the device. A slot whose save has failed stops hearing
+// other tabs, so one slot only reads it, and another only writes it. The panel says if a save
+// fails, since the usual notice could cover the wheels.
+live saved = storage.slot<Shift?>("shift", none, area: :device, on.outside_change: follow_device())
+live writer = storage.slot<Shift?>("shift", none, area: :device, shows_notice: false)
+var unsaved: Unsaved? = none
 
-live attempts = @saved.value?.attempts else []
+// The shift that this tab is playing.
+live current = if @unsaved is some(own) { own.shift } else { @saved.value }
+live attempts = @current?.attempts else []
 
 // A finished shift that isn't in the device's record yet, as when there's no room for it.
-live unkept: Shift? = match @saved.value {
+live unkept: Shift? = match @current {
   some(shift) if shift.is_finished() and not archive.kept.has(shift.seed) => shift
   else => none
 }
 
 pub live record = if @unkept is some(shift) { archive.kept.including(shift) } else { archive.kept }
 pub live is_unkept = @unkept is not none
-pub live direction = @saved.value?.direction else archive.kept.next_direction()
-pub live has_shift = @saved.value is not none
-pub live is_unsaved = @saved.has_failed
+pub live direction = @current?.direction else archive.kept.next_direction()
+pub live has_shift = @current is not none
+pub live is_unsaved = @unsaved is not none
 pub live logbook = archive.kept.logbook_for(@direction, @attempts)
 pub live is_waiting = @screen is :playing(round) and round.phase == :waiting
 pub live is_drawing = @screen is :playing(round) and round.phase == :drawing
@@ -90,25 +90,47 @@ pub live uncovered: Entry? = match @screen {
 fn has_moved_on() -> Bool {
   match @screen {
     :welcome(_) | :left_behind | :record | :past(_) => false
+    _ if @bookmark is none => true
     :playing(round) if round.phase == :comparing => @uncovered is none
-    :playing(_) | :report => @saved.value?.bookmark() != @bookmark
+    :playing(_) | :report => @current?.bookmark() != @bookmark
   }
 }
 
-// Returns false, and changes nothing, if the shift has moved on. A tab doesn't always hear of that,
-// so this goes by what's saved.
-fn take_step(step: Step) -> Bool {
-  from = @bookmark else panic("a train is only played from a bookmark")
-  @bookmark = @saved.change(it => {
-    edit shift = it else fail MovedOn {}
-    shift.take_step(from, copy step)
-    shift.bookmark()
-  }) catch _ {
-    @saved.read_again()
-    @screen = :left_behind
-    return false
+fn follow_device() {
+  // The bookmark goes with the copy, since another tab may have got just as far with other trains.
+  if @unsaved is some(own) and not own.may_replace(@saved.value) {
+    @unsaved = none
+    @bookmark = none
   }
 
+  if has_moved_on() {
+    @screen = :left_behind
+    archive.read_again()
+  }
+}
+
+// A tab doesn't always hear of another's save, so it looks before it acts.
+fn read_shift() {
+  @saved.read_again()
+  follow_device()
+}
+
+// This has to follow `read_shift`, with no wait between them.
+fn save(take shift: Shift?) {
+  @unsaved = none
+  @writer.set(shift)
+  if @writer.has_failed { @unsaved = Unsaved { shift, base: @saved.value?.bookmark() } }
+  @saved.read_again()
+}
+
+// Returns false if the shift has moved on, and so this tab has been left behind.
+fn take_step(step: Step) -> Bool {
+  read_shift()
+  from = @bookmark else return false
+  var shift = @current else return false
+  shift.take_step(from, step) catch _ { return false }
+  @bookmark = shift.bookmark()
+  save(shift)
   true
 }
 
@@ -118,15 +140,15 @@ live left_in_tab = storage.slot<Shift?>("shift", none, area: :session, shows_not
 // A device whose record has been erased may have no shift, and an old one mustn't come back to it.
 task take_over {
   if @saved.value is none and not archive.has_been_kept and @left_in_tab.value is some(shift) {
-    @saved.set(shift)
-    if not @saved.has_failed { @left_in_tab.set(none) }
+    save(shift)
+    if not @is_unsaved { @left_in_tab.set(none) }
   }
 
   catch_up()
 }
 
 fn read_again() {
-  @saved.read_again()
+  read_shift()
   archive.read_again()
 }
 
@@ -134,7 +156,11 @@ fn read_again() {
 // hearing of another's save, since it may not have heard of the next one yet.
 fn catch_up() {
   read_again()
-  if @unkept is some(shift) { archive.keep(shift) }
+  shift = @unkept else return
+
+  // Other tabs couldn't erase a shift for good if only the record showed that it was finished.
+  if @is_unsaved { save(shift) }
+  if not @is_unsaved { archive.keep(shift) }
 }
 
 live draft: Draft? = match @screen {
@@ -151,7 +177,7 @@ task keep_draft {
 
 // Whether a new shift would erase a drawing that isn't in the device's record.
 pub fn has_unkept_drawings() -> Bool {
-  shift = @saved.value else return false
+  shift = @current else return false
   if shift.is_finished() {
     @is_unkept
   } else {
@@ -163,7 +189,7 @@ pub action start_shift() {
   skip if running
 
   catch_up()
-  asked_about = @saved.value?.bookmark()
+  asked_about = @current?.bookmark()
   if has_unkept_drawings() {
     is_agreed = await dialog.confirm(
       "Start a new shift?",
@@ -179,20 +205,20 @@ pub action start_shift() {
 
     // The answer doesn't cover what another tab has done since the question was asked.
     catch_up()
-    if @saved.value?.bookmark() != asked_about {
+    if @current?.bookmark() != asked_about {
       @screen = :left_behind
       return
     }
   }
 
-  @saved.set(archive.kept.next_shift(u32(Random.below(1 << 32))))
+  save(archive.kept.next_shift(u32(Random.below(1 << 32))))
   carry_on()
 }
 
 // Goes back to the train that was being drawn, or else on to the next one or to the report.
 pub fn carry_on() {
-  @saved.read_again()
-  shift = @saved.value else return
+  read_shift()
+  shift = @current else return
   @bookmark = shift.bookmark()
   next = shift.resumed_round() else shift.next_round()
   @screen = if next is some(round) { :playing(round) } else { :report }
@@ -215,7 +241,7 @@ pub fn show_past(number: Int) {
 
 // Goes back to the report that the player came from, if its shift is still the one that's saved.
 pub fn leave_record() {
-  if @bookmark is some(place) and @saved.value?.bookmark() == place {
+  if @bookmark is some(place) and @current?.bookmark() == place {
     @screen = :report
   } else {
     show_welcome()
@@ -259,8 +285,12 @@ pub action erase_record() {
   if @record.shifts.any(shift => not asked_about.has(shift.seed)) {
     @refusal = :has_grown
   } else if archive.erase() {
-    // A finished shift would otherwise be added to the record again.
-    @saved.change(it => if it is some(shift) and shift.is_finished() { it = none })
+    // A finished shift would otherwise be added to the record again, even from behind a copy.
+    if @current is some(shift) and shift.is_finished() {
+      save(none)
+    } else if @is_unsaved {
+      save(@current)
+    }
   } else {
     @refusal = :not_saved
   }
@@ -276,14 +306,16 @@ pub fn send_train() {
 }
 
 pub fn uncover() {
-  if edit @screen is :playing(round) and round.uncover() {
+  if @screen is :playing(drawn) and drawn.phase == :drawing {
     attempt = Attempt {
-      load: round.load,
+      load: drawn.load,
       drawing: easel.finish(),
-      was_slowed: round.was_held_back(),
+      was_slowed: drawn.was_held_back(),
     }
 
-    if take_step(:record(attempt)) { catch_up() }
+    if take_step(:record(attempt)) and edit @screen is :playing(round) and round.uncover() {
+      catch_up()
+    }
   }
 }
 

@@ -25,7 +25,12 @@ pub fn FinishedShift.train(self, gap: Gap, pace: Pace) -> read Entry {
 }
 
 fn FinishedShift.is_of(self, direction: Direction, attempts: [Attempt]) -> Bool {
-  @direction == direction and @entries.map(entry => Attempt { load: entry.load, drawing: entry.drawing, was_slowed: entry.was_slowed }) == attempts
+  @direction == direction
+    and @entries.map(entry => Attempt {
+      load: entry.load,
+      drawing: entry.drawing,
+      was_slowed: entry.was_slowed,
+    }) == attempts
 }
 
 // The shifts are oldest first, and each is known by its seed.
@@ -80,9 +85,14 @@ pub fn Record.including(self, shift: Shift) -> Record {
 // given, though the rules may have changed since.
 pub fn Record.logbook_for(self, direction: Direction, attempts: [Attempt]) -> List<Entry> {
   spec recorded = @shifts.filter(shift => shift.is_of(direction, attempts))
-  claim if recorded.is_empty() { result == logbook_of(direction, attempts) } else { any shift in recorded { result == shift.entries } }
+  claim if recorded.is_empty() {
+    result == logbook_of(direction, attempts)
+  } else {
+    any shift in recorded { result == shift.entries }
+  }
 
-  @shifts.last_where(shift => shift.is_of(direction, attempts))?.entries else logbook_of(direction, attempts)
+  @shifts.last_where(shift => shift.is_of(direction, attempts))?.entries
+    else logbook_of(direction, attempts)
 }
 
 pub fn Record.next_direction(self) -> Direction {

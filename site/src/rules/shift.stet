@@ -70,7 +70,7 @@ pub type Shift {
   // A shift only goes on, so it never turns round, loses a train or comes back to a bookmark.
   claim every method { has_gone_on(old self, self) }
 
-spec fn has_gone_on(before: Shift, after: Shift) -> Bool {
+pub spec fn has_gone_on(before: Shift, after: Shift) -> Bool {
   after.seed == before.seed
     and after.direction == before.direction
     and after.sent >= before.sent
