@@ -50,7 +50,7 @@ function takeOverFrames() {
   let waiting = [], time = 0
   window.requestAnimationFrame = callback => waiting.push(callback)
   window.stage = () => document.getElementById("stage")
-  window.shows = words => document.body.innerText.includes(words)
+  window.shows = words => document.body?.innerText.includes(words)
   window.frame = async () => {
     time += 50
     for (const callback of waiting.splice(0)) callback(time)
@@ -97,19 +97,20 @@ async function openTab(width, height, deviceScaleFactor) {
       await tab.frames(1)
     },
 
-    // The game gets frames while the graphics are gone.
-    async restartGraphics() {
+    // The game gets frames while the graphics are gone, unless it's to be like a hidden tab.
+    async restartGraphics(isHidden = false) {
       await run(`
         window.lost = new Promise(resolve => stage().addEventListener("contextlost", resolve))
         window.isRestored = false
         stage().addEventListener("contextrestored", () => isRestored = true)`)
       await send("Browser.crashGpuProcess")
-      await run(`lost.then(async () => { while (!isRestored) await frame() })`)
+      const pause = isHidden ? "new Promise(resolve => setTimeout(resolve, 20))" : "frame()"
+      await run(`lost.then(async () => { while (!isRestored) await ${pause} })`)
     },
 
-    async expectSameAfterRestart(screen) {
+    async expectSameAfterRestart(screen, isHidden = false) {
       await run(`void (window.before = stage().toDataURL())`)
-      await tab.restartGraphics()
+      await tab.restartGraphics(isHidden)
       await tab.frames(1)
       const isSame = await run(`stage().toDataURL() === before`)
       assert.ok(isSame, `the stage changed: ${screen}, at ${width} by ${height}`)
@@ -154,7 +155,40 @@ async function playTwoTrains(width, height, pixelRatio, isCloseUp) {
   await tab.close()
 }
 
+async function restartOnEveryScreen(width, height, pixelRatio, isHidden) {
+  const tab = await openTab(width, height, pixelRatio)
+  const steps = [
+    ["the first screen", null, 0],
+    ["a waiting train", "Start the shift", 0],
+    ["a train that's just been sent", "Send the train", 0],
+    ["a load in the crack", null, 60],
+    ["the drawing", null, 120],
+    ["the rising wall", "Slide the wall away", 5],
+    ["the verdict", null, 30],
+  ]
+
+  for (const [screen, label, frames] of steps) {
+    if (label) await tab.click(label)
+    await tab.frames(frames)
+    await tab.expectSameAfterRestart(screen, isHidden)
+  }
+
+  // The report is of nine copies of that train.
+  await tab.run(`{
+    const key = Object.keys(localStorage).find(key => key.endsWith("shift"))
+    const shift = JSON.parse(localStorage[key])
+    localStorage[key] = JSON.stringify({ ...shift, attempts: Array(9).fill(shift.attempts[0]) })
+  }`)
+  await tab.click("Next train")
+  await tab.until("Work another shift")
+  await tab.expectSameAfterRestart("the report", isHidden)
+  await tab.close()
+}
+
 try {
+  // The canvas has two pixels for each column in the first window, and one in the second.
+  await restartOnEveryScreen(700, 600, 2, false)
+  await restartOnEveryScreen(700, 600, 1, true)
   await playTwoTrains(1360, 800, 2, false)
   await playTwoTrains(390, 800, 1, false)
   await playTwoTrains(390, 800, 1, true)

@@ -1,7 +1,7 @@
 // These read the brief's rules back from the canvas, frame by frame.
 import math { tau }
-import test_tabs { BrowserTab, wait }
-import ./playing { open_game, paint_at, shift_drawn_at, uncover, watch_train }
+import test_tabs { BrowserTab, TestColor, becomes_true, css, wait }
+import ./playing { open_game, paint_at, shift_drawn_at, stage, uncover, watch_train }
 import ./rules/round { Round }
 
 with test_tabs
@@ -89,4 +89,48 @@ test "a screen that keeps up isn't blamed" {
   watch_train(tab)
   uncover(tab)
   expect tab.is_visible("Next train") and not tab.is_visible(slowed)
+}
+
+fn wheels_and_crack(tab: BrowserTab) -> List<TestColor> {
+  List.filled_by(16, i => if i < 8 {
+    tab.color_at(stage, 100.0 + 100.0 * F64(i), 530.0)
+  } else {
+    tab.color_at(stage, 480.0, 50.0 * F64(i - 7))
+  })
+}
+
+// These events only say that the graphics have gone. test/restarting.mjs really takes them away.
+test "whenever the graphics go, a train waits for them, and is slowed just if it was passing" {
+  set_time_limit(3m)
+  frames_before = each(-1, 0, 30, 60, 100, 125)
+  tab = open_game()
+  if frames_before >= 0 { tab.click("Send the train") }
+  wait(Duration.from_ms(50 * max(frames_before, 0)))
+  was_passing = tab.is_visible("Here it comes…")
+  expect was_passing == (0 <= frames_before <= 100)
+
+  before = wheels_and_crack(tab)
+  tab.fire_event(stage, "contextlost")
+  wait(10s)
+  tab.fire_event(stage, "contextrestored")
+  wait(50ms)
+  expect wheels_and_crack(tab) == before and tab.is_visible("Here it comes…") == was_passing
+
+  if frames_before < 0 { tab.click("Send the train") }
+  expect becomes_true(30s, () => tab.is_visible("Draw what went by"))
+  wait(3s)
+  uncover(tab)
+  expect tab.is_visible(slowed) == was_passing
+  expect tab.texts(css(".logbook tbody td"))[2]
+    == if was_passing { "Slow (slowed)" } else { "Slow" }
+}
+
+test "a train that's sent while the graphics are gone doesn't start until they're back" {
+  tab = open_game()
+  tab.fire_event(stage, "contextlost")
+  tab.click("Send the train")
+  wait(10s)
+  tab.fire_event(stage, "contextrestored")
+  wait(3s)
+  expect paint_at(tab, 480, 404) == :load and tab.is_visible("Here it comes…")
 }
