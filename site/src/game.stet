@@ -321,6 +321,11 @@ pub fn uncover() {
 
 pub fn set_fitted(is_on: Bool) { @is_fitted = is_on }
 
+// Stands in for `advance` in a frame that has nothing on the stage to go on from.
+pub fn stall() {
+  if edit @screen is :playing(round) { round.stall() }
+}
+
 // Moves everything on by one frame.
 pub fn advance(elapsed: Microseconds) {
   match edit @screen {

@@ -19,6 +19,11 @@ const largest_zoom = 1.7
 
 type Picture = demonstration(Demonstration) | round(Scene) | gallery(List<Entry>)
 
+// A browser whose graphics restart takes the canvas away, and gives it back blank with a new pen.
+type Graphics = working | lost | restored
+
+var graphics = Graphics.working
+
 live picture: Picture = match game.screen {
   :welcome(demonstration) => :demonstration(demonstration)
   :playing(round) => :round(Scene {
@@ -63,20 +68,34 @@ fn describe(screen: game.Screen) -> Str {
 }
 
 // The train moves once for each frame that's painted and never between them, so a column that was
-// in the gap was on the screen.
+// in the gap was on the screen. After a restart, it's painted where it stood before it moves on.
 fn animate(canvas: HTMLCanvasElement) {
   pen = canvas.get_context("2d") else return
+  @graphics = :working
+  canvas.on_contextlost(_ => @graphics = :lost)
+  canvas.on_contextrestored(_ => @graphics = :restored)
   var painted: (Picture, Framing, Int)? = none
   var last_framing = Framing.usual()
   var last_frame = await Window.next_frame()
   loop {
     now = await Window.next_frame()
-    game.advance(((now - last_frame) * 1000.0).to_int_clamped(0, longest_frame))
+
+    // The pen knows before the event comes, except in a browser where it can't be asked.
+    is_lost = @graphics == :lost or (pen.is_context_lost() catch _ { false })
+    if is_lost or @graphics == :restored { painted = none }
+    if @graphics == :restored { @graphics = :working }
+    if painted is none {
+      game.stall()
+    } else {
+      game.advance(((now - last_frame) * 1000.0).to_int_clamped(0, longest_frame))
+    }
+
     last_frame = now
     framing = framing_of(canvas)
     frame = (@picture, framing, canvas.client_width)
-    if fit_to_screen(canvas, pen, framing) or painted != frame {
-      paint(pen, framing, F64(canvas.client_width))
+    is_wiped = fit_to_screen(canvas, framing)
+    if not is_lost and (is_wiped or painted != frame) {
+      paint(canvas, pen, framing)
       painted = frame
     }
 
@@ -98,7 +117,9 @@ fn framing_of(canvas: HTMLCanvasElement) -> Framing {
   Framing.close_up(canvas.client_width, document.document_element.client_height)
 }
 
-fn paint(pen: Pen, framing: Framing, screen_width: F64) {
+fn paint(canvas: HTMLCanvasElement, pen: Pen, framing: Framing) {
+  (scale, screen_width) = (F64(canvas.width) / layout.width, F64(canvas.client_width))
+  pen.set_transform(scale, 0, 0, scale, 0, 0)
   match @picture {
     :demonstration(demonstration) => demonstration.paint(pen)
     :round(scene) if framing.is_close_up() => scene.paint_close_up(pen, framing)
@@ -110,7 +131,7 @@ fn paint(pen: Pen, framing: Framing, screen_width: F64) {
 // Gives each column one or two whole pixels, so that the crack's edges are exact. On a small stage,
 // columns share a pixel, since a browser drops some if it shrinks a canvas by more than half.
 // Returns true if that has wiped the canvas.
-fn fit_to_screen(canvas: HTMLCanvasElement, pen: Pen, framing: Framing) -> Bool {
+fn fit_to_screen(canvas: HTMLCanvasElement, framing: Framing) -> Bool {
   screen_pixels = F64(canvas.client_width) * window.device_pixel_ratio
 
   // A close-up's columns are already wide, and more pixels to paint could slow the train.
@@ -121,6 +142,5 @@ fn fit_to_screen(canvas: HTMLCanvasElement, pen: Pen, framing: Framing) -> Bool 
   if F64(canvas.width) == width and F64(canvas.height) == height { return false }
   canvas.width = width
   canvas.height = height
-  pen.scale(scale, scale)
   true
 }

@@ -113,7 +113,6 @@ test "whenever the graphics go, a train waits for them, and is slowed just if it
   tab.fire_event(stage, "contextlost")
   wait(10s)
   tab.fire_event(stage, "contextrestored")
-  wait(50ms)
   expect wheels_and_crack(tab) == before and tab.is_visible("Here it comes…") == was_passing
 
   if frames_before < 0 { tab.click("Send the train") }

@@ -43,6 +43,7 @@ pub fn Round.advance(edit self, elapsed: Microseconds) {
   claim @passage
     == if old @phase == :waiting { old @passage } else { (old @passage).after(elapsed) }
   claim Int(@phase) >= Int(old @phase)
+  claim if (old self).was_held_back() { @was_held_back() }
 
   // Drawing begins as soon as the load has gone by, and time alone never uncovers it.
   claim @phase
@@ -56,6 +57,14 @@ pub fn Round.advance(edit self, elapsed: Microseconds) {
   if @phase == :passing and @passage.is_held_back_by(elapsed) { @late_frames += 1 }
   @passage = @passage.after(elapsed)
   if @phase == :passing and @passage.has_cleared(@load.length) { @phase = :drawing }
+}
+
+// A train that has to wait for the screen counts as slowed, however short the wait is.
+pub fn Round.stall(edit self) {
+  claim identical(self, Round { ..old self, late_frames: @late_frames })
+  claim @was_held_back() == ((old self).was_held_back() or @phase == :passing)
+
+  if @phase == :passing { @late_frames = max(@late_frames, forgivable_frames + 1) }
 }
 
 // Whether the screen was too slow to show the train at its proper speed.
