@@ -300,3 +300,15 @@ test "turning the phone changes the view, and the same train carries on" {
   expect logbook_rows(tab).size == 1
   expect saved_shift(tab).attempts.map(attempt => attempt.load) == [first_round().load]
 }
+
+test "resizing the window during a close-up leaves the whole stage in view" {
+  set_time_limit(2m)
+  (width, height) = each((440, 700), (390, 610))
+  tab = open_close_up()
+  tab.click("Send the train")
+  wait(200ms)
+  expect tab.bounding_box(css("main")).y == 0.0
+  tab.resize(width, height)
+  wait(100ms)
+  expect tab.is_visible("Here it comes…") and is_in_view(tab, stage, height)
+}
