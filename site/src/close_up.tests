@@ -1,5 +1,6 @@
 // When the close-up is offered and shown, and how large it is. Sizes are in the page's pixels.
 import json
+import random
 import test_tabs { BrowserTab, TestColor, becomes_true, css, open_blank_tab, open_tab, role, wait }
 import ./playing {
   first_round, open_game, open_with, paint_on, saved_shift, shift_drawn_at, stage, uncover,
@@ -311,4 +312,50 @@ test "resizing the window during a close-up leaves the whole stage in view" {
   tab.resize(width, height)
   wait(100ms)
   expect tab.is_visible("Here it comes…") and is_in_view(tab, stage, height)
+}
+
+test "whatever the window becomes while a train passes, the whole stage is brought into view" {
+  set_time_limit(3m)
+  (is_close_up, seed) = (each(true, false), each(0..2))
+  var rng = random.new(u32(seed)), width = 390, height = 800
+  tab = open_game(shift_drawn_at([100; 3]))
+  resize(tab, width, height)
+  if is_close_up { flip_switch(tab) }
+  tab.click("Send the train")
+  for _ in 0..15 {
+    if rng.chance(0.5) { scroll_away(tab) }
+    change = rng.below(3)
+    if change != 0 { width = 320 + (width - 319 + rng.below(400)) % 600 }
+    if change != 1 { height = 320 + (height - 319 + rng.below(400)) % 600 }
+    tab.resize(width, height)
+    wait(100ms)
+    expect tab.is_visible("Here it comes…")
+    expect (width, height, is_in_view(tab, stage, height)) == (width, height, true)
+  }
+}
+
+test "the page can be scrolled while a train passes, and a resize doesn't undo that at other times" {
+  set_time_limit(2m)
+  tab = open_game(shift_drawn_at([100; 3]))
+  resize(tab, 390, 800)
+  scroll_away(tab)
+  resize(tab, 400, 700)
+  expect not is_in_view(tab, stage, 700)
+  tab.press("enter")
+  wait(200ms)
+  scroll_away(tab)
+  wait(1s)
+  expect tab.is_visible("Here it comes…") and not is_in_view(tab, stage, 700)
+  expect becomes_true(30s, () => tab.is_visible("Draw what went by"))
+  scroll_away(tab)
+  resize(tab, 390, 600)
+  expect not is_in_view(tab, stage, 600)
+}
+
+test "a waiting close-up that changes size is brought into view too" {
+  set_time_limit(2m)
+  tab = open_close_up(shift_drawn_at([100; 3]))
+  scroll_away(tab)
+  resize(tab, 400, 800)
+  expect [stage, "Close-up", "Send the train"].all(target => is_in_view(tab, target, 800))
 }
