@@ -64,6 +64,7 @@ pub live has_shift = @current is not none
 pub live is_unsaved = @unsaved is not none
 pub live logbook = archive.kept.logbook_for(@direction, @attempts)
 pub live is_waiting = @screen is :playing(round) and round.phase == :waiting
+pub live is_passing = @screen is :playing(round) and round.phase == :passing
 pub live is_drawing = @screen is :playing(round) and round.phase == :drawing
 pub live is_uncovered = @motion.lift == 1.0
 

@@ -75,7 +75,7 @@ fn animate(canvas: HTMLCanvasElement) {
   canvas.on_contextlost(_ => @graphics = :lost)
   canvas.on_contextrestored(_ => @graphics = :restored)
   var painted: (Picture, Framing, Int)? = none
-  var last_framing = Framing.usual()
+  var last_close_up: (Framing, Int)? = none, last_window = Window.size()
   var last_frame = await Window.next_frame()
   loop {
     now = await Window.next_frame()
@@ -99,13 +99,16 @@ fn animate(canvas: HTMLCanvasElement) {
       painted = frame
     }
 
-    if framing != last_framing { bring_into_view() }
-    last_framing = framing
+    close_up = if framing.is_close_up() { some((framing, canvas.client_width)) } else { none }
+    window_size = Window.size()
+    if close_up != last_close_up or (game.is_passing and window_size != last_window) { bring_into_view() }
+    last_close_up = close_up
+    last_window = window_size
   }
 }
 
-// A stage that grows or shrinks moves the page about. A waiting train's switch and button come
-// last, since a low window may not have room for them as well.
+// A stage or a window that grows or shrinks moves the page about. A waiting train's switch and
+// button come last, since a low window may not have room for them as well.
 fn bring_into_view() {
   Window.scroll_into_view("stage")
   if game.is_waiting { Window.scroll_into_view("departure") }
