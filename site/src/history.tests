@@ -35,6 +35,13 @@ test "the record has the findings, and the averages for each gap at each speed" 
     == [102, 91, 96, 99, 89, 92, 99, 89, 95].map(each => "{each}% 2 trains shape 0 0 in order")
 }
 
+test "the record says that a pair's trains can differ in more than their gap or speed" {
+  expect open_record(record_of([shift_a])).texts(css(".history .panel .aside")) == [
+    "Each pair is two trains from one shift, at the same speed or at the same gap. Their loads differ, and you may have seen one in close-up. "
+      + "A point is one percent of a load’s length. Even a clear finding can be chance, so see if it lasts.",
+  ]
+}
+
 test "the averages have the marks for shape and order" {
   // The fifth and the last of each shift's trains are flat, and the rest are exact.
   record = record_of([shift_a]).including(shift_drawn_at(shift_a))
