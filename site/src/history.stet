@@ -18,7 +18,7 @@ pub view History() {
       </header>
       <Findings/>
       <p class="aside muted">
-        "Each pair is two trains from one shift that differ only in their gap, or only in their speed. A point is one percent of a load’s length. Even a clear finding can be chance, so see if it lasts."
+        "Each pair is two trains from one shift, at the same speed or at the same gap. Their loads differ, and you may have seen one in close-up. A point is one percent of a load’s length. Even a clear finding can be chance, so see if it lasts."
       </p>
       <Erase/>
     </section>

@@ -11,7 +11,7 @@ pub table Contrast | subject: Str | hard: Str  | easy: Str {
   pace             | "Fast"       | "fast"     | "slow"
 }
 
-// Two trains of one shift, which differ only in the gap or only in the speed.
+// Two trains of one shift, at the same speed or at the same gap.
 data Pair { hard: Entry, easy: Entry }
 
 spec fn is_pair(contrast: Contrast, hard: Entry, easy: Entry) -> Bool {
