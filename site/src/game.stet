@@ -9,7 +9,7 @@ import ./paint/motion { Motion }
 import ./rules/outline { Outline }
 import ./rules/passage { Microseconds }
 import ./rules/round { Round }
-import ./rules/shift { Attempt, Bookmark, Draft, Entry, MovedOn, Shift, Step }
+import ./rules/shift { Attempt, Bookmark, Draft, Entry, Shift, Step }
 import ./rules/unsaved { Unsaved }
 import ./rules/wheels { has_axle_crossed }
 import ./sound
@@ -190,7 +190,7 @@ pub action start_shift() {
   skip if running
 
   catch_up()
-  asked_about = @current?.bookmark()
+  asked_about = @saved.value?.bookmark()
   if has_unkept_drawings() {
     is_agreed = await dialog.confirm(
       "Start a new shift?",
@@ -205,11 +205,13 @@ pub action start_shift() {
     if not is_agreed { return }
 
     // The answer doesn't cover what another tab has done since the question was asked.
-    catch_up()
-    if @current?.bookmark() != asked_about {
+    read_again()
+    if @saved.value?.bookmark() != asked_about {
       @screen = :left_behind
       return
     }
+
+    catch_up()
   }
 
   save(archive.kept.next_shift(u32(Random.below(1 << 32))))
@@ -273,7 +275,7 @@ pub action erase_record() {
 
   @refusal = none
   read_again()
-  asked_about = @record.shifts.map(shift => shift.seed)
+  asked_about = copy @record.shifts
   is_agreed = await dialog.confirm(
     "Erase your record?",
     detail: "This removes {asked_about.size.with_noun("finished shift")} for good, in all your tabs. An unfinished shift stays.",
@@ -283,7 +285,7 @@ pub action erase_record() {
   if not is_agreed { return }
 
   read_again()
-  if @record.shifts.any(shift => not asked_about.has(shift.seed)) {
+  if @record.shifts.any(shift => not asked_about.has(shift)) {
     @refusal = :has_grown
   } else if archive.erase() {
     // A finished shift would otherwise be added to the record again, even from behind a copy.

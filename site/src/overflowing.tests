@@ -164,6 +164,30 @@ test "a new shift that couldn't be saved outlasts the erasing of the finished on
   expect a.is_visible("Here it comes…") and saved_shift(a).direction == :backward
 }
 
+const questions: List<(List<Text>, Text)> = [
+  (["Work another shift"], "Erase and start"),
+  (["Your record", "Erase my record"], "Erase for good"),
+]
+
+test "a yes to erasing an unsaved shift doesn't cover the ninth train of another tab" {
+  set_time_limit(3m)
+  (presses, yes) = each(questions)
+  a = open_with(record_of([]), shift: with_draft(played(Shift(7), shift_a, trains: 8), 100))
+  make_quick(a)
+  a.set_storage_full(true)
+  click_all(a, ["Carry on with train 9", "Slide the wall away"])
+  wait(2s)
+  click_all(a, ["See your report"])
+  click_all(a, presses)
+
+  // The other tab has got just as far, but had no room for the shift in the record.
+  theirs = played(Shift(7), shift_a)
+  a.store(:device, "shift", json.encode(theirs), is_heard: each(true, false))
+  a.set_storage_full(false)
+  a.click(yes)
+  expect saved_shift(a) == theirs
+}
+
 test "trains that were played with storage full are all saved once there's room" {
   set_time_limit(3m)
   tab = open_game(shift_drawn_at([100, 100]))
