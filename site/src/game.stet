@@ -191,7 +191,8 @@ pub action start_shift() {
 
   catch_up()
   asked_about = @saved.value?.bookmark()
-  if has_unkept_drawings() {
+  is_erasing = has_unkept_drawings()
+  if is_erasing {
     is_agreed = await dialog.confirm(
       "Start a new shift?",
       detail: if @is_unkept {
@@ -215,6 +216,9 @@ pub action start_shift() {
   }
 
   save(archive.kept.next_shift(u32(Random.below(1 << 32))))
+
+  // Removing the old shift takes no room, and it would otherwise be back after a reload.
+  if is_erasing and @is_unsaved { _ = Storage.set(:device, "shift", none) }
   carry_on()
 }
 

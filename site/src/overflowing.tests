@@ -164,6 +164,20 @@ test "a new shift that couldn't be saved outlasts the erasing of the finished on
   expect a.is_visible("Here it comes…") and saved_shift(a).direction == :backward
 }
 
+test "a shift that's erased to start another stays erased, even if that one can't be saved" {
+  set_time_limit(3m)
+  tab = open_with(record_of([]), shift: played(Shift(7), shift_a, trains: 3))
+  make_quick(tab)
+  tab.set_storage_full(true)
+  click_all(tab, ["Start a new shift", "Erase and start"])
+  expect tab.is_visible("Train 1 of 9") and tab.is_visible(warning)
+  tab.set_storage_full(false)
+  is_sent = each(false, true)
+  if is_sent { tab.click("Send the train") }
+  tab.reload()
+  expect tab.is_visible(if is_sent { "Carry on with train 1" } else { "Start the shift" })
+}
+
 const questions: List<(List<Text>, Text)> = [
   (["Work another shift"], "Erase and start"),
   (["Your record", "Erase my record"], "Erase for good"),
