@@ -14,12 +14,13 @@ pub fn Unsaved.may_replace(self, saved: Shift?) -> Bool {
   }
 }
 
-// A copy that went on from the device's shift has every train that it's saved over, and is never
-// saved once that shift has been erased or replaced.
+// A copy that went on from the device's shift can be saved over that one. It has every train that
+// it's saved over, and is never saved once that shift has been erased or replaced.
 pub proof fn a_late_save_undoes_nothing(start: Shift, own: Shift, saved: Shift?) {
   require has_gone_on(start, own)
   require if saved is some(shift) and shift.seed == start.seed { has_gone_on(start, shift) }
-  claim if (Unsaved { shift: own, base: start.bookmark() }).may_replace(saved) {
-    saved is some(shift) and has_gone_on(shift, own)
-  }
+
+  spec unsaved = Unsaved { shift: own, base: start.bookmark() }
+  claim unsaved.may_replace(start)
+  claim if unsaved.may_replace(saved) { saved is some(shift) and has_gone_on(shift, own) }
 }
