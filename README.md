@@ -11,6 +11,7 @@ It's written in Stet, whose pages are experimental. It has been tried only in Ch
 
     stet run --watch    # serves it at http://127.0.0.1:8080
     stet test           # takes about ten minutes, and needs Chromium to read the canvas
+    stet test --scripts # also restarts Chromium's graphics under the built page
     stet prove
 
 ## How to play
@@ -25,7 +26,20 @@ It's written in Stet, whose pages are experimental. It has been tried only in Ch
 |-|-|
 | Length | 100, less two for each percent too long or too short. |
 | Shape | The area between the two skylines once they're the same length, against the area that would be left if your heights were shuffled: 100 × (1 − ratio²). |
-| Order | A load has four parts. The arrangement of them that's most like your drawing is found, and each of its six pairs counts if it's the right way round. If the drawing is clearly more like just some of the parts, only their pairs count. A drawing that's like no arrangement gets 0. |
+| Order | A load has four parts, and each of their six pairs counts if you drew it the right way round. |
+
+**Four humps give the order by their heights.** A hump is an unbroken stretch of outline higher than
+74 cm, which is 30 above the plinth. If a drawing has just four humps and at least three dips, and
+any two humps' tops are at least 10 cm apart in height, the tallest hump is the tallest part, the
+next is the next, and so on. Where the humps lie and how wide they are then cost only for shape.
+
+That rule has a limit: it sees only heights. So the right props at each other's heights are taken
+for each other, and any four such humps get an order, even if they're a guess. And it doesn't help
+a drawing whose parts are joined above 74 cm, or has two tops less than 10 cm apart.
+
+**Any other drawing is matched to the arrangement of the parts that's most like it,** and there
+uneven widths can still cost order. If it's clearly more like just some of the parts, only their
+pairs count. A drawing that's like no arrangement gets 0.
 
 **A drawing has at most one more part than it has dips.** Reading from left to right, there's a dip
 each time that the outline falls 20 cm or more and then rises 20 cm or more, over however many
@@ -33,7 +47,7 @@ points. With no dip, its parts can't be made out, and it gets 0 for order. With 
 matched only against arrangements of at most two or three parts, so it gets at most 1 or 3. With
 three or more, every arrangement is tried.
 
-The rule only caps the number of parts, and the match is still a guess. A dip within a part counts
+That only caps the number of parts, and the match is still a guess. A dip within a part counts
 too, such as the one between a cat's ears, so three parts with three dips can be taken for four. And
 parts that are drawn with no dip between them count as one, however well they're placed.
 
@@ -70,6 +84,7 @@ rounded up. Loads looked shorter or longer only if that mean is further from zer
 
 **A finding can still be chance.** That's likeliest when there are few pairs, and each look at a
 growing record is one more chance for it. Nor does "no clear difference" show that there is none.
+A pair's loads differ too, and one of them may have been seen in close-up.
 
 ## The rules, and how they're kept
 
@@ -82,9 +97,7 @@ Three limits apply to all of the rules below.
   enlarged less than three times may blend both, by a pixel.
 - No proof reaches the browser's storage, so each is about one tab's copy of the shift and the
   record. If two tabs save within a few milliseconds, one save may be undone. A browser that's
-  killed can lose its last minute of saves. And **a tab whose save has failed stops following the
-  others.** It can then erase their trains without asking, hand in a train that they've handed in,
-  or bring back an erased shift. REVIEWS.md has those bugs.
+  killed can lose its last minute of saves.
 
 **Every column of the load passes the gap once, and none is skipped between frames.** The train
 moves by whole columns, and never further in one frame than the gap is wide. A slow screen slows
@@ -98,6 +111,16 @@ the train, and the page says so if more than ten frames were late.
   columns. It does that for all nine trains, and for each gap in both directions, on a plain screen
   and on a dense one. It does the same for each gap in close-up, and as the phone is turned. The
   train's speeds are only tested too.
+
+**If the browser's graphics restart, the stage comes back as it was.** Everything on it stands still
+until the browser can paint again, and is then painted where it stood before it moves on. A train
+that was passing, or was sent meanwhile, counts as slowed. The browser may take a frame or two to
+notice a crash, and the page can't tell whether those frames reached the screen.
+
+- Proved: having to wait makes a passing train count as slowed from then on, and changes nothing
+  else about it. It doesn't slow a train that's at its signal or has gone by.
+- Only tested: that the train waits, and the painting. test/restarting.mjs crashes Chromium's
+  graphics on each screen, and expects the same pixels afterward.
 
 **Every finished shift is in the record exactly once, with each train's own gap, speed and marks,
 until the player agrees to erase it.** A shift is added as its ninth train is handed in. If that
@@ -113,10 +136,10 @@ fails, it's tried again whenever the page opens and before a new shift starts.
   news.
 
 **A finding uses only its pairs, never a slowed train, and never claims a difference that's within
-its margin.** A train counts as slowed only if more than ten frames were late, so a few long stalls
-go unnoticed. A slowed train has "(slowed)" after its speed in the logbook. Each row of a shift's
-report says how many of its trains were slowed, though they still count in that report's averages.
-Trains that an earlier version saved count as not slowed.
+its margin.** A train counts as slowed only if more than ten frames were late or it had to wait for
+the graphics, so a few long stalls go unnoticed. A slowed train has "(slowed)" after its speed in
+the logbook. Each row of a shift's report says how many of its trains were slowed, though they still
+count in that report's averages. Trains that an earlier version saved count as not slowed.
 
 - Proved: each shift gives a finding its three pairs, once each. Pairs with a train that was
   recorded as slowed are left out and counted. With six or more left, the mean and the margin are
@@ -149,6 +172,9 @@ with no length, and a length.
 - Proved, for any drawing: the order that's found holds only the load's parts, and none twice. Dips
   are counted by the rule above, and the order has at most one more part than that. So no dip gets
   0, one gets at most 1, and two get at most 3.
+- Proved, for any drawing: every hump is found, with its top. If they meet the rule for four humps,
+  all four parts are in the order, and a lower hump is never taken for a taller part. Spacing the
+  drawing's points differently then gives the same order.
 - Proved, for every load that a shift can send: an exact copy gets 6 of 6, and the mirror image gets
   none. An exact drawing of the parts in any other order, with none or all of them turned round, is
   found to be in that order. The mark counts the pairs that are the right way round in the order
@@ -168,7 +194,7 @@ is worked out from the train's position.
 - Only tested: that the wheels land in the right places, that nothing covers them, and that they're
   in the window. rolling.tests finds every whole wheel in every frame of four journeys, one each way
   with the close-up and without, and counts the spokes of one wheel in each frame.
-- Known bug: resizing the window during a close-up can leave the wheels below its edge.
+  close_up.tests resizes the window at random while a train passes, and expects the whole stage.
 
 **The close-up changes only the view, and fits the window.** No rule of a train or of its marks is
 given the setting.
@@ -196,6 +222,19 @@ that bookmark is out of date, and its tab says that the shift has moved on.
   shift, and never passes one load in two tabs. crowding.tests has three tabs take turns at random,
   and miss half of each other's news.
 
+**Even after a failed save, no saved train is replaced or lost unless the player agrees, and an
+erased shift never comes back.** A tab whose save has failed plays on with a warning, and saves at
+its next step once there's room. But what's saved on the device wins. Once another tab has sent a
+train, handed one in, started a shift or erased this one, the first is left behind like any other.
+**Trains that were never saved can be lost that way,** with no question. If both tabs' saves fail,
+neither knows of the other, and the first to save wins.
+
+- Proved: a tab's unsaved copy of the device's shift is allowed to replace the shift that it went on
+  from, but none that has a train which it lacks, and none that has been erased or started since.
+- Only tested: that the page goes by that, and the same for a new shift that has never been saved.
+  overflowing.tests has three tabs play at random while storage fills and empties, and miss half of
+  each other's news.
+
 It's also proved that an outline's points never cross. Dragging, undo, the keys, saving, what a
 reload or a new tab keeps and the layout are only tested. Nothing checks how the sound comes out,
 and nobody has listened to it.
@@ -218,22 +257,26 @@ and nobody has listened to it.
   40-point drawings, and more of plainer ones. A shift that doesn't fit is shown in the record until
   another is started, and its report says that it couldn't be saved. The same goes if the saved
   record can't be read, since only erasing writes over that.
-- A recorded shift keeps the marks that it was given. With 100 shifts, the first screen took under
-  0.8 seconds and the record under 0.2, timed by hand. The tests' clock is simulated, so they don't
-  check that.
-- Once the record is erased, a tab that was showing a finished shift goes to the first screen.
+- A recorded shift keeps the marks that it was given, in its report too, even if the rules have
+  changed since. A shift that isn't in the record yet is marked by today's rules. With 100 shifts,
+  the first screen took under 0.8 seconds and the record under 0.2, timed by hand. The tests' clock
+  is simulated, so they don't check that.
+- Once the record is erased, a tab that was showing a finished shift goes to the first screen. But a
+  shift whose ninth train was never saved is unfinished to the other tabs, so their erasing spares
+  it.
 - A version from before the record would take a backward shift for a forward one.
 - Two tabs can draw one train. Each shows its own drawing, and the one that was changed last is
   saved. Sending the train again drops that drawing.
-- A verdict stays while another tab plays on. It's left behind only when a new shift begins, or its
-  shift is erased.
+- A verdict stays while another tab plays on, if its train was saved. It's then left behind only
+  when a new shift begins, or its shift is erased.
 - In a window of at least 560 by 540, the stage is at least 480 pixels wide, and sending a train
   brings all of it into view. Under 900 pixels of width, that puts the panel below the stage.
   **Slide the wall away** never covers the drawing's other buttons, even if that takes it out of
   view.
-- When a close-up begins, ends or changes size, the page scrolls to show the stage. While a train
-  waits, its switch and button stay in view, over the panel's words if need be. In a low window they
-  push the top of the stage out of view until the train is sent.
+- When a close-up begins, ends or changes size, the page scrolls to show the stage. So it does at
+  any change in the window's size while a train passes, in close-up or not. While a train waits, its
+  switch and button stay in view, over the panel's words if need be. In a low window they push the
+  top of the stage out of view until the train is sent.
 - A train that's sent with the phone on its side keeps the remembered setting too, so it goes into
   close-up if that's on and the phone is turned upright.
 - Heights count as they're drawn, since the crack shows them in full. So the exact shape at half its
@@ -248,6 +291,7 @@ and nobody has listened to it.
 - site/src/rules has the rules and their claims, with no vars or views. The lemmas behind the mark
   for order are in its proofs/.
 - site/src/paint draws on the canvas.
+- test has the one script, which needs Node and Chromium.
 - site/src has the state, in game.stet, easel.stet, archive.stet and close_up.stet, and the views.
 
 It uses Stet's look, icons, dialog, shortcuts, data_table and undo. The outline's points are dragged

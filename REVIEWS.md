@@ -1,5 +1,7 @@
 # Reviews
 
+The five bugs that these two reviews list have since been fixed. README.md says what holds today.
+
 ## 2027-01-09, of 7b18739
 
 I read the code and its claims, and played the built page in Chromium with mouse, touch and keys.

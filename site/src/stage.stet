@@ -101,7 +101,10 @@ fn animate(canvas: HTMLCanvasElement) {
 
     close_up = if framing.is_close_up() { some((framing, canvas.client_width)) } else { none }
     window_size = Window.size()
-    if close_up != last_close_up or (game.is_passing and window_size != last_window) { bring_into_view() }
+    if close_up != last_close_up or (game.is_passing and window_size != last_window) {
+      bring_into_view()
+    }
+
     last_close_up = close_up
     last_window = window_size
   }
