@@ -67,10 +67,6 @@ proof fn hump_is_nearly_as_tall_as_its_part(shape: Shape, parts: [Part], hump: H
   edges_are_spread(parts)
   prove has_hump(shape.points, parts[index].rise, edge(parts, index), edge(parts, index + 1))
   prove every at in hump.from..hump.to {
-    edge(parts, index) < shape.points[at].along < edge(parts, index + 1)
-  }
-
-  prove every at in hump.from..hump.to {
     if shape.points[at].height == hump.top { not leads_higher(shape.points, at) }
   }
 }
@@ -104,10 +100,11 @@ pub proof fn humps_are_the_parts(shape: Shape, parts: [Part], tops: [Int]) {
 
   spec humps = humps_in(shape.heights())
   points_ascend(shape)
-  edges_are_spread(parts)
   hump_is_as_tall_as_its_part(shape, parts, 0)
   hump_is_as_tall_as_its_part(shape, parts, 1)
   hump_is_as_tall_as_its_part(shape, parts, 2)
+
+  // With all four as tall as their parts, and their tops different, no two are in one part.
   hump_is_as_tall_as_its_part(shape, parts, 3)
   prove every i in 1..part_count {
     part_under(shape, parts, humps[i - 1]) < part_under(shape, parts, humps[i])
