@@ -286,6 +286,28 @@ and nobody has listened to it.
 - Each gap and each speed gets one short, one middling and one long load. With three trains in each
   group, one shift's report is a hint about you and not a measurement.
 
+## Known limits
+
+- Only the number of late frames counts, and not how late they were, so a train that nine long
+  stalls stretch from 2.8 seconds to 4.8 isn't marked as slowed.
+- A drawing that hasn't been handed in is dropped with no question if another tab sends that train
+  again, or hands in its own outline, even an untouched one.
+- A damaged record looks like no record, and erasing removes all of it though the question counts
+  only a shift that has been finished since.
+- A drawing that has one part twice and lacks another can still get 6 for order, as 80 of 200 did.
+- In close-up, the load crosses the screen up to three times as fast as the wheels, which the page
+  doesn't say, and the record doesn't note which trains were seen that way.
+- In close-up at 390 by 800, the switch hides the waiting train's gap and speed, and half of its
+  heading.
+- A browser that's killed can lose its last minute of saves, even a ninth train and its shift's place
+  in the record.
+- A finding can be chance: of 20,000 simulated players whom neither gap nor speed affected, 14% got
+  a clear finding after two shifts, and 28% had seen one by their tenth.
+- Pressing Enter twice after a reload carries on and then hands in the unfinished drawing for good.
+- Enlarging the page shrinks the stage, which in a window of 1360 by 800 is 164 by 103 at 300%, and
+  at 400% is 51 by 32 and can't be drawn on.
+- In those windows, and on a phone on its side, the record scrolls sideways by 2 pixels.
+
 ## The code
 
 - site/src/rules has the rules and their claims, with no vars or views. The lemmas behind the mark
