@@ -1,5 +1,6 @@
 import test_tabs { BrowserTab, TabStorageArea, css, open_blank_tab, open_tab, role, wait }
-import ./playing { open_game, paint_at, shift_drawn_at, stage, uncover, watch_train }
+import ./testing/playing { open_game, shift_drawn_at, stage, uncover, watch_train }
+import ./testing/reading { facts, paint_at, readout }
 
 with test_tabs
 
@@ -24,7 +25,7 @@ test "a new shift begins with a slow train at the wide gap, which waits to be se
   tab.resize(1360, 800)
   tab.set_frame_rate(20)
   tab.click("Start the shift")
-  expect tab.is_visible("Train 1 of 9") and tab.texts(css(".facts dd")) == ["Wide, 44 cm", "Slow"]
+  expect tab.is_visible("Train 1 of 9") and facts(tab) == ["Wide, 44 cm", "Slow"]
   wait(4s)
   expect paint_at(tab, 480, 404) == :light
   tab.click("Send the train")
@@ -73,7 +74,7 @@ test "a reload keeps the drawing that hasn't been handed in" {
   for key in ["up", "up", "l"] { tab.press(key) }
   tab.reload()
   tab.click("Carry on with train 1")
-  expect tab.texts(css(".readout")) == ["Point 1 of 9 is 0.64 m high. The outline is 5.70 m long."]
+  expect readout(tab) == "Point 1 of 9 is 0.64 m high. The outline is 5.70 m long."
 }
 
 test "a reload doesn't give a second look at a load that was passing" {

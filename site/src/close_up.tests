@@ -2,13 +2,14 @@
 import json
 import random
 import test_tabs { BrowserTab, TestColor, becomes_true, css, open_blank_tab, open_tab, role, wait }
-import ./playing {
-  first_round, open_game, open_with, paint_on, saved_shift, shift_drawn_at, stage, uncover,
-  watch_train, with_draft,
-}
-import ./filming { shift_at }
 import ./rules/helpers { record_of, shift_a }
 import ./rules/shift { Shift }
+import ./testing/filming { shift_at }
+import ./testing/playing {
+  first_round, open_game, open_with, saved_shift, shift_drawn_at, stage, uncover, watch_train,
+  with_draft,
+}
+import ./testing/reading { logbook_rows, paint_on, scores }
 
 with test_tabs
 
@@ -243,8 +244,6 @@ fn drag(tab: BrowserTab, from: (F64, F64), to: (F64, F64)) {
   tab.pointer_up()
 }
 
-fn logbook_rows(tab: BrowserTab) -> List<Text> { tab.texts(css(".logbook tbody tr")) }
-
 // No shift sends a load of just 5 m, so that one is put on the device as one that has gone by.
 test "a load is drawn as usual after a close-up, and the next train waits in close-up" {
   set_time_limit(3m)
@@ -266,7 +265,7 @@ test "a load is drawn as usual after a close-up, and the next train waits in clo
   expect tab.has_text(css(".readout"), "Point 5 of 9 is 2.00 m high.")
   uncover(tab)
   expect tab.is_visible("You squeezed it to 90% of its length.")
-  expect tab.texts(css(".score"))[0] == "80 / 100" and stage_size(tab) == (370, 231)
+  expect scores(tab)[0] == "80 / 100" and stage_size(tab) == (370, 231)
   tab.click("Next train")
   wait(1s)
   expect tab.is_checked("Close-up") and stage_size(tab) == (370, 600)

@@ -1,9 +1,10 @@
 // These check that the painted crack shows just the columns that the proofs say are in the gap.
 import test_tabs
-import ./filming { Device, Film, shift_at }
-import ./playing { Paint, stage }
 import ./rules/passage { Gap, Heading, Pace }
 import ./rules/round { Round }
+import ./testing/filming { Device, Film, shift_at }
+import ./testing/playing { stage }
+import ./testing/reading { Paint }
 
 with test_tabs
 

@@ -3,9 +3,10 @@
 import json
 import random { Rng }
 import test_tabs { BrowserTab, css, open_blank_tab, wait }
-import ./playing { shift_drawn_at }
 import ./rules/load { Load }
 import ./rules/shift { Shift }
+import ./testing/playing { shift_drawn_at }
+import ./testing/reading { facts }
 
 with test_tabs
 
@@ -39,7 +40,7 @@ fn Player.take_step(edit self, edit rng: Rng, edit sendings: Sendings) -> Bool {
   if was_waiting and @tab.is_visible("Here it comes…") {
     load = @waiting else panic("a load was waiting")
     expect not sendings.has(load)
-    sendings[load] = @tab.texts(css(".facts dd"))
+    sendings[load] = facts(@tab)
   }
 
   is_agreed = @tab.is_visible("Erase and start") and rng.chance(0.5)

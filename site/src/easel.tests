@@ -1,12 +1,11 @@
 // A blank outline runs from x = 200 to 760 at y = 366, with a point every 70 columns.
 import test_tabs { BrowserTab, css, open_blank_tab, wait }
-import ./playing { first_round, open_game, paint_at, pull, stage, watch_train }
+import ./testing/playing { first_round, open_game, pull, stage, watch_train }
+import ./testing/reading { paint_at, readout }
 
 with test_tabs
 
 const untouched = "Point 1 of 9 is 0.44 m high. The outline is 5.60 m long."
-
-fn readout(tab: BrowserTab) -> Text { tab.texts(css(".readout")).join("") }
 
 fn ready_to_draw() -> BrowserTab {
   tab = open_game()

@@ -1,11 +1,13 @@
 // Erasing the record removes every finished shift for good, and nothing that wasn't asked about.
 import json
-import test_tabs { BrowserTab, css, open_tab, role, wait }
-import ./history { listed, open_record }
-import ./playing { open_with, saved_percents, saved_shift, uncover, with_draft }
+import test_tabs { BrowserTab, open_tab, role, wait }
 import ./rules/helpers { played, record_of, shift_a, shift_b }
 import ./rules/record { Record }
 import ./rules/shift { Shift }
+import ./testing/playing {
+  open_record, open_with, saved_percents, saved_shift, uncover, with_draft,
+}
+import ./testing/reading { facts, has_logbook, listed_shifts }
 
 with test_tabs
 
@@ -36,7 +38,7 @@ fn is_fresh(tab: BrowserTab) -> Bool {
   tab.is_visible("Can you draw something you never saw whole?")
     and tab.is_visible("Start the shift")
     and not tab.is_visible("Your record")
-    and not tab.is_visible(css(".logbook"))
+    and not has_logbook(tab)
 }
 
 test "nothing is erased unless the player agrees" {
@@ -44,7 +46,7 @@ test "nothing is erased unless the player agrees" {
   tab.click("Erase my record")
   expect tab.is_visible(question)
   tab.press("escape")
-  expect listed(tab).size == 1 and saved_percents(tab) == [shift_a]
+  expect listed_shifts(tab).size == 1 and saved_percents(tab) == [shift_a]
 }
 
 // Each of these takes a tab from the first screen to somewhere that shows a finished shift.
@@ -87,7 +89,7 @@ test "an unfinished shift stays, still runs backward, and becomes shift 1" {
   expect player.is_visible("Send the train") and not tab.is_visible("Your record")
   player.close()
   tab.click("Carry on with train 4")
-  expect tab.texts(css(".facts dd")) == ["Narrow, 20 cm", "Speeding up"]
+  expect facts(tab) == ["Narrow, 20 cm", "Speeding up"]
 
   tab.store(
     :device,
@@ -100,10 +102,10 @@ test "an unfinished shift stays, still runs backward, and becomes shift 1" {
   tab.click("See your report")
   wait(1s)
   tab.click("Your record")
-  expect listed(tab) == ["Shift 1 Backward 96% 89 0 0 of 9"]
+  expect listed_shifts(tab) == ["Shift 1 Backward 96% 89 0 0 of 9"]
   tab.click("Back")
   tab.click("Work another shift")
-  expect tab.texts(css(".facts dd")) == ["Wide, 44 cm", "Slow"]
+  expect facts(tab) == ["Wide, 44 cm", "Slow"]
 }
 
 test "nothing is erased if another tab finishes a shift while the question is open" {
@@ -115,7 +117,7 @@ test "nothing is erased if another tab finishes a shift while the question is op
   player.close()
   tab.click("Erase for good")
   expect tab.has_text(role(:alert), "Nothing was erased, because another tab finished a shift")
-  expect listed(tab).size == 2 and saved_percents(tab).size == 2
+  expect listed_shifts(tab).size == 2 and saved_percents(tab).size == 2
   wait(1s)
   erase(tab)
   expect is_fresh(tab)
@@ -128,7 +130,7 @@ test "that holds even if this tab missed the news, or the shift isn't in the sav
     each(("record", json.encode(record_of([shift_a, shift_b]))), ("shift", json.encode(b_after(9))))
   tab.store(:device, key, text, is_heard: false)
   tab.click("Erase for good")
-  expect tab.has_text(role(:alert), "another tab finished a shift") and listed(tab).size == 2
+  expect tab.has_text(role(:alert), "another tab finished a shift") and listed_shifts(tab).size == 2
 }
 
 test "a train that another tab hands in doesn't stop the erasing, unless it's the ninth" {
@@ -146,7 +148,7 @@ test "a tab that couldn't save the record still hears that it has been erased" {
   full.set_storage_full(true)
   full.reload()
   full.click("Your record")
-  expect listed(full).size == 2 and saved_percents(full).size == 1
+  expect listed_shifts(full).size == 2 and saved_percents(full).size == 1
   full.set_storage_full(false)
   erase(join(["Your record"]))
   expect is_fresh(full)
@@ -156,7 +158,7 @@ test "the page says so if the browser won't let the record be erased" {
   tab = open_record(record_of([shift_a]), shift: b_after(9))
   tab.set_storage_full(true)
   erase(tab)
-  expect tab.has_text(role(:alert), "wouldn’t save") and listed(tab).size == 2
+  expect tab.has_text(role(:alert), "wouldn’t save") and listed_shifts(tab).size == 2
 }
 
 test "a shift that an early version left in the tab doesn't come back once the record is erased" {

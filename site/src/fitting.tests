@@ -3,7 +3,7 @@
 // The browser fits the canvas to the stage by blending the two pixels nearest to each of the
 // screen's. So if it shrinks the canvas by more than half, some columns are never seen.
 import test_tabs { BrowserTab, css, wait }
-import ./playing { open_game, shift_drawn_at, stage, watch_train }
+import ./testing/playing { open_game, shift_drawn_at, stage, watch_train }
 
 with test_tabs
 

@@ -2,12 +2,12 @@
 import json
 import random
 import test_tabs { css, wait }
-import ./history { findings, listed }
-import ./playing { open_with, saved_record, uncover, watch_train }
 import ./rules/helpers { evenly_spaced, played, shift_a }
 import ./rules/outline { Outline }
 import ./rules/record { Record }
 import ./rules/shift { Attempt, Direction, Shift }
+import ./testing/playing { open_with, saved_record, uncover, watch_train }
+import ./testing/reading { findings, listed_shifts }
 
 with test_tabs
 
@@ -47,7 +47,7 @@ test "a hundred shifts fit a phone, and their chart can be read there" {
   tab = open_with(hundred_shifts())
   tab.click("Your record")
   expect findings(tab).all(words => words.ends_with("over 300 pairs."))
-  expect listed(tab)[0].starts_with("Shift 100 Backward ")
+  expect listed_shifts(tab)[0].starts_with("Shift 100 Backward ")
   for width in [390, 360] {
     tab.resize(width, 800)
     for part in ["html", ".shifts *:has(> table)", ".averages *:has(> table)", ".average"] {

@@ -1,10 +1,10 @@
 // Until the wall slides away, only the crack may show anything of a load. So these play a train
 // with a short load and one with a long load, and expect the very same page everywhere else.
 import test_tabs { TestColor, wait }
-import ./filming { Film }
-import ./playing { stage, uncover }
 import ./rules/passage { Heading }
 import ./rules/shift { Shift }
+import ./testing/filming { Film }
+import ./testing/playing { stage, uncover }
 
 with test_tabs
 

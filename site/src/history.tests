@@ -1,18 +1,12 @@
 import test_tabs { BrowserTab, css, open_tab, wait }
-import ./playing { open_with, paint_at, shift_drawn_at }
 import ./rules/helpers { add_shift, played, record_of, shift_a, shift_b }
 import ./rules/record { Record }
 import ./rules/shift { Shift }
+import ./testing/playing { open_record, open_with, shift_drawn_at }
+import ./testing/reading { expect_gallery, findings, listed_shifts, logbook_column, logbook_rows }
 
 with test_tabs
 
-pub fn open_record(record: Record, shift: Shift? = none) -> BrowserTab {
-  tab = open_with(record, shift: shift)
-  tab.click("Your record")
-  tab
-}
-
-pub fn findings(tab: BrowserTab) -> List<Text> { tab.texts(css(".findings p")) }
 fn averages(tab: BrowserTab) -> List<Text> { tab.texts(css(".average")) }
 
 test "the record isn't offered until a shift is finished" {
@@ -85,11 +79,9 @@ test "the record leads back to the report, unless another tab has begun a new sh
   expect tab.is_visible("Carry on with train 1")
 }
 
-pub fn listed(tab: BrowserTab) -> List<Text> { tab.texts(css(".shifts tbody tr")) }
-
 test "the shifts are listed newest first, with their reports' figures" {
   record = Record().including(shift_drawn_at(shift_a))
-  expect listed(open_record(record, shift: played(record.next_shift(7), shift_b)))
+  expect listed_shifts(open_record(record, shift: played(record.next_shift(7), shift_b)))
     == ["Shift 2 Backward 96% 89 0 0 of 9", "Shift 1 Forward 93% 86 78 7 of 9"]
 }
 
@@ -102,31 +94,27 @@ test "choosing a shift shows its report, gallery and logbook, with findings only
   wait(1s)
   expect tab.is_visible("You squeezed the loads to 82% of their length")
     and findings(tab).is_empty()
-  expect tab.texts(css(".logbook tbody td:nth-child(5)")) == squeezes.map(each => "{each}%")
+  expect logbook_column(tab, "Drawn at") == squeezes.map(each => "{each}%")
   expect tab.bounding_boxes(css(".timetable li"))[0].width == 13.0
-  for slot, percent in squeezes {
-    // As in report.tests, this looks for the drawing's right end.
-    x = 199 + 298 * (slot % 3) + 80 * percent / 100
-    expect paint_at(tab, x, 174 + 180 * (slot / 3)) == :chalk
-  }
+  expect_gallery(tab, squeezes)
 
   tab.click("Your record")
   tab.click("Shift 2")
   expect tab.is_visible("You kept the loads at 96% of their length") and findings(tab).size == 2
-  expect tab.texts(css(".logbook tbody td"))[..3] == ["1", "8 cm", "Speeding up"]
+  expect logbook_rows(tab)[0] is ["1", "8 cm", "Speeding up", ..]
 }
 
 test "a long list comes back from a report to the same page, and begins afresh the next time" {
   set_time_limit(2m)
   tab = open_record(record_of(List.filled(12, shift_a)))
-  expect listed(tab).size == 10
+  expect listed_shifts(tab).size == 10
   tab.click("Next page")
   tab.click("Shift 1")
   tab.click("Your record")
   expect tab.texts(css(".shifts .row-link")) == ["Shift 2", "Shift 1"]
   tab.click("Back")
   tab.click("Your record")
-  expect listed(tab)[0].starts_with("Shift 12 ")
+  expect listed_shifts(tab)[0].starts_with("Shift 12 ")
 }
 
 test "the chart has each shift's marks for length and shape, from the oldest to the newest" {

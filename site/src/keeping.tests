@@ -1,14 +1,13 @@
 // Every finished shift goes into the record, once.
 import json
-import test_tabs { BrowserTab, css, open_blank_tab, open_tab, role, wait }
-import ./playing { open_with, saved_percents, saved_shift, uncover, with_draft }
+import test_tabs { BrowserTab, css, open_blank_tab, open_tab, wait }
 import ./rules/helpers { played, record_of, shift_a, shift_b }
 import ./rules/record { Record }
 import ./rules/shift { Shift }
+import ./testing/playing { open_with, saved_percents, saved_shift, uncover, with_draft }
+import ./testing/reading { facts, logbook_column, moved_on, unrecorded_warning }
 
 with test_tabs
-
-const unkept = "This shift couldn’t be saved in your record."
 
 // Opens the page where the version before the record has saved A, finished.
 fn open_after_old_page() -> BrowserTab {
@@ -20,8 +19,6 @@ fn open_after_old_page() -> BrowserTab {
   tab.set_frame_rate(4)
   tab
 }
-
-fn facts(tab: BrowserTab) -> List<Text> { tab.texts(css(".facts dd")) }
 
 // Opens the page with A in the record, and carries on to B's last drawing.
 fn open_at_last_drawing() -> BrowserTab {
@@ -59,8 +56,7 @@ test "another shift begins without a question and runs backward, and the next ru
   expect saved_percents(tab) == [shift_a, shift_b.reversed()]
 
   tab.click("See your report")
-  expect tab.texts(css(".logbook tbody td:nth-child(5)"))
-    == shift_b.reversed().map(each => "{each}%")
+  expect logbook_column(tab, "Drawn at") == shift_b.reversed().map(each => "{each}%")
   wait(1s)
   tab.click("Work another shift")
   expect tab.is_visible("Train 1 of 9") and facts(tab) == ["Wide, 44 cm", "Slow"]
@@ -82,7 +78,7 @@ test "a ninth train that two tabs are drawing adds one shift, with the first one
   second.press_in(css("canvas"), "s")
   uncover(first)
   second.press_in(css("canvas"), "enter")
-  expect second.is_visible("The shift has moved on in another tab")
+  expect second.is_visible(moved_on)
   expect saved_percents(second) == [shift_a, shift_b.reversed()]
 }
 
@@ -99,7 +95,7 @@ test "a new shift asks first while the record can't be saved, and keeps the last
   tab.set_storage_full(true)
   uncover(tab)
   tab.click("See your report")
-  expect tab.is_visible(unkept)
+  expect tab.is_visible(unrecorded_warning)
   wait(1s)
   tab.click("Work another shift")
   expect tab.has_text(css("dialog"), "couldn’t be saved in your record")
@@ -117,7 +113,7 @@ test "a record that can't be read isn't written over, and the game goes on" {
   tab.store(:device, "shift", json.encode(played(Shift(7), shift_a)))
   tab.reload()
   tab.click("See your report")
-  expect tab.is_visible(unkept)
+  expect tab.is_visible(unrecorded_warning)
   wait(1s)
   tab.click("Work another shift")
   tab.click("Erase and start")

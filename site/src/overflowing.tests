@@ -2,19 +2,17 @@
 // in a browser of its own, and the test carries the saves, so that it can have one miss the news.
 import json
 import random
-import test_tabs { BrowserTab, css, open_blank_tab, wait }
-import ./playing {
+import test_tabs { BrowserTab, open_blank_tab, wait }
+import ./rules/helpers { played, record_of, shift_a, shift_b }
+import ./rules/shift { Bookmark, Shift }
+import ./sharing { buttons_in, shift_in }
+import ./testing/playing {
   open_game, open_with, saved_percents, saved_record, saved_shift, shift_drawn_at, uncover,
   watch_train, with_draft,
 }
-import ./sharing { buttons_in, shift_in }
-import ./rules/helpers { played, record_of, shift_a, shift_b }
-import ./rules/shift { Bookmark, Shift }
+import ./testing/reading { logbook_rows, moved_on, unrecorded_warning, unsaved_warning }
 
 with test_tabs
-
-const moved_on = "The shift has moved on in another tab"
-const warning = "This shift couldn’t be saved, so a reload may lose it."
 
 fn carry(from: BrowserTab, to: BrowserTab, is_heard: Bool) {
   for key in ["record", "shift"] {
@@ -80,7 +78,7 @@ test "a tab whose save failed doesn't erase another's trains without asking" {
   a = open_drawing_the_ninth()
   uncover(a)
   click_all(a, ["See your report"])
-  expect a.is_visible(warning) and a.is_visible("This shift couldn’t be saved in your record.")
+  expect a.is_visible(unsaved_warning) and a.is_visible(unrecorded_warning)
 
   b = open_beside(a)
   erase_record(b)
@@ -97,7 +95,7 @@ test "a tab whose save failed doesn't erase another's trains without asking" {
     a.press("escape")
   }
 
-  expect a.is_visible(moved_on) and not a.is_visible(warning)
+  expect a.is_visible(moved_on) and not a.is_visible(unsaved_warning)
   a.reload()
   expect a.is_visible("Carry on with train 3") and not a.is_visible("Your record")
   expect saved_shift(a) == saved_shift(b) and saved_percents(a).is_empty()
@@ -143,9 +141,9 @@ test "a tab whose save failed plays on while another only erases the record, and
   click_all(b, ["Carry on with train 9"])
 
   go_back(b, a, each(true, false))
-  expect a.is_visible(warning)
+  expect a.is_visible(unsaved_warning)
   uncover(a)
-  expect a.is_visible("See your report") and not a.is_visible(warning)
+  expect a.is_visible("See your report") and not a.is_visible(unsaved_warning)
   expect saved_shift(a).is_finished() and saved_percents(a).size == 1
 }
 
@@ -159,7 +157,7 @@ test "a new shift that couldn't be saved outlasts the erasing of the finished on
   erase_record(b)
 
   go_back(b, a, each(true, false))
-  expect a.is_visible(warning)
+  expect a.is_visible(unsaved_warning)
   a.click("Send the train")
   expect a.is_visible("Here it comes…") and saved_shift(a).direction == :backward
 }
@@ -170,7 +168,7 @@ test "a shift that's erased to start another stays erased, even if that one can'
   make_quick(tab)
   tab.set_storage_full(true)
   click_all(tab, ["Start a new shift", "Erase and start"])
-  expect tab.is_visible("Train 1 of 9") and tab.is_visible(warning)
+  expect tab.is_visible("Train 1 of 9") and tab.is_visible(unsaved_warning)
   tab.set_storage_full(false)
   is_sent = each(false, true)
   if is_sent { tab.click("Send the train") }
@@ -212,12 +210,12 @@ test "trains that were played with storage full are all saved once there's room"
     click_all(tab, ["Next train"])
   }
 
-  expect tab.is_visible(warning) and saved_shift(tab).attempts.size == 2
+  expect tab.is_visible(unsaved_warning) and saved_shift(tab).attempts.size == 2
   tab.set_storage_full(false)
   play_train(tab)
-  expect not tab.is_visible(warning)
+  expect not tab.is_visible(unsaved_warning)
   tab.reload()
-  expect tab.count(css(".logbook tbody tr")) == 6
+  expect logbook_rows(tab).size == 6
 }
 
 // A tab presses the first of these that it offers, or now and then another.
@@ -260,7 +258,8 @@ test "however storage fills and empties, no saved train goes unasked, and no era
     tab.show()
     for _ in 0..=rng.below(4) {
       tab.set_storage_full(rng.chance(0.4))
-      (before, record, was_unsaved) = (shift_in(tab), saved_record(tab), tab.is_visible(warning))
+      (before, record, was_unsaved) =
+        (shift_in(tab), saved_record(tab), tab.is_visible(unsaved_warning))
       buttons = buttons_in(tab)
       offered = labels.filter(label => buttons.has(label))
 
@@ -320,11 +319,11 @@ test "however storage fills and empties, no saved train goes unasked, and no era
     has_moved_on = shift_in(tab) is some(shift) and shift.bookmark() != at_start
     for other in tabs {
       if other == tab { continue }
-      (is_heard, was_unsaved) = (rng.chance(0.5), other.is_visible(warning))
+      (is_heard, was_unsaved) = (rng.chance(0.5), other.is_visible(unsaved_warning))
       carry(tab, other, is_heard)
       if has_moved_on and was_unsaved { overtaken += 1 }
       if has_moved_on and is_heard {
-        expect not other.is_visible(warning) and not other.is_visible("Draw what went by")
+        expect not other.is_visible(unsaved_warning) and not other.is_visible("Draw what went by")
       }
     }
   }

@@ -1,9 +1,10 @@
 // The tab may be reloaded or closed at any time. That mustn't lose what the player has drawn, or
 // show a load again.
 import test_tabs { BrowserTab, css, open_tab, wait }
-import ./filming { shift_at }
-import ./playing { open_game, paint_at, pull, shift_drawn_at, uncover, watch_train }
 import ./rules/passage { Gap, Heading, Pace }
+import ./testing/filming { shift_at }
+import ./testing/playing { open_game, pull, shift_drawn_at, uncover, watch_train }
+import ./testing/reading { logbook_rows, paint_at }
 
 with test_tabs
 
@@ -84,7 +85,7 @@ test "a shift and its unfinished drawing outlast their tab" {
   tab = open_tab("/")
   tab.resize(1360, 800)
   tab.set_frame_rate(20)
-  expect tab.is_visible("Carry on with train 4") and tab.count(css(".logbook tbody tr")) == 3
+  expect tab.is_visible("Carry on with train 4") and logbook_rows(tab).size == 3
   tab.click("Carry on with train 4")
   expect tab.is_visible("Draw what went by") and not tab.is_visible("Send the train")
   wait(2s)

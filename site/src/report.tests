@@ -1,6 +1,7 @@
 import test_tabs { BrowserTab, css, wait }
-import ./playing { open_game, open_with, paint_at, shift_drawn_at, uncover, watch_train }
 import ./rules/helpers { played, record_of, shift_a, shift_b }
+import ./testing/playing { open_game, open_with, shift_drawn_at, uncover, watch_train }
+import ./testing/reading { expect_gallery, facts }
 
 with test_tabs
 
@@ -36,16 +37,12 @@ test "the report says so if the loads were stretched, or kept at their length" {
 
 test "the gallery has each drawing in its gap's row and its speed's column" {
   tab = open_game(shift_drawn_at(squeezes))
-  for slot, percent in squeezes {
-    // A load is 160 pixels long here, and this looks for the drawing's right end.
-    x = 199 + 298 * (slot % 3) + 80 * percent / 100
-    expect paint_at(tab, x, 174 + 180 * (slot / 3)) == :chalk
-  }
+  expect_gallery(tab, squeezes)
 }
 
 test "the ninth train leads to the report, and that to a new shift" {
   tab = open_game(shift_drawn_at(squeezes[..8]))
-  expect tab.texts(css(".facts dd")) == ["Hairline, 8 cm", "Speeding up"]
+  expect facts(tab) == ["Hairline, 8 cm", "Speeding up"]
   watch_train(tab)
   uncover(tab)
   tab.click("See your report")

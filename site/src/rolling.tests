@@ -2,9 +2,10 @@
 // written out here, so that a change to the painting or to the rules alone is noticed.
 import math { tau }
 import test_tabs
-import ./filming { Device, Film, shift_at }
-import ./playing { Paint, uncover }
 import ./rules/passage { Gap, Heading, Pace }
+import ./testing/filming { Device, Film, shift_at }
+import ./testing/playing { uncover }
+import ./testing/reading { Paint }
 
 with test_tabs
 

@@ -3,9 +3,9 @@
 import json
 import random
 import test_tabs { BrowserTab, css, open_blank_tab, wait }
-import ./playing { saved_record, with_draft }
 import ./rules/helpers { played, shift_a }
 import ./rules/shift { Shift }
+import ./testing/playing { saved_record, with_draft }
 
 with test_tabs
 

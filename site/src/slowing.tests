@@ -1,9 +1,10 @@
 // A screen that can't keep up slows a train, and the logbook and the report have to own up to it.
 import json
 import test_tabs { BrowserTab, becomes_true, css, wait }
-import ./playing { draw, open_game, shift_drawn_at, uncover }
-import ./rules/shift { Attempt, Draft, Direction, Shift }
 import ./rules/outline { Outline }
+import ./rules/shift { Attempt, Draft, Direction, Shift }
+import ./testing/playing { draw, open_game, shift_drawn_at, uncover }
+import ./testing/reading { findings, logbook_column }
 
 with test_tabs
 
@@ -31,15 +32,15 @@ fn finish_shift(frame_rate: Int) -> BrowserTab {
   tab
 }
 
-fn speeds(tab: BrowserTab) -> List<Text> { tab.texts(css(".logbook tbody td:nth-child(3)")) }
 fn rows(tab: BrowserTab) -> List<Text> { tab.texts(css(".squeeze")) }
-fn on_speed(tab: BrowserTab) -> Text { tab.texts(css(".findings p"))[1] }
+fn on_speed(tab: BrowserTab) -> Text { findings(tab)[1] }
 
 test "at 30 frames a second, the last two trains are slowed, and their pair is left out" {
   set_time_limit(5m)
   tab = finish_shift(30)
   for _ in 0..2 {
-    expect speeds(tab)[5..] == ["Speeding up", "Slow", "Fast (slowed)", "Speeding up (slowed)"]
+    expect logbook_column(tab, "Speed")[5..]
+      == ["Speeding up", "Slow", "Fast (slowed)", "Speeding up (slowed)"]
     expect rows(tab) == [
       "Wide 3 of 3 in order 100%",
       "Narrow 2 of 3 in order 100%",
@@ -89,7 +90,7 @@ test "whichever train's verdict says that it was slowed, the logbook and the rep
   (slot, late_frames) = (each(0, 4, 5, 6), each(10, 11))
   (was_said, tab) = report_with_late_train(slot, late_frames)
   expect was_said == (late_frames == 11)
-  expect speeds(tab).map(text => text.ends_with(" (slowed)"))
+  expect logbook_column(tab, "Speed").map(text => text.ends_with(" (slowed)"))
     == List.filled_by(9, row => was_said and row == slot)
   expect rows(tab).map(text => text.contains("1 was slowed"))
     == List.filled_by(6, row => was_said and (row == slot / 3 or row == 3 + slot % 3))

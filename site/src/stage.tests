@@ -1,8 +1,9 @@
 // These read the brief's rules back from the canvas, frame by frame.
 import math { tau }
-import test_tabs { BrowserTab, TestColor, becomes_true, css, wait }
-import ./playing { open_game, paint_at, shift_drawn_at, stage, uncover, watch_train }
+import test_tabs { BrowserTab, TestColor, becomes_true, wait }
 import ./rules/round { Round }
+import ./testing/playing { open_game, shift_drawn_at, stage, uncover, watch_train }
+import ./testing/reading { logbook_column, paint_at }
 
 with test_tabs
 
@@ -120,8 +121,7 @@ test "whenever the graphics go, a train waits for them, and is slowed just if it
   wait(3s)
   uncover(tab)
   expect tab.is_visible(slowed) == was_passing
-  expect tab.texts(css(".logbook tbody td"))[2]
-    == if was_passing { "Slow (slowed)" } else { "Slow" }
+  expect logbook_column(tab, "Speed")[0] == if was_passing { "Slow (slowed)" } else { "Slow" }
 }
 
 test "a train that's sent while the graphics are gone doesn't start until they're back" {

@@ -1,11 +1,10 @@
 // All tabs share one shift, and one that's left behind mustn't add to it.
 import json
 import test_tabs { BrowserTab, css, open_tab, wait }
-import ./playing { open_game, shift_drawn_at, uncover, watch_train }
+import ./testing/playing { open_game, shift_drawn_at, uncover, watch_train }
+import ./testing/reading { logbook_column, moved_on, scores }
 
 with test_tabs
-
-const moved_on = "The shift has moved on in another tab"
 
 // Opens another tab, and carries on there.
 fn join() -> BrowserTab {
@@ -14,10 +13,6 @@ fn join() -> BrowserTab {
   tab.click(css(".proceed"))
   wait(1s)
   tab
-}
-
-fn column(tab: BrowserTab, number: Int) -> List<Text> {
-  tab.texts(css(".logbook tbody td:nth-child({number})"))
 }
 
 test "a tab that waits while another plays its train carries on with the next, and a new load" {
@@ -34,8 +29,8 @@ test "a tab that waits while another plays its train carries on with the next, a
   wait(1s)
   watch_train(b)
   uncover(b)
-  expect column(b, 3) == ["Slow", "Fast", "Speeding up"]
-  expect Set.of(column(b, 4)).size == 3
+  expect logbook_column(b, "Speed") == ["Slow", "Fast", "Speeding up"]
+  expect Set.of(logbook_column(b, "Load")).size == 3
 }
 
 test "a train that two tabs are drawing is recorded once, as the first hands it in" {
@@ -48,12 +43,12 @@ test "a train that two tabs are drawing is recorded once, as the first hands it 
   uncover(a)
   b.press_in(css("canvas"), "enter")
   wait(1200ms)
-  expect column(b, 1) == ["1", "2"]
+  expect logbook_column(b, "Train") == ["1", "2"]
   expect b.is_visible(moved_on) and not b.is_visible("Slide the wall away")
 
   // A drew 5.70 m, and B 5.10.
   length = shift_drawn_at([100]).next_round()?.load.length else panic("there's a second train")
-  expect column(b, 5)[1] == "{(200 * 570 + length) / (2 * length)}%"
+  expect logbook_column(b, "Drawn at")[1] == "{(200 * 570 + length) / (2 * length)}%"
 }
 
 test "opening another tab changes nothing, even while a train passes" {
@@ -67,7 +62,7 @@ test "opening another tab changes nothing, even while a train passes" {
   b.close()
   wait(9s)
   uncover(a)
-  expect column(a, 4) == ["ghost, wardrobe, crown, cat"]
+  expect logbook_column(a, "Load") == ["ghost, wardrobe, crown, cat"]
 }
 
 test "a train that's sent again has a new load, and the first one's drawing is dropped" {
@@ -84,7 +79,8 @@ test "a train that's sent again has a new load, and the first one's drawing is d
   a.close()
   wait(9s)
   uncover(b)
-  expect column(b, 1) == ["1"] and column(b, 4) != ["ghost, wardrobe, crown, cat"]
+  expect logbook_column(b, "Train") == ["1"]
+    and logbook_column(b, "Load") != ["ghost, wardrobe, crown, cat"]
 }
 
 test "a verdict stays its own while another tab plays on, until a new shift begins" {
@@ -98,8 +94,8 @@ test "a verdict stays its own while another tab plays on, until a new shift begi
   for _ in 0..9 { b.press("s") }
   uncover(b)
   a.show()
-  expect a.texts(css(".score"))[0] == "93 / 100" and b.texts(css(".score"))[0] != "93 / 100"
-  expect column(a, 1) == ["1", "2"] and a.is_visible("Next train")
+  expect scores(a)[0] == "93 / 100" and scores(b)[0] != "93 / 100"
+  expect logbook_column(a, "Train") == ["1", "2"] and a.is_visible("Next train")
   b.reload()
   b.click("Start a new shift")
   b.click("Erase and start")
@@ -140,7 +136,7 @@ test "a new shift doesn't erase trains that the player wasn't asked about" {
   expect tab.is_visible("Start a new shift?")
   tab.store(:device, "shift", json.encode(shift_drawn_at([100, 100])), is_heard: each(true, false))
   tab.click("Erase and start")
-  expect tab.is_visible(moved_on) and column(tab, 1) == ["1", "2"]
+  expect tab.is_visible(moved_on) and logbook_column(tab, "Train") == ["1", "2"]
   wait(1s)
   tab.click("Start a new shift")
   tab.click("Erase and start")
@@ -159,5 +155,5 @@ test "a save that failed isn't taken for another tab's doing" {
   tab.set_storage_full(false)
   watch_train(tab)
   uncover(tab)
-  expect column(open_tab("/"), 1) == ["1", "2", "3"]
+  expect logbook_column(open_tab("/"), "Train") == ["1", "2", "3"]
 }

@@ -1,11 +1,12 @@
 // What earlier versions of the page have saved.
 import json
 import test_tabs { BrowserTab, css, open_blank_tab, open_tab, role }
-import ./playing { open_game, open_with }
 import ./rules/helpers { bottle_first, peaks_at }
 import ./rules/outline { Outline }
 import ./rules/record { Record }
 import ./rules/shift { Attempt, Shift }
+import ./testing/playing { open_game, open_with }
+import ./testing/reading { listed_shifts, logbook_column, logbook_rows, readout }
 
 with test_tabs
 
@@ -42,10 +43,10 @@ test "a shift that was left in the tab is taken over, just by opening the page" 
   expect old_tab.is_visible("Carry on with train 2")
   old_tab.close()
   tab = open_tab("/")
-  expect tab.texts(css(".logbook tbody td"))
-    == ["1", "44 cm", "Slow", "bottle, shark fin, volcano, boot", "100%", "100", "70", "0 / 6"]
+  expect logbook_rows(tab)
+    == [["1", "44 cm", "Slow", "bottle, shark fin, volcano, boot", "100%", "100", "70", "0 / 6"]]
   tab.click("Carry on with train 2")
-  expect tab.texts(css(".readout")) == ["Point 1 of 3 is 0.44 m high. The outline is 6.00 m long."]
+  expect readout(tab) == "Point 1 of 3 is 0.44 m high. The outline is 6.00 m long."
 }
 
 test "a shift is taken over only once" {
@@ -83,7 +84,7 @@ fn uneven_shift(trains: Int) -> Shift {
   shift
 }
 
-fn marks_for_order(tab: BrowserTab) -> List<Text> { tab.texts(css(".logbook tbody td:last-child")) }
+fn marks_for_order(tab: BrowserTab) -> List<Text> { logbook_column(tab, "Order") }
 
 test "a shift that was recorded before humps gave the order keeps its marks, wherever it's shown" {
   set_time_limit(2m)
@@ -97,7 +98,7 @@ test "a shift that was recorded before humps gave the order keeps its marks, whe
   tab.click("See your report")
   expect marks_for_order(tab) == old_marks and tab.texts(css(".totals dd"))[2] == "0 of 9"
   tab.click("Your record")
-  expect tab.texts(css(".shifts tbody tr")) == ["Shift 1 Forward 100% 100 0 0 of 9"]
+  expect listed_shifts(tab) == ["Shift 1 Forward 100% 100 0 0 of 9"]
   tab.click("Shift 1")
   expect marks_for_order(tab) == old_marks
 }

@@ -1,10 +1,11 @@
 // The first load is 5.80 m long: a ghost, a wardrobe, a crown and a cat.
 import test_tabs { BrowserTab, css, wait }
-import ./playing { draw, first_round, open_game, paint_at, stage, uncover, watch_train }
 import ./rules/helpers { bottle_first, evenly_spaced, peaks_at }
 import ./rules/outline { Outline }
 import ./rules/shape { Shape }
 import ./rules/shift { Draft, Shift }
+import ./testing/playing { draw, first_round, open_game, stage, uncover, watch_train }
+import ./testing/reading { facts, paint_at, scores }
 
 with test_tabs
 
@@ -16,7 +17,6 @@ fn verdict_on(parts: [Part], length: Int) -> BrowserTab {
   tab
 }
 
-fn scores(tab: BrowserTab) -> List<Text> { tab.texts(css(".score")) }
 fn parts_in(tab: BrowserTab, row: Str) -> List<Text> { tab.texts(css("ol[aria-label={row}] li")) }
 
 test "a squeezed copy loses only for length, and fits the load once it's stretched" {
@@ -105,7 +105,7 @@ test "the next train starts with the wall down and a blank outline" {
   tab.double_click("Next train")
   wait(1s)
   expect tab.is_visible("Train 2 of 9") and tab.is_visible("Send the train")
-  expect tab.texts(css(".facts dd")) == ["Wide, 44 cm", "Fast"]
+  expect facts(tab) == ["Wide, 44 cm", "Fast"]
   expect paint_at(tab, 320, 300) == :dark
   watch_train(tab)
   expect tab.is_visible("The outline is 5.60 m long.") and tab.is_disabled("Undo")

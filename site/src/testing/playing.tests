@@ -1,13 +1,13 @@
-// Steps that the page's tests share.
+// Opens the page, and does what a player does.
 import json
 import test_tabs { BrowserTab, becomes_true, css, open_blank_tab, open_tab, wait }
-import ./rules/helpers { sample_load }
-import ./rules/record { Record }
-import ./rules/shape { Shape }
-import ./rules/round { Round }
-import ./rules/load { Load }
-import ./rules/outline { Outline }
-import ./rules/shift { Attempt, Direction, Draft, Shift }
+import ../rules/helpers { sample_load }
+import ../rules/load { Load }
+import ../rules/outline { Outline }
+import ../rules/record { Record }
+import ../rules/round { Round }
+import ../rules/shape { Shape }
+import ../rules/shift { Attempt, Direction, Draft, Shift }
 
 pub const stage = css("canvas")
 
@@ -35,21 +35,6 @@ pub fn pull(tab: BrowserTab, from: (Int, Int), to: (Int, Int)) {
   tab.pointer_down()
   tab.point_at(stage, F64(to.0), F64(to.1))
   tab.pointer_up()
-}
-
-pub type Paint = chalk | load | red | light | dark | other
-
-// What's on the stage at one pixel.
-pub fn paint_at(tab: BrowserTab, x: Int, y: Int) -> Paint { paint_on(tab, F64(x), F64(y)) }
-
-// The same between whole columns, where a dense screen has pixels too.
-pub fn paint_on(tab: BrowserTab, x: F64, y: F64) -> Paint {
-  color = tab.color_at(stage, x, y)
-  if min(color.r, color.b) > 220 { return :chalk }
-  if color.r < 30 and color.g > 70 { return :load }
-  if color.r > 200 and color.g < 60 { return :red }
-  if color.r > 200 and color.g > 120 { return :light }
-  if max(color.r, color.g) < 90 { :dark } else { :other }
 }
 
 pub fn first_round() -> Round { Shift(7).next_round() else panic("a new shift has trains") }
@@ -131,4 +116,14 @@ pub fn saved_record(tab: BrowserTab) -> Record {
 // The percents of each shift on the device, as they were played.
 pub fn saved_percents(tab: BrowserTab) -> List<List<Int>> {
   saved_record(tab).shifts.map(shift => shift.entries.map(entry => entry.marks.percent_of_length))
+}
+
+pub fn sort_logbook(tab: BrowserTab, heading: Str) {
+  tab.click(css(".logbook th button", text: heading))
+}
+
+pub fn open_record(record: Record, shift: Shift? = none) -> BrowserTab {
+  tab = open_with(record, shift: shift)
+  tab.click("Your record")
+  tab
 }
