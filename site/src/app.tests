@@ -1,5 +1,6 @@
 import test_tabs { BrowserTab, TabStorageArea, css, open_blank_tab, open_tab, role, wait }
-import ./testing/playing { open_game, shift_drawn_at, stage, uncover, watch_train }
+import ./rules/helpers { shift_drawn_at }
+import ./testing/playing { open_game, play_train, stage, watch_train }
 import ./testing/reading { facts, paint_at, readout }
 
 with test_tabs
@@ -35,8 +36,7 @@ test "a new shift begins with a slow train at the wide gap, which waits to be se
 
 test "a reload keeps the trains that were marked" {
   tab = open_game()
-  watch_train(tab)
-  uncover(tab)
+  play_train(tab)
   tab.reload()
   tab.click("Carry on with train 2")
   expect tab.is_visible("Train 2 of 9")
@@ -85,8 +85,7 @@ test "a reload doesn't give a second look at a load that was passing" {
   tab.reload()
   tab.click("Carry on with train 1")
   wait(1s)
-  watch_train(tab)
-  uncover(tab)
+  play_train(tab)
   expect tab.count(css(".parts li")) == 4
   expect tab.texts(css(".parts li")) != ["ghost", "wardrobe", "crown", "cat"]
 }
@@ -108,8 +107,7 @@ test "the game goes on when nothing can be saved" {
   tab.set_storage_full(true)
   tab.click("Start the shift")
   wait(1s)
-  watch_train(tab)
-  uncover(tab)
+  play_train(tab)
   tab.click("Next train")
   expect tab.is_visible("Train 2 of 9")
 }
@@ -130,8 +128,7 @@ test "the wall, the wheels and the next step all fit on a phone and on a low scr
   (width, height) = each((360, 640), (844, 390), (1366, 650))
   tab = open_game()
   tab.resize(width, height)
-  watch_train(tab)
-  uncover(tab)
+  play_train(tab)
   expect not tab.overflows_horizontally(css("html"))
   for box in [tab.bounding_box(stage), tab.bounding_box("Next train")] {
     expect box.y >= 0.0 and box.y + box.height <= F64(height)

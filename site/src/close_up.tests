@@ -1,25 +1,19 @@
 // When the close-up is offered and shown, and how large it is. Sizes are in the page's pixels.
-import json
 import random
 import test_tabs { BrowserTab, TestColor, becomes_true, css, open_blank_tab, open_tab, role, wait }
-import ./rules/helpers { record_of, shift_a }
+import ./rules/helpers { first_round, record_of, shift_a, shift_drawn_at, with_draft }
 import ./rules/shift { Shift }
 import ./testing/filming { shift_at }
 import ./testing/playing {
-  first_round, open_game, open_with, saved_shift, shift_drawn_at, stage, uncover, watch_train,
-  with_draft,
+  erase_record, open_game, open_with, pull, resize, scroll_away, stage, uncover, watch_train,
 }
 import ./testing/reading { logbook_rows, paint_on, scores }
+import ./testing/storing { saved_shift, store_shift }
 
 with test_tabs
 
 fn flip_switch(tab: BrowserTab) {
   tab.click("Close-up")
-  wait(1s)
-}
-
-fn resize(tab: BrowserTab, width: Int, height: Int) {
-  tab.resize(width, height)
   wait(1s)
 }
 
@@ -137,7 +131,7 @@ test "the device remembers the switch, after a reload, in a second tab and with 
   second.close()
 
   tab.reload()
-  for label in ["Your record", "Erase my record", "Erase for good"] { tab.click(label) }
+  erase_record(tab)
   expect_close_up_ahead(tab)
   tab.reload()
   expect not tab.is_visible("Your record")
@@ -197,8 +191,6 @@ test "the switch works even if it can't be saved, and no notice covers the stage
   expect stage_size(tab) == (370, 600) and not tab.is_visible(role(:alert))
 }
 
-fn scroll_away(tab: BrowserTab) { tab.scroll_by(css(".about section:last-child"), 0.0, 2000.0) }
-
 test "the switch and the button stay in view as the stage grows, and sending shows all the stage" {
   set_time_limit(3m)
   (width, height) = each((390, 800), (390, 664), (320, 568), (560, 600))
@@ -236,14 +228,6 @@ test "the usual stage comes back into view once the load has gone by, wherever t
   expect not tab.is_visible("Close-up")
 }
 
-// Drags between two places on a stage of 370 pixels, which are given in columns and rows.
-fn drag(tab: BrowserTab, from: (F64, F64), to: (F64, F64)) {
-  tab.point_at(stage, from.0 * 370.0 / 960.0, from.1 * 370.0 / 960.0)
-  tab.pointer_down()
-  tab.point_at(stage, to.0 * 370.0 / 960.0, to.1 * 370.0 / 960.0)
-  tab.pointer_up()
-}
-
 // No shift sends a load of just 5 m, so that one is put on the device as one that has gone by.
 test "a load is drawn as usual after a close-up, and the next train waits in close-up" {
   set_time_limit(3m)
@@ -260,8 +244,8 @@ test "a load is drawn as usual after a close-up, and the next train waits in clo
   }
 
   expect stage_size(tab) == (370, 231) and not tab.is_visible("Close-up")
-  drag(tab, (480.0, 366.0), (480.0, 210.0))
-  drag(tab, (760.0, 438.0), (480.0 + 0.45 * F64(length), 438.0))
+  pull(tab, (480, 366), (480, 210))
+  pull(tab, (760, 438), (480 + 45 * length / 100, 438))
   expect tab.has_text(css(".readout"), "Point 5 of 9 is 2.00 m high.")
   uncover(tab)
   expect tab.is_visible("You squeezed it to 90% of its length.")
@@ -273,7 +257,7 @@ test "a load is drawn as usual after a close-up, and the next train waits in clo
 }
 
 fn carry_on_from(tab: BrowserTab, shift: Shift) {
-  tab.store(:device, "shift", json.encode(shift))
+  store_shift(tab, shift)
   tab.reload()
   tab.set_frame_rate(20)
   tab.click("Carry on with train 1")

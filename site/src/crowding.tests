@@ -1,12 +1,13 @@
 // Several tabs take turns at random. Each is in a browser of its own, and the test carries every
 // save to the others, so that it can also have one miss the news, as a frozen tab does.
-import json
 import random { Rng }
-import test_tabs { BrowserTab, css, open_blank_tab, wait }
+import test_tabs { BrowserTab, open_blank_tab, wait }
+import ./rules/helpers { shift_drawn_at }
 import ./rules/load { Load }
 import ./rules/shift { Shift }
-import ./testing/playing { shift_drawn_at }
+import ./testing/playing { proceed, stage }
 import ./testing/reading { facts }
+import ./testing/storing { saved_shift, store_shift }
 
 with test_tabs
 
@@ -15,10 +16,6 @@ data Player { tab: BrowserTab, waiting: Load? = none }
 
 // The gap and the speed that the panel gave for each load as it passed.
 type Sendings = Map<Load, List<Text>>
-
-fn shift_in(tab: BrowserTab) -> Shift {
-  json.decode<Shift>(tab.stored(:device, "shift") else panic("the device has a shift"))
-}
 
 // Returns true if the player has agreed to erase the shift.
 fn Player.take_step(edit self, edit rng: Rng, edit sendings: Sendings) -> Bool {
@@ -30,9 +27,9 @@ fn Player.take_step(edit self, edit rng: Rng, edit sendings: Sendings) -> Bool {
   } else if choice < 8 and @tab.is_visible("Start a new shift") and rng.chance(0.3) {
     @tab.click("Start a new shift")
   } else if choice < 4 and @tab.is_visible("Draw what went by") {
-    @tab.press_in(css("canvas"), "l")
-  } else if @tab.is_visible(css(".proceed")) {
-    @tab.click(css(".proceed"))
+    @tab.press_in(stage, "l")
+  } else if @tab.is_visible(proceed) {
+    @tab.click(proceed)
   } else {
     wait(if choice < 4 { 2s } else { 15s })
   }
@@ -48,7 +45,7 @@ fn Player.take_step(edit self, edit rng: Rng, edit sendings: Sendings) -> Bool {
     if is_agreed { @tab.click("Erase and start") } else { @tab.press("escape") }
   }
 
-  if not was_waiting { @waiting = shift_in(@tab).next_round()?.load }
+  if not was_waiting { @waiting = saved_shift(@tab).next_round()?.load }
   wait(1s)
   is_agreed
 }
@@ -59,7 +56,7 @@ test "no load passes twice, and each train is kept once, as it was sent, until i
   var shift = shift_drawn_at([100])
   var players = List.filled_by(3, i => Player { tab: open_blank_tab(browser: "tab {i}") })
   for player in players {
-    player.tab.store(:device, "shift", json.encode(shift))
+    store_shift(player.tab, shift)
     player.tab.visit("/")
     player.tab.resize(480, 300)  // A small stage is quicker to paint.
     player.tab.set_frame_rate(4)
@@ -72,7 +69,7 @@ test "no load passes twice, and each train is kept once, as it was sent, until i
     tab.show()
     for _ in 0..=rng.below(4) {
       is_agreed = players[turn].take_step(edit rng, edit sendings)
-      (before, after) = (copy shift.attempts, shift_in(tab))
+      (before, after) = (copy shift.attempts, saved_shift(tab))
       expect is_agreed or after.attempts[..min(before.size, after.attempts.size)] == before
       expect Set.of(after.attempts.map(attempt => attempt.load)).size == after.attempts.size
       for slot in before.size..max(before.size, after.attempts.size) {
@@ -88,7 +85,7 @@ test "no load passes twice, and each train is kept once, as it was sent, until i
     tab.hide()
     for other in players {
       if other.tab == tab { continue }
-      other.tab.store(:device, "shift", json.encode(shift), is_heard: rng.chance(0.5))
+      store_shift(other.tab, shift, is_heard: rng.chance(0.5))
     }
   }
 

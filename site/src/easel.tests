@@ -1,6 +1,7 @@
 // A blank outline runs from x = 200 to 760 at y = 366, with a point every 70 columns.
 import test_tabs { BrowserTab, css, open_blank_tab, wait }
-import ./testing/playing { first_round, open_game, pull, stage, watch_train }
+import ./rules/helpers { first_round }
+import ./testing/playing { open_game, pull, stage, watch_train }
 import ./testing/reading { paint_at, readout }
 
 with test_tabs

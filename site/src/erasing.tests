@@ -1,13 +1,12 @@
 // Erasing the record removes every finished shift for good, and nothing that wasn't asked about.
 import json
-import test_tabs { BrowserTab, open_tab, role, wait }
-import ./rules/helpers { played, record_of, shift_a, shift_b }
+import test_tabs { BrowserTab, role, wait }
+import ./rules/helpers { played, record_of, shift_a, shift_b, with_draft }
 import ./rules/record { Record }
 import ./rules/shift { Shift }
-import ./testing/playing {
-  open_record, open_with, saved_percents, saved_shift, uncover, with_draft,
-}
+import ./testing/playing { erase_record, join, open_record, open_with, uncover }
 import ./testing/reading { facts, has_logbook, listed_shifts }
+import ./testing/storing { saved_percents, saved_shift, store_shift }
 
 with test_tabs
 
@@ -16,22 +15,6 @@ const question = "Erase your record?"
 // B runs backward, after A.
 fn b_after(trains: Int) -> Shift {
   played(Shift(7, direction: :backward), shift_b, trains: trains)
-}
-
-fn erase(tab: BrowserTab) {
-  tab.click("Erase my record")
-  tab.click("Erase for good")
-}
-
-fn join(presses: [Text]) -> BrowserTab {
-  tab = open_tab("/")
-  tab.set_frame_rate(4)
-  for label in presses {
-    tab.click(label)
-    wait(1s)
-  }
-
-  tab
 }
 
 fn is_fresh(tab: BrowserTab) -> Bool {
@@ -62,7 +45,7 @@ test "no tab shows an erased shift, wherever it was, even after a reload" {
   set_time_limit(3m)
   eraser = open_record(record_of([shift_a]), shift: b_after(9))
   other = join(each(ways))
-  erase(eraser)
+  erase_record(eraser)
   for tab in [other, eraser] {
     expect is_fresh(tab) and not tab.is_visible(question)
     tab.reload()
@@ -77,7 +60,7 @@ test "nor does a tab that has the ninth train's verdict, or one that it left beh
   first.click("Carry on with train 9")
   second = join(["Carry on with train 9"])
   uncover(first)
-  erase(join(["Your record"]))
+  erase_record(join([]))
   expect is_fresh(first) and is_fresh(second)
 }
 
@@ -85,17 +68,13 @@ test "an unfinished shift stays, still runs backward, and becomes shift 1" {
   set_time_limit(2m)
   tab = open_record(record_of([shift_a]), shift: b_after(3))
   player = join(["Carry on with train 4"])
-  erase(tab)
+  erase_record(tab)
   expect player.is_visible("Send the train") and not tab.is_visible("Your record")
   player.close()
   tab.click("Carry on with train 4")
   expect facts(tab) == ["Narrow, 20 cm", "Speeding up"]
 
-  tab.store(
-    :device,
-    "shift",
-    json.encode(with_draft(played(saved_shift(tab), shift_b, trains: 8), 104)),
-  )
+  store_shift(tab, with_draft(played(saved_shift(tab), shift_b, trains: 8), 104))
   tab.reload()
   tab.click("Carry on with train 9")
   uncover(tab)
@@ -119,7 +98,7 @@ test "nothing is erased if another tab finishes a shift while the question is op
   expect tab.has_text(role(:alert), "Nothing was erased, because another tab finished a shift")
   expect listed_shifts(tab).size == 2 and saved_percents(tab).size == 2
   wait(1s)
-  erase(tab)
+  erase_record(tab)
   expect is_fresh(tab)
 }
 
@@ -136,7 +115,7 @@ test "that holds even if this tab missed the news, or the shift isn't in the sav
 test "a train that another tab hands in doesn't stop the erasing, unless it's the ninth" {
   tab = open_record(record_of([shift_a]), shift: b_after(7))
   tab.click("Erase my record")
-  tab.store(:device, "shift", json.encode(b_after(8)), is_heard: false)
+  store_shift(tab, b_after(8), is_heard: false)
   tab.click("Erase for good")
   expect tab.is_visible("Carry on with train 9") and saved_percents(tab).is_empty()
 }
@@ -144,27 +123,27 @@ test "a train that another tab hands in doesn't stop the erasing, unless it's th
 test "a tab that couldn't save the record still hears that it has been erased" {
   set_time_limit(2m)
   full = open_with(record_of([shift_a]))
-  full.store(:device, "shift", json.encode(b_after(9)))
+  store_shift(full, b_after(9))
   full.set_storage_full(true)
   full.reload()
   full.click("Your record")
   expect listed_shifts(full).size == 2 and saved_percents(full).size == 1
   full.set_storage_full(false)
-  erase(join(["Your record"]))
+  erase_record(join([]))
   expect is_fresh(full)
 }
 
 test "the page says so if the browser won't let the record be erased" {
   tab = open_record(record_of([shift_a]), shift: b_after(9))
   tab.set_storage_full(true)
-  erase(tab)
+  erase_record(tab)
   expect tab.has_text(role(:alert), "wouldn’t save") and listed_shifts(tab).size == 2
 }
 
 test "a shift that an early version left in the tab doesn't come back once the record is erased" {
   tab = open_record(Record(), shift: played(Shift(7), shift_a))
   tab.store(:session, "shift", json.encode(played(Shift(8), shift_b)))
-  erase(tab)
+  erase_record(tab)
   tab.reload()
   expect is_fresh(tab)
 }

@@ -3,7 +3,8 @@
 // The browser fits the canvas to the stage by blending the two pixels nearest to each of the
 // screen's. So if it shrinks the canvas by more than half, some columns are never seen.
 import test_tabs { BrowserTab, css, wait }
-import ./testing/playing { open_game, shift_drawn_at, stage, watch_train }
+import ./rules/helpers { shift_drawn_at }
+import ./testing/playing { open_game, scroll_away, stage, watch_train }
 
 with test_tabs
 
@@ -68,7 +69,7 @@ test "so has any window of 560 by 540 or more, wherever the page was scrolled to
     tab.set_frame_rate(4)
     tab.click("Carry on with train 4")
     wait(1s)
-    tab.scroll_by(css(".about section:last-child"), 0.0, 2000.0)
+    scroll_away(tab)
     tab.press("enter")
     wait(1s)
     expect tab.is_visible("Here it comes…") and not tab.overflows_horizontally(css("html"))

@@ -6,8 +6,9 @@ import ./rules/helpers { evenly_spaced, played, shift_a }
 import ./rules/outline { Outline }
 import ./rules/record { Record }
 import ./rules/shift { Attempt, Direction, Shift }
-import ./testing/playing { open_with, saved_record, uncover, watch_train }
+import ./testing/playing { open_with, play_train }
 import ./testing/reading { findings, listed_shifts }
+import ./testing/storing { saved_record }
 
 with test_tabs
 
@@ -71,8 +72,7 @@ test "after a hundred shifts, the last train of the next isn't slowed, and makes
   tab.click("Carry on with train 9")
   tab.set_frame_rate(60)
   wait(1s)
-  watch_train(tab)
-  uncover(tab)
+  play_train(tab)
   shifts = saved_record(tab).shifts
   expect shifts.size == 101 and shifts[..100] == record.shifts
   expect shifts[100].entries[8].gap == :hairline and not shifts[100].entries[8].was_slowed

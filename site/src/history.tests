@@ -1,8 +1,8 @@
 import test_tabs { BrowserTab, css, open_tab, wait }
-import ./rules/helpers { add_shift, played, record_of, shift_a, shift_b }
+import ./rules/helpers { add_shift, played, record_of, shift_a, shift_b, shift_drawn_at }
 import ./rules/record { Record }
 import ./rules/shift { Shift }
-import ./testing/playing { open_record, open_with, shift_drawn_at }
+import ./testing/playing { open_record, open_with }
 import ./testing/reading { expect_gallery, findings, listed_shifts, logbook_column, logbook_rows }
 
 with test_tabs

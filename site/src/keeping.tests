@@ -1,11 +1,12 @@
 // Every finished shift goes into the record, once.
 import json
 import test_tabs { BrowserTab, css, open_blank_tab, open_tab, wait }
-import ./rules/helpers { played, record_of, shift_a, shift_b }
+import ./rules/helpers { played, record_of, shift_a, shift_b, with_draft }
 import ./rules/record { Record }
 import ./rules/shift { Shift }
-import ./testing/playing { open_with, saved_percents, saved_shift, uncover, with_draft }
+import ./testing/playing { open_with, stage, uncover }
 import ./testing/reading { facts, logbook_column, moved_on, unrecorded_warning }
+import ./testing/storing { saved_percents, saved_shift, store_shift }
 
 with test_tabs
 
@@ -45,10 +46,10 @@ test "another shift begins without a question and runs backward, and the next ru
   tab.click("Work another shift")
   expect tab.is_visible("Train 1 of 9") and facts(tab) == ["Hairline, 8 cm", "Speeding up"]
 
-  tab.store(:device, "shift", json.encode(played(saved_shift(tab), shift_b, trains: 8)))
+  store_shift(tab, played(saved_shift(tab), shift_b, trains: 8))
   tab.click("Carry on with train 9")
   expect facts(tab) == ["Wide, 44 cm", "Slow"]
-  tab.store(:device, "shift", json.encode(with_draft(saved_shift(tab), 104)))
+  store_shift(tab, with_draft(saved_shift(tab), 104))
   tab.reload()
   tab.click("Carry on with train 9")
   expect saved_percents(tab) == [shift_a]
@@ -75,9 +76,9 @@ test "a ninth train that two tabs are drawing adds one shift, with the first one
   (first, second) = (open_at_last_drawing(), open_tab("/"))
   second.set_frame_rate(4)
   second.click("Carry on with train 9")
-  second.press_in(css("canvas"), "s")
+  second.press_in(stage, "s")
   uncover(first)
-  second.press_in(css("canvas"), "enter")
+  second.press_in(stage, "enter")
   expect second.is_visible(moved_on)
   expect saved_percents(second) == [shift_a, shift_b.reversed()]
 }
@@ -110,7 +111,7 @@ test "a new shift asks first while the record can't be saved, and keeps the last
 test "a record that can't be read isn't written over, and the game goes on" {
   tab = open_with(Record())
   tab.store(:device, "record", `{"shifts":[3]}`)
-  tab.store(:device, "shift", json.encode(played(Shift(7), shift_a)))
+  store_shift(tab, played(Shift(7), shift_a))
   tab.reload()
   tab.click("See your report")
   expect tab.is_visible(unrecorded_warning)

@@ -1,5 +1,6 @@
 import test_tabs { css }
-import ./testing/playing { open_game, shift_drawn_at, sort_logbook }
+import ./rules/helpers { shift_drawn_at }
+import ./testing/playing { open_game, sort_logbook }
 import ./testing/reading { has_logbook, logbook_column, logbook_rows }
 
 with test_tabs

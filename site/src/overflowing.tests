@@ -1,29 +1,22 @@
 // A tab whose save has failed plays on, but only until another tab moves the shift on. Each tab is
 // in a browser of its own, and the test carries the saves, so that it can have one miss the news.
-import json
 import random
 import test_tabs { BrowserTab, open_blank_tab, wait }
-import ./rules/helpers { played, record_of, shift_a, shift_b }
+import ./rules/helpers { played, record_of, shift_a, shift_b, shift_drawn_at, with_draft }
 import ./rules/shift { Bookmark, Shift }
-import ./sharing { buttons_in, shift_in }
 import ./testing/playing {
-  open_game, open_with, saved_percents, saved_record, saved_shift, shift_drawn_at, uncover,
-  watch_train, with_draft,
+  click_all, erase_record, open_game, open_with, play_train, uncover, watch_train,
 }
-import ./testing/reading { logbook_rows, moved_on, unrecorded_warning, unsaved_warning }
+import ./testing/reading { buttons_in, logbook_rows, moved_on, unrecorded_warning, unsaved_warning }
+import ./testing/storing {
+  saved_percents, saved_record, saved_shift, saved_shift_if_any, store_shift,
+}
 
 with test_tabs
 
 fn carry(from: BrowserTab, to: BrowserTab, is_heard: Bool) {
   for key in ["record", "shift"] {
     to.store(:device, key, from.stored(:device, key), is_heard: is_heard)
-  }
-}
-
-fn click_all(tab: BrowserTab, presses: [Text]) {
-  for label in presses {
-    tab.click(label)
-    wait(1s)
   }
 }
 
@@ -52,15 +45,6 @@ fn go_back(from: BrowserTab, to: BrowserTab, is_heard: Bool) {
   wait(1s)
 }
 
-fn play_train(tab: BrowserTab) {
-  watch_train(tab)
-  uncover(tab)
-}
-
-fn erase_record(tab: BrowserTab) {
-  click_all(tab, ["Your record", "Erase my record", "Erase for good"])
-}
-
 // The record has two shifts, and the ninth train of a third has gone by with storage full.
 fn open_drawing_the_ninth() -> BrowserTab {
   record = record_of([shift_a, shift_b])
@@ -82,6 +66,7 @@ test "a tab whose save failed doesn't erase another's trains without asking" {
 
   b = open_beside(a)
   erase_record(b)
+  wait(1s)
   click_all(b, ["Start a new shift", "Erase and start"])
   for _ in 0..2 {
     play_train(b)
@@ -107,6 +92,7 @@ test "a tab whose save failed doesn't bring back a shift that another has finish
   a = open_drawing_the_ninth()
   b = open_beside(a)
   erase_record(b)
+  wait(1s)
   click_all(b, ["Carry on with train 9"])
   play_train(b)
   click_all(b, ["See your report"])
@@ -138,6 +124,7 @@ test "a tab whose save failed plays on while another only erases the record, and
   a = open_drawing_the_ninth()
   b = open_beside(a)
   erase_record(b)
+  wait(1s)
   click_all(b, ["Carry on with train 9"])
 
   go_back(b, a, each(true, false))
@@ -194,7 +181,7 @@ test "a yes to erasing an unsaved shift doesn't cover the ninth train of another
 
   // The other tab has got just as far, but had no room for the shift in the record.
   theirs = played(Shift(7), shift_a)
-  a.store(:device, "shift", json.encode(theirs), is_heard: each(true, false))
+  store_shift(a, theirs, is_heard: each(true, false))
   a.set_storage_full(false)
   a.click(yes)
   expect saved_shift(a) == theirs
@@ -254,19 +241,19 @@ test "however storage fills and empties, no saved train goes unasked, and no era
     if overtaken >= 2 and saved_late >= 1 and erased.size >= 1 { break }
     turn = rng.below(tabs.size)
     tab = tabs[turn]
-    at_start = shift_in(tab)?.bookmark()
+    at_start = saved_shift_if_any(tab)?.bookmark()
     tab.show()
     for _ in 0..=rng.below(4) {
       tab.set_storage_full(rng.chance(0.4))
       (before, record, was_unsaved) =
-        (shift_in(tab), saved_record(tab), tab.is_visible(unsaved_warning))
+        (saved_shift_if_any(tab), saved_record(tab), tab.is_visible(unsaved_warning))
       buttons = buttons_in(tab)
       offered = labels.filter(label => buttons.has(label))
 
       // Watching a whole train would take too long, so the test says that it has gone by.
       if offered.is_empty() {
         if before is some(shift) and not shift.is_finished() {
-          tab.store(:device, "shift", json.encode(with_draft(shift, 100)))
+          store_shift(tab, with_draft(shift, 100))
         }
 
         tab.reload()
@@ -284,7 +271,7 @@ test "however storage fills and empties, no saved train goes unasked, and no era
       tab.click(label)
       wait(if label == "Slide the wall away" { 3s } else { 1s })
 
-      (after, kept) = (shift_in(tab), saved_record(tab))
+      (after, kept) = (saved_shift_if_any(tab), saved_record(tab))
       if was_unsaved and after != before { saved_late += 1 }
       if before is some(shift) {
         if after is some(same) and same.seed == shift.seed {
@@ -310,13 +297,13 @@ test "however storage fills and empties, no saved train goes unasked, and no era
         // The test plays most of the trains itself, under a seed that no tab has used.
         if shift.attempts.size < 7 {
           begun = played(Shift(u32(1000 + replaced.size)), shift_a, trains: 7 + rng.below(2))
-          tab.store(:device, "shift", json.encode(with_draft(begun, 100)))
+          store_shift(tab, with_draft(begun, 100))
         }
       }
     }
 
     tab.hide()
-    has_moved_on = shift_in(tab) is some(shift) and shift.bookmark() != at_start
+    has_moved_on = saved_shift_if_any(tab) is some(shift) and shift.bookmark() != at_start
     for other in tabs {
       if other == tab { continue }
       (is_heard, was_unsaved) = (rng.chance(0.5), other.is_visible(unsaved_warning))

@@ -1,16 +1,17 @@
 // The tab may be reloaded or closed at any time. That mustn't lose what the player has drawn, or
 // show a load again.
-import test_tabs { BrowserTab, css, open_tab, wait }
+import test_tabs { BrowserTab, open_tab, wait }
+import ./rules/helpers { shift_drawn_at }
 import ./rules/passage { Gap, Heading, Pace }
 import ./testing/filming { shift_at }
-import ./testing/playing { open_game, pull, shift_drawn_at, uncover, watch_train }
+import ./testing/playing { open_game, play_train, proceed, pull, uncover, watch_train }
 import ./testing/reading { logbook_rows, paint_at }
 
 with test_tabs
 
 fn reload(tab: BrowserTab) {
   tab.reload()
-  tab.click(css(".proceed"))
+  tab.click(proceed)
   wait(2s)
 }
 
@@ -72,8 +73,7 @@ test "a shift and its unfinished drawing outlast their tab" {
   set_time_limit(3m)
   closed = open_game()
   for _ in 0..3 {
-    watch_train(closed)
-    uncover(closed)
+    play_train(closed)
     closed.click("Next train")
     wait(1s)
   }
@@ -100,7 +100,7 @@ type Step = waiting | passing | drawing | comparing
 fn words_on_return(tab: BrowserTab) -> (Text, Text) {
   tab.set_frame_rate(20)
   welcome = tab.screen()
-  tab.click(css(".proceed"))
+  tab.click(proceed)
   (welcome, tab.screen())
 }
 

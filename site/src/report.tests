@@ -1,6 +1,6 @@
 import test_tabs { BrowserTab, css, wait }
-import ./rules/helpers { played, record_of, shift_a, shift_b }
-import ./testing/playing { open_game, open_with, shift_drawn_at, uncover, watch_train }
+import ./rules/helpers { played, record_of, shift_a, shift_b, shift_drawn_at }
+import ./testing/playing { open_game, open_with, play_train }
 import ./testing/reading { expect_gallery, facts }
 
 with test_tabs
@@ -43,8 +43,7 @@ test "the gallery has each drawing in its gap's row and its speed's column" {
 test "the ninth train leads to the report, and that to a new shift" {
   tab = open_game(shift_drawn_at(squeezes[..8]))
   expect facts(tab) == ["Hairline, 8 cm", "Speeding up"]
-  watch_train(tab)
-  uncover(tab)
+  play_train(tab)
   tab.click("See your report")
   expect tab.texts(css(".totals dd"))[2] == "7 of 9"
   wait(1s)

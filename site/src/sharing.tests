@@ -1,11 +1,11 @@
 // Three tabs finish shifts, start others and erase the record at random, and leave their questions
 // open meanwhile. As in crowding.tests, the test carries each save to the others, who may miss it.
-import json
 import random
-import test_tabs { BrowserTab, css, open_blank_tab, wait }
-import ./rules/helpers { played, shift_a }
+import test_tabs { open_blank_tab, wait }
+import ./rules/helpers { played, shift_a, with_draft }
 import ./rules/shift { Shift }
-import ./testing/playing { saved_record, with_draft }
+import ./testing/reading { buttons_in }
+import ./testing/storing { saved_record, saved_shift_if_any, store_shift }
 
 with test_tabs
 
@@ -23,14 +23,6 @@ const labels = [
   "Start a new shift",
   "See your report",
 ]
-
-pub fn buttons_in(tab: BrowserTab) -> List<Text> {
-  tab.texts(css("dialog button, body:not(:has(dialog)) .panel button"))
-}
-
-pub fn shift_in(tab: BrowserTab) -> Shift? {
-  json.decode<Shift?>(tab.stored(:device, "shift") else return none)
-}
 
 test "the record has each finished shift once, until the player agrees to erase that shift" {
   set_time_limit(5m)
@@ -52,7 +44,7 @@ test "the record has each finished shift once, until the player agrees to erase 
     tab = tabs[turn]
     tab.show()
     for _ in 0..=rng.below(3) {
-      before = shift_in(tab)
+      before = saved_shift_if_any(tab)
       buttons = buttons_in(tab)
       offered = labels.filter(label => buttons.has(label))
       if offered.is_empty() or rng.chance(0.05) {
@@ -75,7 +67,7 @@ test "the record has each finished shift once, until the player agrees to erase 
         model.clear()
       }
 
-      if shift_in(tab) is some(shift) {
+      if saved_shift_if_any(tab) is some(shift) {
         if shift.is_finished() and before != shift {
           model.push(shift)
           finished += 1
@@ -84,7 +76,7 @@ test "the record has each finished shift once, until the player agrees to erase 
 
           // The test plays the first eight trains itself.
           nearly_done = with_draft(played(shift, shift_a, trains: 8), 100 + finished)
-          tab.store(:device, "shift", json.encode(nearly_done))
+          store_shift(tab, nearly_done)
         }
       }
 

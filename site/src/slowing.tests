@@ -1,10 +1,11 @@
 // A screen that can't keep up slows a train, and the logbook and the report have to own up to it.
-import json
 import test_tabs { BrowserTab, becomes_true, css, wait }
+import ./rules/helpers { shift_drawn_at }
 import ./rules/outline { Outline }
 import ./rules/shift { Attempt, Draft, Direction, Shift }
-import ./testing/playing { draw, open_game, shift_drawn_at, uncover }
+import ./testing/playing { draw, open_game, proceed, uncover }
 import ./testing/reading { findings, logbook_column }
+import ./testing/storing { saved_shift }
 
 with test_tabs
 
@@ -26,7 +27,7 @@ fn finish_shift(frame_rate: Int) -> BrowserTab {
     wait(4s)
     draw(tab, load.outline().shape, load.length)
     uncover(tab)
-    tab.click(css(".proceed"))
+    tab.click(proceed)
   }
 
   tab
@@ -76,7 +77,7 @@ fn report_with_late_train(slot: Int, late_frames: Size) -> (Bool, BrowserTab) {
   tab = open_game(shift)
   uncover(tab)
   was_said = tab.has_text(css(".panel"), "this train was slowed")
-  shift = json.decode<Shift>(tab.stored(:device, "shift") else panic("the shift was saved"))
+  shift = saved_shift(tab)
   tab.close()
   for attempt in shift_drawn_at([100; 9]).attempts[slot + 1..] {
     shift.take_step(shift.bookmark(), :record(attempt))

@@ -1,8 +1,9 @@
 // These read the brief's rules back from the canvas, frame by frame.
 import math { tau }
 import test_tabs { BrowserTab, TestColor, becomes_true, wait }
+import ./rules/helpers { shift_drawn_at }
 import ./rules/round { Round }
-import ./testing/playing { open_game, shift_drawn_at, stage, uncover, watch_train }
+import ./testing/playing { open_game, play_train, stage, uncover }
 import ./testing/reading { logbook_column, paint_at }
 
 with test_tabs
@@ -87,8 +88,7 @@ test "the train waits while its tab is hidden" {
 
 test "a screen that keeps up isn't blamed" {
   tab = open_game()
-  watch_train(tab)
-  uncover(tab)
+  play_train(tab)
   expect tab.is_visible("Next train") and not tab.is_visible(slowed)
 }
 

@@ -1,34 +1,25 @@
 // All tabs share one shift, and one that's left behind mustn't add to it.
 import json
-import test_tabs { BrowserTab, css, open_tab, wait }
-import ./testing/playing { open_game, shift_drawn_at, uncover, watch_train }
+import test_tabs { open_tab, wait }
+import ./rules/helpers { shift_drawn_at }
+import ./testing/playing { join, open_game, play_train, proceed, stage, uncover, watch_train }
 import ./testing/reading { logbook_column, moved_on, scores }
+import ./testing/storing { store_shift }
 
 with test_tabs
 
-// Opens another tab, and carries on there.
-fn join() -> BrowserTab {
-  tab = open_tab("/")
-  tab.set_frame_rate(20)
-  tab.click(css(".proceed"))
-  wait(1s)
-  tab
-}
-
 test "a tab that waits while another plays its train carries on with the next, and a new load" {
   set_time_limit(2m)
-  (a, b) = (open_game(shift_drawn_at([100])), join())
+  (a, b) = (open_game(shift_drawn_at([100])), join([proceed]))
   expect a.is_visible("Train 2 of 9") and b.is_visible("Train 2 of 9")
 
   // At the tests' usual rate, these two trains would be slowed.
   for tab in [a, b] { tab.set_frame_rate(30) }
-  watch_train(a)
-  uncover(a)
+  play_train(a)
   expect b.is_visible(moved_on) and not b.is_visible("Send the train")
   b.click("Carry on with train 3")
   wait(1s)
-  watch_train(b)
-  uncover(b)
+  play_train(b)
   expect logbook_column(b, "Speed") == ["Slow", "Fast", "Speeding up"]
   expect Set.of(logbook_column(b, "Load")).size == 3
 }
@@ -37,11 +28,11 @@ test "a train that two tabs are drawing is recorded once, as the first hands it 
   set_time_limit(2m)
   a = open_game(shift_drawn_at([100]))
   watch_train(a)
-  b = join()
+  b = join([proceed])
   a.press("l")
   for _ in 0..5 { b.press("s") }
   uncover(a)
-  b.press_in(css("canvas"), "enter")
+  b.press_in(stage, "enter")
   wait(1200ms)
   expect logbook_column(b, "Train") == ["1", "2"]
   expect b.is_visible(moved_on) and not b.is_visible("Slide the wall away")
@@ -57,7 +48,7 @@ test "opening another tab changes nothing, even while a train passes" {
   a.click("Send the train")
   wait(1s)
   saved = a.stored(:device, "shift")
-  b = join()
+  b = join([proceed])
   expect b.is_visible("Send the train") and a.stored(:device, "shift") == saved
   b.close()
   wait(9s)
@@ -69,7 +60,7 @@ test "a train that's sent again has a new load, and the first one's drawing is d
   set_time_limit(2m)
   a = open_game()
   a.click("Send the train")
-  b = join()
+  b = join([proceed])
   wait(9s)
   expect a.is_visible("Draw what went by")
   b.click("Send the train")
@@ -86,10 +77,9 @@ test "a train that's sent again has a new load, and the first one's drawing is d
 test "a verdict stays its own while another tab plays on, until a new shift begins" {
   set_time_limit(2m)
   a = open_game()
-  watch_train(a)
-  uncover(a)
+  play_train(a)
   a.hide()
-  b = join()
+  b = join([proceed])
   watch_train(b)
   for _ in 0..9 { b.press("s") }
   uncover(b)
@@ -103,7 +93,7 @@ test "a verdict stays its own while another tab plays on, until a new shift begi
 }
 
 test "a new shift in another tab leaves the report behind" {
-  (a, b) = (open_game(shift_drawn_at([100; 9])), join())
+  (a, b) = (open_game(shift_drawn_at([100; 9])), join([proceed]))
   b.click("Work another shift")
   expect a.is_visible(moved_on)
   a.click("Carry on with train 1")
@@ -131,10 +121,10 @@ test "a tab that has missed the news finds out before it sends or saves anything
 
 test "a new shift doesn't erase trains that the player wasn't asked about" {
   tab = open_tab("/")
-  tab.store(:device, "shift", json.encode(shift_drawn_at([100])), is_heard: false)
+  store_shift(tab, shift_drawn_at([100]), is_heard: false)
   tab.click("Start the shift")
   expect tab.is_visible("Start a new shift?")
-  tab.store(:device, "shift", json.encode(shift_drawn_at([100, 100])), is_heard: each(true, false))
+  store_shift(tab, shift_drawn_at([100, 100]), is_heard: each(true, false))
   tab.click("Erase and start")
   expect tab.is_visible(moved_on) and logbook_column(tab, "Train") == ["1", "2"]
   wait(1s)
@@ -147,13 +137,11 @@ test "a save that failed isn't taken for another tab's doing" {
   set_time_limit(2m)
   tab = open_game(shift_drawn_at([100]))
   tab.set_storage_full(true)
-  watch_train(tab)
-  uncover(tab)
+  play_train(tab)
   tab.click("Next train")
   wait(1s)
   expect tab.is_visible("Train 3 of 9")
   tab.set_storage_full(false)
-  watch_train(tab)
-  uncover(tab)
+  play_train(tab)
   expect logbook_column(open_tab("/"), "Train") == ["1", "2", "3"]
 }

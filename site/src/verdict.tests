@@ -1,10 +1,10 @@
 // The first load is 5.80 m long: a ghost, a wardrobe, a crown and a cat.
 import test_tabs { BrowserTab, css, wait }
-import ./rules/helpers { bottle_first, evenly_spaced, peaks_at }
+import ./rules/helpers { bottle_first, evenly_spaced, first_round, peaks_at }
 import ./rules/outline { Outline }
 import ./rules/shape { Shape }
 import ./rules/shift { Draft, Shift }
-import ./testing/playing { draw, first_round, open_game, stage, uncover, watch_train }
+import ./testing/playing { draw, open_game, play_train, stage, uncover, watch_train }
 import ./testing/reading { facts, paint_at, scores }
 
 with test_tabs
@@ -70,8 +70,7 @@ test "a mirror image is called back to front" {
 
 test "an untouched outline has no shape or order, and what it missed is shaded" {
   tab = open_game()
-  watch_train(tab)
-  uncover(tab)
+  play_train(tab)
   expect scores(tab) == ["93 / 100", "0 / 100", "0 / 6"]
   expect tab.is_visible("The load’s parts can’t be made out in your drawing.")
   expect parts_in(tab, "Yours").is_empty()

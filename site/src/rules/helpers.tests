@@ -1,8 +1,10 @@
+// Sample loads, drawings, shifts and records, for the tests of the rules and of the page.
 import ./load { Load, Part }
 import ./outline { Outline }
 import ./record { Record }
+import ./round { Round }
 import ./shape { Point, Shape }
-import ./shift { Attempt, Shift }
+import ./shift { Attempt, Draft, Shift }
 
 // Each pair is a point's place along the shape, and its height.
 pub fn shape_through(pairs: [(Int, Int)]) -> Shape {
@@ -48,12 +50,15 @@ pub const bottle_first = Load {
   length: 600,
 }
 
-// The percents of length that the ticket's two shifts were drawn at, from Wide Slow to Hairline
-// Speeding up.
+// The first train of the shift that the page's tests play, unless they give another.
+pub fn first_round() -> Round { Shift(7).next_round() else panic("a new shift has trains") }
+
+// The percents of length for two sample shifts, A and B, which together are just enough for the
+// findings. Like every list of percents here, they go from Wide Slow to Hairline Speeding up.
 pub const shift_a = [100, 90, 95, 98, 86, 93, 96, 82, 99]
 pub const shift_b = [104, 92, 97, 100, 91, 90, 101, 95, 91]
 
-// A shift of loads that are 5 m long, and were drawn flat. `percents` and `slowed` go by a forward
+// Plays a shift on with the sample load at 5 m, drawn flat. `percents` and `slowed` go by a forward
 // shift's order, whichever way this one runs.
 pub fn played(take shift: Shift, percents: [Int], slowed: [Int] = [], trains: Int = 9) -> Shift {
   var result = shift
@@ -68,6 +73,40 @@ pub fn played(take shift: Shift, percents: [Int], slowed: [Int] = [], trains: In
     result.take_step(result.bookmark(), :record(attempt))
   }
 
+  result
+}
+
+// A forward shift with a train for each percent. It has its own loads, but at 5 m. The fifth and
+// the last were left flat, and the rest have exactly the right shape.
+pub fn shift_drawn_at(percents: [Int]) -> Shift {
+  var shift = Shift(7)
+  for slot, percent in percents {
+    round = shift.next_round() else panic("a shift has nine trains")
+    shape = if slot is 4 | 8 { Outline.blank().shape } else { round.load.outline().shape }
+    shift.take_step(shift.bookmark(), :send)
+    shift.take_step(
+      shift.bookmark(),
+      :record(Attempt {
+        load: Load { ..round.load, length: 500 },
+        drawing: Outline { shape, length: 5 * percent },
+      }),
+    )
+  }
+
+  shift
+}
+
+// The shift, once its next train has gone by and has been drawn flat at this percent of 5 m.
+pub fn with_draft(take shift: Shift, percent: Int) -> Shift {
+  var result = shift
+  draft = Draft {
+    load: Load { ..sample_load(), length: 500 },
+    heading: :leftward,
+    late_frames: 0,
+    drawing: Outline { ..Outline.blank(), length: 5 * percent },
+  }
+
+  result.take_step(result.bookmark(), :keep(draft))
   result
 }
 

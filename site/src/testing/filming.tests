@@ -1,10 +1,11 @@
 // Steps for the tests that read the canvas a frame at a time.
 import test_tabs { BrowserTab, wait }
 import ../paint/motion { Motion, eased }
+import ../rules/helpers { shift_drawn_at }
 import ../rules/passage { Gap, Heading, Pace }
 import ../rules/round { Round }
 import ../rules/shift { Direction, Shift }
-import ./playing { open_game, shift_drawn_at }
+import ./playing { open_game }
 import ./reading { Paint, paint_on }
 
 // A shift whose next round is one that `is_wanted`, at this gap and pace.

@@ -1,27 +1,67 @@
 // Opens the page, and does what a player does.
 import json
 import test_tabs { BrowserTab, becomes_true, css, open_blank_tab, open_tab, wait }
-import ../rules/helpers { sample_load }
-import ../rules/load { Load }
-import ../rules/outline { Outline }
 import ../rules/record { Record }
-import ../rules/round { Round }
 import ../rules/shape { Shape }
-import ../rules/shift { Attempt, Direction, Draft, Shift }
+import ../rules/shift { Shift }
+import ./storing { store_shift }
 
 pub const stage = css("canvas")
 
-// In a window of this size, each of the stage's columns is one pixel.
+// The panel's main button, whatever it says.
+pub const proceed = css(".proceed")
+
+// Opens the first screen, on a device that has this record and this shift.
+pub fn open_with(record: Record, shift: Shift? = none) -> BrowserTab {
+  tab = open_blank_tab()
+  tab.store(:device, "record", json.encode(record))
+  store_shift(tab, shift)
+  tab.visit("/")
+  tab.resize(1360, 800)
+  tab.set_frame_rate(4)
+  tab
+}
+
+pub fn open_record(record: Record, shift: Shift? = none) -> BrowserTab {
+  tab = open_with(record, shift: shift)
+  tab.click("Your record")
+  tab
+}
+
+// Carries on with this shift. In a window of this size, each of the stage's columns is one pixel.
 pub fn open_game(shift: Shift = Shift(7)) -> BrowserTab {
   tab = open_tab("/")
-  tab.store(:device, "shift", json.encode(shift))
+  store_shift(tab, shift)
   tab.reload()
   tab.resize(1360, 800)
   tab.set_frame_rate(20)
-  tab.click(css(".proceed"))
-  wait(1s)
+  click_all(tab, [proceed])
   tab
 }
+
+// Opens another tab on the same device, and presses these buttons there.
+pub fn join(buttons: [Text]) -> BrowserTab {
+  tab = open_tab("/")
+  tab.set_frame_rate(20)
+  click_all(tab, buttons)
+  tab
+}
+
+// Waits after each click, or the page would take the next for half of a double one.
+pub fn click_all(tab: BrowserTab, buttons: [Text]) {
+  for button in buttons {
+    tab.click(button)
+    wait(1s)
+  }
+}
+
+// Changes the window's size, and lets the stage follow.
+pub fn resize(tab: BrowserTab, width: Int, height: Int) {
+  tab.resize(width, height)
+  wait(1s)
+}
+
+pub fn scroll_away(tab: BrowserTab) { tab.scroll_by(css(".about section:last-child"), 0.0, 2000.0) }
 
 // Sends the train, and waits until it has stopped.
 pub fn watch_train(tab: BrowserTab) {
@@ -30,18 +70,13 @@ pub fn watch_train(tab: BrowserTab) {
   wait(3s)
 }
 
+// Drags between two places, which are given in columns and rows whatever the stage's size.
 pub fn pull(tab: BrowserTab, from: (Int, Int), to: (Int, Int)) {
-  tab.point_at(stage, F64(from.0), F64(from.1))
+  pixels = tab.bounding_box(stage).width / 960.0
+  tab.point_at(stage, F64(from.0) * pixels, F64(from.1) * pixels)
   tab.pointer_down()
-  tab.point_at(stage, F64(to.0), F64(to.1))
+  tab.point_at(stage, F64(to.0) * pixels, F64(to.1) * pixels)
   tab.pointer_up()
-}
-
-pub fn first_round() -> Round { Shift(7).next_round() else panic("a new shift has trains") }
-
-pub fn uncover(tab: BrowserTab) {
-  tab.click("Slide the wall away")
-  wait(1200ms)
 }
 
 // Draws a shape on a blank outline as a player could, and leaves it at an even length.
@@ -60,70 +95,24 @@ pub fn draw(tab: BrowserTab, shape: Shape, length: Int) {
   pull(tab, (920, 438), (480 + length / 2, 438))
 }
 
-// A shift whose loads are all 5 m long, and were drawn at these percentages of that. The fifth and
-// the last were left flat, and the rest have exactly the right shape.
-pub fn shift_drawn_at(percents: [Int], direction: Direction = :forward) -> Shift {
-  var shift = Shift(7, direction: direction)
-  for slot, percent in percents {
-    round = shift.next_round() else panic("a shift has nine trains")
-    shape = if slot is 4 | 8 { Outline.blank().shape } else { round.load.outline().shape }
-    shift.take_step(shift.bookmark(), :send)
-    shift.take_step(
-      shift.bookmark(),
-      :record(Attempt {
-        load: Load { ..round.load, length: 500 },
-        drawing: Outline { shape, length: 5 * percent },
-      }),
-    )
-  }
-
-  shift
+pub fn uncover(tab: BrowserTab) {
+  tab.click("Slide the wall away")
+  wait(1200ms)
 }
 
-// Opens the first screen, on a device that has this record and this shift.
-pub fn open_with(record: Record, shift: Shift? = none) -> BrowserTab {
-  tab = open_blank_tab()
-  tab.store(:device, "record", json.encode(record))
-  tab.store(:device, "shift", json.encode(shift))
-  tab.visit("/")
-  tab.resize(1360, 800)
-  tab.set_frame_rate(4)
-  tab
-}
-
-// The shift, once its next train has gone by and has been drawn flat at this percent of 5 m.
-pub fn with_draft(take shift: Shift, percent: Int) -> Shift {
-  var result = shift
-  draft = Draft {
-    load: Load { ..sample_load(), length: 500 },
-    heading: :leftward,
-    late_frames: 0,
-    drawing: Outline { ..Outline.blank(), length: 5 * percent },
-  }
-
-  result.take_step(result.bookmark(), :keep(draft))
-  result
-}
-
-pub fn saved_shift(tab: BrowserTab) -> Shift {
-  json.decode<Shift>(tab.stored(:device, "shift") else panic("the device has a shift"))
-}
-
-pub fn saved_record(tab: BrowserTab) -> Record {
-  json.decode<Record>(tab.stored(:device, "record") else return Record())
-}
-
-// The percents of each shift on the device, as they were played.
-pub fn saved_percents(tab: BrowserTab) -> List<List<Int>> {
-  saved_record(tab).shifts.map(shift => shift.entries.map(entry => entry.marks.percent_of_length))
+// Watches the train, and hands the outline in untouched.
+pub fn play_train(tab: BrowserTab) {
+  watch_train(tab)
+  uncover(tab)
 }
 
 pub fn sort_logbook(tab: BrowserTab, heading: Str) {
   tab.click(css(".logbook th button", text: heading))
 }
 
-pub fn open_record(record: Record, shift: Shift? = none) -> BrowserTab {
-  tab = open_with(record, shift: shift)
-  tab.click("Your record")
-  tab
+// Goes to the record if the tab isn't there, and agrees to erase it.
+pub fn erase_record(tab: BrowserTab) {
+  if not tab.is_visible("Erase my record") { click_all(tab, ["Your record"]) }
+  tab.click("Erase my record")
+  tab.click("Erase for good")
 }

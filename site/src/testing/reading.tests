@@ -55,3 +55,8 @@ pub fn expect_gallery(tab: BrowserTab, percents: [Int]) {
     expect (place, paint_at(tab, x, 174 + 180 * (place / 3))) == (place, :chalk)
   }
 }
+
+// The buttons of an open question, or else those of the panel.
+pub fn buttons_in(tab: BrowserTab) -> List<Text> {
+  tab.texts(css("dialog button, body:not(:has(dialog)) .panel button"))
+}
