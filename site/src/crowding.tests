@@ -1,13 +1,13 @@
-// Several tabs take turns at random. Each is in a browser of its own, and the test carries every
-// save to the others, so that it can also have one miss the news, as a frozen tab does.
+// Three tabs send, draw and hand in trains at random.
 import random { Rng }
-import test_tabs { BrowserTab, open_blank_tab, wait }
+import test_tabs { BrowserTab, wait }
 import ./rules/helpers { shift_drawn_at }
 import ./rules/load { Load }
 import ./rules/shift { Shift }
+import ./testing/crowd { Crowd }
 import ./testing/playing { proceed, stage }
 import ./testing/reading { facts }
-import ./testing/storing { saved_shift, store_shift }
+import ./testing/storing { saved_shift }
 
 with test_tabs
 
@@ -18,12 +18,11 @@ data Player { tab: BrowserTab, waiting: Load? = none }
 type Sendings = Map<Load, List<Text>>
 
 // Returns true if the player has agreed to erase the shift.
-fn Player.take_step(edit self, edit rng: Rng, edit sendings: Sendings) -> Bool {
+fn Player.take_step(edit self, crowd: Crowd, edit rng: Rng, edit sendings: Sendings) -> Bool {
   was_waiting = @tab.is_visible("Send the train")
   choice = rng.below(20)
   if choice == 0 {
-    @tab.reload()
-    @tab.set_frame_rate(4)
+    crowd.reload(@tab)
   } else if choice < 8 and @tab.is_visible("Start a new shift") and rng.chance(0.3) {
     @tab.click("Start a new shift")
   } else if choice < 4 and @tab.is_visible("Draw what went by") {
@@ -54,21 +53,13 @@ test "no load passes twice, and each train is kept once, as it was sent, until i
   set_time_limit(5m)
   var rng = random.new(u32(each(0..4))), sendings: Sendings = Map(), recorded = 0
   var shift = shift_drawn_at([100])
-  var players = List.filled_by(3, i => Player { tab: open_blank_tab(browser: "tab {i}") })
-  for player in players {
-    store_shift(player.tab, shift)
-    player.tab.visit("/")
-    player.tab.resize(480, 300)  // A small stage is quicker to paint.
-    player.tab.set_frame_rate(4)
-    player.tab.hide()
-  }
-
+  crowd = Crowd(4, :shift_first, shift: shift)
+  var players = crowd.tabs.map(tab => Player { tab })
   for _ in 0..30 {
-    turn = rng.below(players.size)
-    tab = copy players[turn].tab
-    tab.show()
+    turn = crowd.begin_turn(edit rng)
+    tab = crowd.tabs[turn]
     for _ in 0..=rng.below(4) {
-      is_agreed = players[turn].take_step(edit rng, edit sendings)
+      is_agreed = players[turn].take_step(crowd, edit rng, edit sendings)
       (before, after) = (copy shift.attempts, saved_shift(tab))
       expect is_agreed or after.attempts[..min(before.size, after.attempts.size)] == before
       expect Set.of(after.attempts.map(attempt => attempt.load)).size == after.attempts.size
@@ -82,11 +73,7 @@ test "no load passes twice, and each train is kept once, as it was sent, until i
       shift = after
     }
 
-    tab.hide()
-    for other in players {
-      if other.tab == tab { continue }
-      store_shift(other.tab, shift, is_heard: rng.chance(0.5))
-    }
+    crowd.end_turn(tab, edit rng)
   }
 
   // Tabs that refused everything would pass all of the above.

@@ -1,9 +1,9 @@
-// A tab whose save has failed plays on, but only until another tab moves the shift on. Each tab is
-// in a browser of its own, and the test carries the saves, so that it can have one miss the news.
+// A tab whose save has failed plays on, but only until another tab moves the shift on.
 import random
 import test_tabs { BrowserTab, open_blank_tab, wait }
 import ./rules/helpers { played, record_of, shift_a, shift_b, shift_drawn_at, with_draft }
 import ./rules/shift { Bookmark, Shift }
+import ./testing/crowd { Crowd, carry_saves, make_quick }
 import ./testing/playing {
   click_all, erase_record, open_game, open_with, play_train, uncover, watch_train,
 }
@@ -14,23 +14,11 @@ import ./testing/storing {
 
 with test_tabs
 
-fn carry(from: BrowserTab, to: BrowserTab, is_heard: Bool) {
-  for key in ["record", "shift"] {
-    to.store(:device, key, from.stored(:device, key), is_heard: is_heard)
-  }
-}
-
-// A small stage is quicker to paint.
-fn make_quick(tab: BrowserTab) {
-  tab.resize(480, 300)
-  tab.set_frame_rate(5)
-}
-
 // Hides the tab, and opens another on what it has saved.
 fn open_beside(first: BrowserTab) -> BrowserTab {
   first.hide()
   tab = open_blank_tab(browser: "second")
-  carry(first, tab, false)
+  carry_saves(first, tab, :record_first, false)
   tab.visit("/")
   make_quick(tab)
   tab
@@ -40,7 +28,7 @@ fn open_beside(first: BrowserTab) -> BrowserTab {
 fn go_back(from: BrowserTab, to: BrowserTab, is_heard: Bool) {
   from.hide()
   to.set_storage_full(false)
-  carry(from, to, is_heard)
+  carry_saves(from, to, :record_first, is_heard)
   to.show()
   wait(1s)
 }
@@ -230,19 +218,12 @@ test "however storage fills and empties, no saved train goes unasked, and no era
 
   // The shifts that have left the device and the record, and what each tab last agreed to erase.
   var replaced = Set<u32>(), erased = Set<u32>(), agreed = List<Bookmark?>.filled(3, none)
-  tabs = List.filled_by(3, i => open_blank_tab(browser: "tab {i}"))
-  for tab in tabs {
-    tab.visit("/")
-    make_quick(tab)
-    tab.hide()
-  }
-
+  crowd = Crowd(5, :record_first)
   for _ in 0..60 {
     if overtaken >= 2 and saved_late >= 1 and erased.size >= 1 { break }
-    turn = rng.below(tabs.size)
-    tab = tabs[turn]
+    turn = crowd.begin_turn(edit rng)
+    tab = crowd.tabs[turn]
     at_start = saved_shift_if_any(tab)?.bookmark()
-    tab.show()
     for _ in 0..=rng.below(4) {
       tab.set_storage_full(rng.chance(0.4))
       (before, record, was_unsaved) =
@@ -256,8 +237,7 @@ test "however storage fills and empties, no saved train goes unasked, and no era
           store_shift(tab, with_draft(shift, 100))
         }
 
-        tab.reload()
-        make_quick(tab)
+        crowd.reload(tab)
         continue
       }
 
@@ -302,14 +282,14 @@ test "however storage fills and empties, no saved train goes unasked, and no era
       }
     }
 
-    tab.hide()
     has_moved_on = saved_shift_if_any(tab) is some(shift) and shift.bookmark() != at_start
-    for other in tabs {
-      if other == tab { continue }
-      (is_heard, was_unsaved) = (rng.chance(0.5), other.is_visible(unsaved_warning))
-      carry(tab, other, is_heard)
-      if has_moved_on and was_unsaved { overtaken += 1 }
-      if has_moved_on and is_heard {
+    if has_moved_on {
+      overtaken += crowd.tabs.count(other => other != tab and other.is_visible(unsaved_warning))
+    }
+
+    hearers = crowd.end_turn(tab, edit rng)
+    if has_moved_on {
+      for other in hearers {
         expect not other.is_visible(unsaved_warning) and not other.is_visible("Draw what went by")
       }
     }

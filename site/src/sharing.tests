@@ -1,9 +1,10 @@
 // Three tabs finish shifts, start others and erase the record at random, and leave their questions
-// open meanwhile. As in crowding.tests, the test carries each save to the others, who may miss it.
+// open meanwhile.
 import random
-import test_tabs { open_blank_tab, wait }
+import test_tabs { wait }
 import ./rules/helpers { played, shift_a, with_draft }
 import ./rules/shift { Shift }
+import ./testing/crowd { Crowd }
 import ./testing/reading { buttons_in }
 import ./testing/storing { saved_record, saved_shift_if_any, store_shift }
 
@@ -30,26 +31,17 @@ test "the record has each finished shift once, until the player agrees to erase 
 
   // What the record should hold, and what it held when each tab last asked about erasing it.
   var model = List<Shift>(), asked = List.filled(3, List<Shift>())
-  tabs = List.filled_by(3, i => open_blank_tab(browser: "tab {i}"))
-  for tab in tabs {
-    tab.visit("/")
-    tab.resize(480, 300)
-    tab.set_frame_rate(2)
-    tab.hide()
-  }
-
+  crowd = Crowd(2, :shift_first)
   for _ in 0..60 {
     if finished >= 4 and erased >= 2 { break }
-    turn = rng.below(tabs.size)
-    tab = tabs[turn]
-    tab.show()
+    turn = crowd.begin_turn(edit rng)
+    tab = crowd.tabs[turn]
     for _ in 0..=rng.below(3) {
       before = saved_shift_if_any(tab)
       buttons = buttons_in(tab)
       offered = labels.filter(label => buttons.has(label))
       if offered.is_empty() or rng.chance(0.05) {
-        tab.reload()
-        tab.set_frame_rate(2)
+        crowd.reload(tab)
         continue
       }
 
@@ -85,14 +77,7 @@ test "the record has each finished shift once, until the player agrees to erase 
         == model.map(shift => (shift.direction, shift.attempts.map(attempt => attempt.drawing)))
     }
 
-    tab.hide()
-    for other in tabs {
-      if other == tab { continue }
-      is_heard = rng.chance(0.5)
-      for key in ["shift", "record"] {
-        other.store(:device, key, tab.stored(:device, key), is_heard: is_heard)
-      }
-    }
+    crowd.end_turn(tab, edit rng)
   }
 
   // Tabs that refused everything would pass all of the above.
