@@ -1,27 +1,22 @@
 // When the close-up is offered and shown, and how large it is. Sizes are in the page's pixels.
-import random
 import test_tabs { BrowserTab, TestColor, becomes_true, css, open_blank_tab, open_tab, role, wait }
 import ./rules/helpers { first_round, record_of, shift_a, shift_drawn_at, with_draft }
 import ./rules/shift { Shift }
 import ./testing/filming { shift_at }
 import ./testing/playing {
-  erase_record, open_game, open_with, pull, resize, scroll_away, stage, uncover, watch_train,
+  erase_record, flip_close_up, open_game, open_with, pull, resize, scroll_away, stage, uncover,
+  watch_train,
 }
-import ./testing/reading { logbook_rows, paint_on, scores }
+import ./testing/reading { is_in_view, logbook_rows, paint_on, scores }
 import ./testing/storing { saved_shift, store_shift }
 
 with test_tabs
-
-fn flip_switch(tab: BrowserTab) {
-  tab.click("Close-up")
-  wait(1s)
-}
 
 // A waiting train at 390 by 800, with the switch on.
 fn open_close_up(shift: Shift = Shift(7)) -> BrowserTab {
   tab = open_game(shift)
   resize(tab, 390, 800)
-  flip_switch(tab)
+  flip_close_up(tab)
   tab
 }
 
@@ -47,12 +42,6 @@ fn gap_across(tab: BrowserTab) -> F64 {
 }
 
 fn has_gap_of(tab: BrowserTab, across: F64) -> Bool { (gap_across(tab) - across).abs() <= 1.0 }
-
-// The layout counts in fractions of a pixel, and scrolls by whole ones.
-fn is_in_view(tab: BrowserTab, target: Str, window_height: Int) -> Bool {
-  box = tab.bounding_box(target)
-  box.y >= -0.5 and box.y + box.height <= F64(window_height) + 0.5
-}
 
 // The stage's size, and a grid of its pixels.
 fn picture(tab: BrowserTab) -> ((Int, Int), List<TestColor>) {
@@ -83,7 +72,7 @@ test "the switch starts off, triples the gap, and puts the stage back as it was"
   expect stage_size(tab) == (370, 231) and has_gap_of(tab, 17.0)
   before = picture(tab)
 
-  flip_switch(tab)
+  flip_close_up(tab)
   expect stage_size(tab) == (370, 600) and has_gap_of(tab, 51.0)
   expect [stage, "Close-up", "Send the train"].all(target => is_in_view(tab, target, 800))
   expect not tab.bounding_box(css("#departure")).overlaps(tab.bounding_box(stage))
@@ -93,7 +82,7 @@ test "the switch starts off, triples the gap, and puts the stage back as it was"
   expect [67.0, 71.0].map(y => paint_on(tab, 185.0, y) == :dark) == [true, false]
   expect [472.0, 476.0].map(y => paint_on(tab, 185.0, y) == :light) == [true, false]
 
-  flip_switch(tab)
+  flip_close_up(tab)
   expect picture(tab) == before
 }
 
@@ -119,7 +108,7 @@ test "the device remembers the switch, after a reload, in a second tab and with 
   tab = open_with(record_of([shift_a]), shift: Shift(7))
   resize(tab, 390, 800)
   tab.click("Carry on with train 1")
-  flip_switch(tab)
+  flip_close_up(tab)
   tab.reload()
   wait(1s)
   expect stage_size(tab) == (370, 231)
@@ -155,7 +144,7 @@ test "no other window has the switch or the close-up, whatever is remembered" {
   })
 
   resize(tab, 390, 800)
-  flip_switch(tab)
+  flip_close_up(tab)
   for i, (width, height) in windows {
     resize(tab, width, height)
     expect not tab.is_visible("Close-up") and picture(tab) == usual[i]
@@ -187,7 +176,7 @@ test "the switch works even if it can't be saved, and no notice covers the stage
   tab = open_game()
   resize(tab, 390, 800)
   tab.set_storage_full(true)
-  flip_switch(tab)
+  flip_close_up(tab)
   expect stage_size(tab) == (370, 600) and not tab.is_visible(role(:alert))
 }
 
@@ -197,7 +186,7 @@ test "the switch and the button stay in view as the stage grows, and sending sho
   tab = open_game(shift_drawn_at([100; 3]))
   tab.set_frame_rate(4)
   resize(tab, width, height)
-  flip_switch(tab)
+  flip_close_up(tab)
   for _ in 0..2 {
     expect is_in_view(tab, "Close-up", height) and is_in_view(tab, "Send the train", height)
     expect is_in_view(tab, stage, height) or height < 800
@@ -234,7 +223,7 @@ test "a load is drawn as usual after a close-up, and the next train waits in clo
   length = each(500, 600)
   tab = open_game()
   resize(tab, 390, 800)
-  flip_switch(tab)
+  flip_close_up(tab)
   if length == 500 {
     carry_on_from(tab, with_draft(Shift(7), 112))
   } else {
@@ -295,44 +284,6 @@ test "resizing the window during a close-up leaves the whole stage in view" {
   tab.resize(width, height)
   wait(100ms)
   expect tab.is_visible("Here it comes…") and is_in_view(tab, stage, height)
-}
-
-test "whatever the window becomes while a train passes, the whole stage is brought into view" {
-  set_time_limit(3m)
-  (is_close_up, seed) = (each(true, false), each(0..2))
-  var rng = random.new(u32(seed)), width = 390, height = 800
-  tab = open_game(shift_drawn_at([100; 3]))
-  resize(tab, width, height)
-  if is_close_up { flip_switch(tab) }
-  tab.click("Send the train")
-  for _ in 0..15 {
-    if rng.chance(0.5) { scroll_away(tab) }
-    change = rng.below(3)
-    if change != 0 { width = 320 + (width - 319 + rng.below(400)) % 600 }
-    if change != 1 { height = 320 + (height - 319 + rng.below(400)) % 600 }
-    tab.resize(width, height)
-    wait(100ms)
-    expect tab.is_visible("Here it comes…")
-    expect (width, height, is_in_view(tab, stage, height)) == (width, height, true)
-  }
-}
-
-test "the page can be scrolled while a train passes, and a resize doesn't undo that at other times" {
-  set_time_limit(2m)
-  tab = open_game(shift_drawn_at([100; 3]))
-  resize(tab, 390, 800)
-  scroll_away(tab)
-  resize(tab, 400, 700)
-  expect not is_in_view(tab, stage, 700)
-  tab.press("enter")
-  wait(200ms)
-  scroll_away(tab)
-  wait(1s)
-  expect tab.is_visible("Here it comes…") and not is_in_view(tab, stage, 700)
-  expect becomes_true(30s, () => tab.is_visible("Draw what went by"))
-  scroll_away(tab)
-  resize(tab, 390, 600)
-  expect not is_in_view(tab, stage, 600)
 }
 
 test "a waiting close-up that changes size is brought into view too" {

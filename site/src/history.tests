@@ -1,3 +1,4 @@
+// What "Your record" shows.
 import test_tabs { BrowserTab, css, open_tab, wait }
 import ./rules/helpers { add_shift, played, record_of, shift_a, shift_b, shift_drawn_at }
 import ./rules/record { Record }

@@ -1,11 +1,11 @@
 // The tab may be reloaded or closed at any time. That mustn't lose what the player has drawn, or
 // show a load again.
-import test_tabs { BrowserTab, open_tab, wait }
+import test_tabs { BrowserTab, css, open_tab, wait }
 import ./rules/helpers { shift_drawn_at }
 import ./rules/passage { Gap, Heading, Pace }
 import ./testing/filming { shift_at }
 import ./testing/playing { open_game, play_train, proceed, pull, uncover, watch_train }
-import ./testing/reading { logbook_rows, paint_at }
+import ./testing/reading { logbook_rows, paint_at, readout }
 
 with test_tabs
 
@@ -119,4 +119,38 @@ test "a new tab finds just what a reload would, whenever the old one is closed" 
   reloaded = words_on_return(first)
   first.close()
   expect words_on_return(open_tab("/")) == reloaded
+}
+
+test "a reload keeps the trains that were marked" {
+  tab = open_game()
+  play_train(tab)
+  tab.reload()
+  tab.click("Carry on with train 2")
+  expect tab.is_visible("Train 2 of 9")
+  tab.reload()
+  tab.click("Start a new shift")
+  tab.click("Erase and start")
+  expect tab.is_visible("Train 1 of 9") and tab.is_focused("Send the train")
+}
+
+test "a reload keeps the drawing that hasn't been handed in" {
+  tab = open_game()
+  watch_train(tab)
+  for key in ["up", "up", "l"] { tab.press(key) }
+  tab.reload()
+  tab.click("Carry on with train 1")
+  expect readout(tab) == "Point 1 of 9 is 0.64 m high. The outline is 5.70 m long."
+}
+
+test "a reload doesn't give a second look at a load that was passing" {
+  tab = open_game()
+  tab.click("Send the train")
+  wait(3s)
+  expect paint_at(tab, 480, 404) == :load and tab.is_visible("Here it comes…")
+  tab.reload()
+  tab.click("Carry on with train 1")
+  wait(1s)
+  play_train(tab)
+  expect tab.count(css(".parts li")) == 4
+  expect tab.texts(css(".parts li")) != ["ghost", "wardrobe", "crown", "cat"]
 }

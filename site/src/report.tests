@@ -1,3 +1,4 @@
+// The report at the end of a shift.
 import test_tabs { BrowserTab, css, wait }
 import ./rules/helpers { played, record_of, shift_a, shift_b, shift_drawn_at }
 import ./testing/playing { open_game, open_with, play_train }

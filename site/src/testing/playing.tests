@@ -116,3 +116,5 @@ pub fn erase_record(tab: BrowserTab) {
   tab.click("Erase my record")
   tab.click("Erase for good")
 }
+
+pub fn flip_close_up(tab: BrowserTab) { click_all(tab, ["Close-up"]) }

@@ -60,3 +60,9 @@ pub fn expect_gallery(tab: BrowserTab, percents: [Int]) {
 pub fn buttons_in(tab: BrowserTab) -> List<Text> {
   tab.texts(css("dialog button, body:not(:has(dialog)) .panel button"))
 }
+
+// The layout counts in fractions of a pixel, and scrolls by whole ones.
+pub fn is_in_view(tab: BrowserTab, target: Str, window_height: Int) -> Bool {
+  box = tab.bounding_box(target)
+  box.y >= -0.5 and box.y + box.height <= F64(window_height) + 0.5
+}

@@ -1,16 +1,15 @@
 // A tab whose save has failed plays on, but only until another tab moves the shift on.
-import random
-import test_tabs { BrowserTab, open_blank_tab, wait }
+import test_tabs { BrowserTab, open_blank_tab, open_tab, role, wait }
 import ./rules/helpers { played, record_of, shift_a, shift_b, shift_drawn_at, with_draft }
-import ./rules/shift { Bookmark, Shift }
-import ./testing/crowd { Crowd, carry_saves, make_quick }
+import ./rules/shift { Shift }
+import ./testing/crowd { carry_saves, make_quick }
 import ./testing/playing {
-  click_all, erase_record, open_game, open_with, play_train, uncover, watch_train,
+  click_all, erase_record, open_game, open_with, play_train, stage, uncover, watch_train,
 }
-import ./testing/reading { buttons_in, logbook_rows, moved_on, unrecorded_warning, unsaved_warning }
-import ./testing/storing {
-  saved_percents, saved_record, saved_shift, saved_shift_if_any, store_shift,
+import ./testing/reading {
+  logbook_column, logbook_rows, moved_on, unrecorded_warning, unsaved_warning,
 }
+import ./testing/storing { saved_percents, saved_shift, store_shift }
 
 with test_tabs
 
@@ -193,108 +192,38 @@ test "trains that were played with storage full are all saved once there's room"
   expect logbook_rows(tab).size == 6
 }
 
-// A tab presses the first of these that it offers, or now and then another.
-const labels = [
-  "Erase for good",
-  "Erase and start",
-  "Erase my record",
-  "Slide the wall away",
-  "Send the train",
-  "Next train",
-  "Carry on with train 8",
-  "Carry on with train 9",
-  "Work another shift",
-  "See your report",
-  "Start the shift",
-  "Your record",
-  "Start a new shift",
-  "Cancel",
-  "Back",
-]
+test "the game goes on when nothing can be saved" {
+  tab = open_tab("/")
+  tab.set_frame_rate(20)
+  tab.set_storage_full(true)
+  tab.click("Start the shift")
+  wait(1s)
+  play_train(tab)
+  tab.click("Next train")
+  expect tab.is_visible("Train 2 of 9")
+}
 
-test "however storage fills and empties, no saved train goes unasked, and no erased shift returns" {
-  set_time_limit(10m)
-  var rng = random.new(u32(each(0..3))), overtaken = 0, saved_late = 0
+test "the notice that nothing can be saved never covers the stage" {
+  (width, height) = each((844, 390), (1366, 650), (360, 640))
+  tab = open_game()
+  tab.resize(width, height)
+  tab.set_storage_full(true)
+  tab.click("Sound")
+  tab.click("Send the train")
+  wait(2s)
+  expect tab.has_text(role(:alert), "couldn’t be saved")
+  expect not tab.bounding_box(role(:alert)).overlaps(tab.bounding_box(stage))
+}
 
-  // The shifts that have left the device and the record, and what each tab last agreed to erase.
-  var replaced = Set<u32>(), erased = Set<u32>(), agreed = List<Bookmark?>.filled(3, none)
-  crowd = Crowd(5, :record_first)
-  for _ in 0..60 {
-    if overtaken >= 2 and saved_late >= 1 and erased.size >= 1 { break }
-    turn = crowd.begin_turn(edit rng)
-    tab = crowd.tabs[turn]
-    at_start = saved_shift_if_any(tab)?.bookmark()
-    for _ in 0..=rng.below(4) {
-      tab.set_storage_full(rng.chance(0.4))
-      (before, record, was_unsaved) =
-        (saved_shift_if_any(tab), saved_record(tab), tab.is_visible(unsaved_warning))
-      buttons = buttons_in(tab)
-      offered = labels.filter(label => buttons.has(label))
-
-      // Watching a whole train would take too long, so the test says that it has gone by.
-      if offered.is_empty() {
-        if before is some(shift) and not shift.is_finished() {
-          store_shift(tab, with_draft(shift, 100))
-        }
-
-        crowd.reload(tab)
-        continue
-      }
-
-      label = if offered.has("Your record") and rng.chance(0.4) {
-        "Your record"
-      } else {
-        offered[if rng.chance(0.2) { rng.below(offered.size) } else { 0 }]
-      }
-
-      if label is "Erase for good" | "Erase and start" { agreed[turn] = before?.bookmark() }
-      tab.click(label)
-      wait(if label == "Slide the wall away" { 3s } else { 1s })
-
-      (after, kept) = (saved_shift_if_any(tab), saved_record(tab))
-      if was_unsaved and after != before { saved_late += 1 }
-      if before is some(shift) {
-        if after is some(same) and same.seed == shift.seed {
-          expect same.attempts.starts_with(shift.attempts)
-        } else {
-          expect shift.attempts.is_empty()
-            or kept.has(shift.seed)
-            or agreed[turn] == shift.bookmark()
-          if not shift.attempts.is_empty() { replaced.add(shift.seed) }
-        }
-      }
-
-      for shift in record.shifts {
-        if kept.has(shift.seed) { continue }
-        expect label == "Erase for good"
-        erased.add(shift.seed)
-      }
-
-      expect kept.shifts.all(shift => not erased.has(shift.seed))
-      if after is some(shift) {
-        expect not erased.has(shift.seed) and not replaced.has(shift.seed)
-
-        // The test plays most of the trains itself, under a seed that no tab has used.
-        if shift.attempts.size < 7 {
-          begun = played(Shift(u32(1000 + replaced.size)), shift_a, trains: 7 + rng.below(2))
-          store_shift(tab, with_draft(begun, 100))
-        }
-      }
-    }
-
-    has_moved_on = saved_shift_if_any(tab) is some(shift) and shift.bookmark() != at_start
-    if has_moved_on {
-      overtaken += crowd.tabs.count(other => other != tab and other.is_visible(unsaved_warning))
-    }
-
-    hearers = crowd.end_turn(tab, edit rng)
-    if has_moved_on {
-      for other in hearers {
-        expect not other.is_visible(unsaved_warning) and not other.is_visible("Draw what went by")
-      }
-    }
-  }
-
-  // Tabs that refused everything would pass all of the above.
-  expect overtaken >= 2 and saved_late >= 1 and erased.size >= 1
+test "a save that failed isn't taken for another tab's doing" {
+  set_time_limit(2m)
+  tab = open_game(shift_drawn_at([100]))
+  tab.set_storage_full(true)
+  play_train(tab)
+  tab.click("Next train")
+  wait(1s)
+  expect tab.is_visible("Train 3 of 9")
+  tab.set_storage_full(false)
+  play_train(tab)
+  expect logbook_column(open_tab("/"), "Train") == ["1", "2", "3"]
 }

@@ -1,6 +1,6 @@
-// What earlier versions of the page have saved.
+// What earlier versions of the page have saved, and a save that can't be read.
 import json
-import test_tabs { BrowserTab, css, open_blank_tab, open_tab, role }
+import test_tabs { BrowserTab, TabStorageArea, css, open_blank_tab, open_tab, role }
 import ./rules/helpers { bottle_first, peaks_at }
 import ./rules/outline { Outline }
 import ./rules/record { Record }
@@ -105,4 +105,15 @@ test "a shift that was recorded before humps gave the order keeps its marks, whe
 
 test "an unfinished shift has no saved marks, so it gets today's" {
   expect marks_for_order(open_with(Record(), shift: uneven_shift(2))) == ["6 / 6", "6 / 6"]
+}
+
+test "a saved shift that can't be read is left behind" {
+  tab = open_tab("/")
+  for area in [TabStorageArea.device, :session] {
+    tab.store(area, "shift", `{"seed":1,"attempts":[{"load":3}]}`)
+  }
+
+  tab.reload()
+  tab.click("Start the shift")
+  expect tab.is_visible("Train 1 of 9")
 }

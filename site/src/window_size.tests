@@ -1,10 +1,15 @@
-// How the stage fits the window, and how the canvas fits the stage.
+// How the stage fits the window and stays in view as that changes size, and how the canvas fits the
+// stage.
 //
 // The browser fits the canvas to the stage by blending the two pixels nearest to each of the
 // screen's. So if it shrinks the canvas by more than half, some columns are never seen.
-import test_tabs { BrowserTab, css, wait }
+import random
+import test_tabs { BrowserTab, becomes_true, css, wait }
 import ./rules/helpers { shift_drawn_at }
-import ./testing/playing { open_game, scroll_away, stage, watch_train }
+import ./testing/playing {
+  flip_close_up, open_game, play_train, resize, scroll_away, stage, watch_train,
+}
+import ./testing/reading { is_in_view }
 
 with test_tabs
 
@@ -109,4 +114,53 @@ test "the button that hands a drawing in covers no tool, in any window and where
       }
     }
   }
+}
+
+test "the wall, the wheels and the next step all fit on a phone and on a low screen" {
+  (width, height) = each((360, 640), (844, 390), (1366, 650))
+  tab = open_game()
+  tab.resize(width, height)
+  play_train(tab)
+  expect not tab.overflows_horizontally(css("html"))
+  for box in [tab.bounding_box(stage), tab.bounding_box("Next train")] {
+    expect box.y >= 0.0 and box.y + box.height <= F64(height)
+  }
+}
+
+test "whatever the window becomes while a train passes, the whole stage is brought into view" {
+  set_time_limit(3m)
+  (is_close_up, seed) = (each(true, false), each(0..2))
+  var rng = random.new(u32(seed)), width = 390, height = 800
+  tab = open_game(shift_drawn_at([100; 3]))
+  resize(tab, width, height)
+  if is_close_up { flip_close_up(tab) }
+  tab.click("Send the train")
+  for _ in 0..15 {
+    if rng.chance(0.5) { scroll_away(tab) }
+    change = rng.below(3)
+    if change != 0 { width = 320 + (width - 319 + rng.below(400)) % 600 }
+    if change != 1 { height = 320 + (height - 319 + rng.below(400)) % 600 }
+    tab.resize(width, height)
+    wait(100ms)
+    expect tab.is_visible("Here it comes…")
+    expect (width, height, is_in_view(tab, stage, height)) == (width, height, true)
+  }
+}
+
+test "the page can be scrolled while a train passes, and a resize doesn't undo that at other times" {
+  set_time_limit(2m)
+  tab = open_game(shift_drawn_at([100; 3]))
+  resize(tab, 390, 800)
+  scroll_away(tab)
+  resize(tab, 400, 700)
+  expect not is_in_view(tab, stage, 700)
+  tab.press("enter")
+  wait(200ms)
+  scroll_away(tab)
+  wait(1s)
+  expect tab.is_visible("Here it comes…") and not is_in_view(tab, stage, 700)
+  expect becomes_true(30s, () => tab.is_visible("Draw what went by"))
+  scroll_away(tab)
+  resize(tab, 390, 600)
+  expect not is_in_view(tab, stage, 600)
 }

@@ -132,16 +132,3 @@ test "a new shift doesn't erase trains that the player wasn't asked about" {
   tab.click("Erase and start")
   expect tab.is_visible("Train 1 of 9")
 }
-
-test "a save that failed isn't taken for another tab's doing" {
-  set_time_limit(2m)
-  tab = open_game(shift_drawn_at([100]))
-  tab.set_storage_full(true)
-  play_train(tab)
-  tab.click("Next train")
-  wait(1s)
-  expect tab.is_visible("Train 3 of 9")
-  tab.set_storage_full(false)
-  play_train(tab)
-  expect logbook_column(open_tab("/"), "Train") == ["1", "2", "3"]
-}
