@@ -1,6 +1,8 @@
 // A blank outline runs from x = 200 to 760 at y = 366, with a point every 70 columns.
 import test_tabs { BrowserTab, css, open_blank_tab, wait }
-import ./rules/helpers { first_round }
+import ./rules/helpers { evenly_spaced, first_round }
+import ./rules/outline { Outline }
+import ./rules/shift { Draft, Shift }
 import ./testing/playing { open_game, pull, stage, watch_train }
 import ./testing/reading { paint_at, readout }
 
@@ -47,6 +49,31 @@ test "a press adds a point, a double click removes one, and the buttons undo and
   tab.click("Start over")
   wait(100ms)
   expect paint_at(tab, 305, 366) == :chalk
+}
+
+test "the ruler and the points stop at their limits" {
+  tab = ready_to_draw()
+  pull(tab, (760, 438), (485, 438))
+  expect readout(tab).ends_with("The outline is 1.60 m long.")
+  pull(tab, (560, 438), (959, 438))
+  expect readout(tab).ends_with("The outline is 8.80 m long.")
+  pull(tab, (480, 366), (480, 0))
+  expect readout(tab).starts_with("Point 5 of 9 is 3.20 m high.")
+  pull(tab, (480, 90), (480, 599))
+  expect readout(tab).starts_with("Point 5 of 9 is 0.00 m high.")
+}
+
+test "a press on the bare wall adds a fortieth point, but no more" {
+  set_time_limit(120s)
+  var shift = Shift(7)
+  drawing = Outline { shape: evenly_spaced([44; 39]), length: 560 }
+  shift.take_step(shift.bookmark(), :keep(Draft.of(first_round(), drawing)))
+  tab = open_game(shift)
+  pull(tab, (330, 200), (330, 200))
+  full = "Point 10 of 40 is 2.10 m high. The outline is 5.60 m long."
+  expect readout(tab) == full
+  pull(tab, (630, 150), (630, 150))
+  expect readout(tab) == full
 }
 
 test "the keyboard can do all that the pointer can" {

@@ -32,6 +32,16 @@ test "nothing is erased unless the player agrees" {
   expect listed_shifts(tab).size == 1 and saved_percents(tab) == [shift_a]
 }
 
+test "the question counts the finished shifts" {
+  set_time_limit(2m)
+  (count, shifts) = each((1, "1 finished shift"), (31, "31 finished shifts"))
+  tab = open_record(record_of(List.filled(count, shift_a)))
+  tab.click("Erase my record")
+  expect tab.is_visible(
+    "This removes {shifts} for good, in all your tabs. An unfinished shift stays."
+  )
+}
+
 // Each of these takes a tab from the first screen to somewhere that shows a finished shift.
 const ways: List<List<Text>> = [
   [],

@@ -1,13 +1,14 @@
 // A tab whose save has failed plays on, but only until another tab moves the shift on.
-import test_tabs { BrowserTab, open_blank_tab, open_tab, role, wait }
+import test_tabs { BrowserTab, css, open_blank_tab, open_tab, role, wait }
 import ./rules/helpers { played, record_of, shift_a, shift_b, shift_drawn_at, with_draft }
 import ./rules/shift { Shift }
 import ./testing/crowd { carry_saves, make_quick }
 import ./testing/playing {
-  click_all, erase_record, open_game, open_with, play_train, stage, uncover, watch_train,
+  click_all, erase_record, join, open_game, open_with, play_train, proceed, resize, stage, uncover,
+  watch_train,
 }
 import ./testing/reading {
-  logbook_column, logbook_rows, moved_on, unrecorded_warning, unsaved_warning,
+  facts, logbook_column, logbook_rows, moved_on, unrecorded_warning, unsaved_warning,
 }
 import ./testing/storing { saved_percents, saved_shift, store_shift }
 
@@ -119,6 +120,49 @@ test "a tab whose save failed plays on while another only erases the record, and
   uncover(a)
   expect a.is_visible("See your report") and not a.is_visible(unsaved_warning)
   expect saved_shift(a).is_finished() and saved_percents(a).size == 1
+}
+
+test "a shift whose ninth train wasn't saved outlasts another tab's erasing, and is then recorded" {
+  set_time_limit(3m)
+  a = open_drawing_the_ninth()
+  uncover(a)
+  click_all(a, ["See your report"])
+
+  b = open_beside(a)
+  click_all(b, ["Your record", "Erase my record"])
+  expect b.has_text(css("dialog"), "This removes 2 finished shifts")
+  b.click("Erase for good")
+  expect b.is_visible("Carry on with train 9")
+
+  go_back(b, a, each(true, false))
+  resize(a, 1360, 800)
+  drawn_at = logbook_column(a, "Drawn at")
+  a.click("Work another shift")
+  expect a.is_visible("Train 1 of 9") and facts(a) == ["Hairline, 8 cm", "Speeding up"]
+  expect saved_percents(a).map(shift => shift.map(each => "{each}%")) == [drawn_at]
+}
+
+test "of two tabs whose saves failed, the first to save wins" {
+  set_time_limit(3m)
+  a = open_game(shift_drawn_at([100, 100]))
+  b = join([proceed])
+  for (tab, key) in [(a, "l"), (b, "s")] {
+    make_quick(tab)
+    tab.set_storage_full(true)
+    watch_train(tab)
+    tab.press(key)
+    uncover(tab)
+    click_all(tab, ["Next train"])
+    expect tab.is_visible("Train 4 of 9") and tab.is_visible(unsaved_warning)
+  }
+
+  expect logbook_rows(a) != logbook_rows(b)
+  for tab in [a, b] { tab.set_storage_full(false) }
+  b.click("Send the train")
+  expect not b.is_visible(unsaved_warning)
+  expect saved_shift(b).attempts.map(attempt => attempt.drawing.length) == [500, 500, 550]
+  expect a.is_visible(moved_on) and a.is_visible("Carry on with train 4")
+  expect logbook_rows(a) == logbook_rows(b)
 }
 
 test "a new shift that couldn't be saved outlasts the erasing of the finished one before it" {

@@ -2,11 +2,11 @@
 import json
 import random
 import test_tabs { css, wait }
-import ./rules/helpers { evenly_spaced, played, shift_a }
+import ./rules/helpers { evenly_spaced, played, record_of, shift_a }
 import ./rules/outline { Outline }
 import ./rules/record { Record }
 import ./rules/shift { Attempt, Direction, Shift }
-import ./testing/playing { open_with, play_train }
+import ./testing/playing { open_record, open_with, play_train }
 import ./testing/reading { findings, listed_shifts }
 import ./testing/storing { saved_record }
 
@@ -76,4 +76,14 @@ test "after a hundred shifts, the last train of the next isn't slowed, and makes
   shifts = saved_record(tab).shifts
   expect shifts.size == 101 and shifts[..100] == record.shifts
   expect shifts[100].entries[8].gap == :hairline and not shifts[100].entries[8].was_slowed
+}
+
+test "the chart has dots for 30 shifts, and only its lines for 31" {
+  set_time_limit(3m)
+  (count, dots) = each((30, 60), (31, 0))
+  tab = open_record(record_of(List.filled(count, shift_a)))
+  expect tab.count(css(".chart polyline")) == 2 and tab.count(css(".chart circle")) == dots
+  if count == 30 {
+    expect tab.texts(css(".chart .x")) == ["1", "5", "10", "15", "20", "25", "30"]
+  }
 }

@@ -112,10 +112,10 @@ test "the next train starts with the wall down and a blank outline" {
   expect not tab.is_checked("Stretch mine to fit")
 }
 
-// Hands in a drawing of a bottle, a shark fin, a volcano and a boot.
-fn verdict_on_shape(take shape: Shape) -> BrowserTab {
+// Hands in a drawing of a bottle, a shark fin, a volcano and a boot, which are 6 m long.
+fn verdict_on_shape(take shape: Shape, length: Int = 600) -> BrowserTab {
   var shift = Shift(7)
-  drawing = Outline { shape, length: 600 }
+  drawing = Outline { shape, length }
   draft = Draft { load: bottle_first, heading: :leftward, late_frames: 0, drawing }
   shift.take_step(shift.bookmark(), :keep(draft))
   tab = open_game(shift)
@@ -159,6 +159,61 @@ test "the verdict on four peaks of uneven widths goes by their heights" {
     ),
   )
   tab = verdict_on_shape(peaks_at(heights, [40, 25, 20, 15]))
+  expect scores(tab)[2] == score and tab.is_visible(words)
+  expect parts_in(tab, "Yours").join(", ") == yours
+}
+
+test "a length that rounds to 100% is given in centimeters, and any other as a percent" {
+  set_time_limit(120s)
+  (length, score, words) = each(
+    (596, "98 / 100", "You squeezed it to 99% of its length."),
+    (597, "99 / 100", "Just 3 cm out."),
+    (602, "99 / 100", "Just 2 cm out."),
+    (603, "99 / 100", "You stretched it to 101% of its length."),
+  )
+  tab = verdict_on_shape(evenly_spaced([44, 44]), length: length)
+  expect scores(tab)[0] == score and tab.is_visible(words)
+}
+
+const likenesses: List<(List<Int>, Text, Text)> = [
+  ([44, 259, 44], "70 / 100", "Length aside, it’s a good likeness."),
+  ([44, 250, 44], "69 / 100", "Length aside, there’s a resemblance."),
+  ([259, 44], "14 / 100", "Length aside, it’s a distant cousin."),
+  ([44, 44], "0 / 100", "Length aside, it’s no nearer than chance."),
+]
+
+test "the words on shape follow its mark" {
+  set_time_limit(120s)
+  (heights, score, words) = each(likenesses)
+  tab = verdict_on_shape(evenly_spaced(heights))
+  expect scores(tab)[1] == score and tab.is_visible(words)
+}
+
+const few_pairs: List<(List<Int>, Text, Text, Text)> = [
+  (
+    [44, 169, 44, 259, 44],
+    "1 / 6",
+    "Only 2 parts can be made out, with 1 pair the right way round.",
+    "bottle, shark fin",
+  ),
+  (
+    [44, 259, 44, 169, 44],
+    "0 / 6",
+    "Only 2 parts can be made out, with 0 pairs the right way round.",
+    "shark fin, bottle",
+  ),
+  (
+    [44, 124, 44, 259, 44, 214, 44, 169, 44],
+    "1 / 6",
+    "1 pair of parts the right way round.",
+    "boot, shark fin, volcano, bottle",
+  ),
+]
+
+test "the words on order count one pair, or none, whether two parts are made out or four" {
+  set_time_limit(120s)
+  (heights, score, words, yours) = each(few_pairs)
+  tab = verdict_on_shape(evenly_spaced(heights))
   expect scores(tab)[2] == score and tab.is_visible(words)
   expect parts_in(tab, "Yours").join(", ") == yours
 }

@@ -27,6 +27,7 @@ pub fn logbook_rows(tab: BrowserTab) -> List<List<Text>> {
   )
 }
 
+// This needs a wide window, since a narrow one's logbook has no headings.
 pub fn logbook_column(tab: BrowserTab, heading: Str) -> List<Text> {
   column = tab.texts(css(".logbook th")).find(heading) else panic("no column has that heading")
   tab.texts(css(".logbook tbody td:nth-child({column + 1})"))
