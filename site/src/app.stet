@@ -7,6 +7,7 @@ import ./game
 import ./history { History }
 import ./logbook { Logbook }
 import ./panel { Panel }
+import ./progress
 import ./rules/shift { Direction, Shift, train_count }
 import ./sound
 import ./stage { Stage }
@@ -14,7 +15,7 @@ import ./stage { Stage }
 // A new shift takes the old one's place, so it's made only if no drawing is lost or the player
 // agrees.
 claim before Shift.new(_, _) {
-  game.has_unkept_drawings returned false or dialog.confirm returned true
+  progress.has_drawings_to_lose returned false or dialog.confirm returned true
 }
 
 claim before archive.erase() { dialog.confirm returned true }

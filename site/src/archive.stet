@@ -7,7 +7,8 @@ import ./rules/shift { Shift }
 const key = "record"
 
 // This slot is only read. One whose save had failed would stop hearing other tabs, and so go on
-// showing a record that they had erased.
+// showing a record that they had erased. Unlike the shift, the record isn't written by a second
+// slot, which would set aside a copy of one that it couldn't read. That would outlast the erasing.
 live slot = storage.slot(key, Record(), area: :device)
 
 pub live kept = @slot.value

@@ -4,6 +4,8 @@ import icons { Icon }
 import extra/data_table { column }
 import ./chart { Chart }
 import ./game
+import ./progress
+import ./questions
 import ./report { Findings, Gauge }
 import ./rules/passage { Gap, Pace }
 import ./rules/summary { Summary, across_shifts }
@@ -23,8 +25,8 @@ pub view History() {
       <Erase/>
     </section>
     <Averages/>
-    <Chart shifts={game.record.shifts}/>
-    <ShiftList shifts={game.record.shifts}/>
+    <Chart shifts={progress.record.shifts}/>
+    <ShiftList shifts={progress.record.shifts}/>
   </div>
 }
 
@@ -35,16 +37,16 @@ fn leave() {
 
 view Erase() {
   <div class="erase">
-    if game.refusal is some(reason) {
+    if questions.refusal is some(reason) {
       <p class="unsaved" role="alert">{refusal_words(reason)}</p>
     }
-    <button class="ghost small" on.click={game.erase_record()}>
+    <button class="ghost small" on.click={questions.erase_record()}>
       <Icon name={icons.eraser}/>"Erase my record"
     </button>
   </div>
 }
 
-table refusal_words(refusal: game.Refusal) -> Str {
+table refusal_words(refusal: questions.Refusal) -> Str {
   :has_grown => "Nothing was erased, because another tab finished a shift while you were being asked."
   :not_saved => "Nothing was erased, because this browser wouldn’t save the change."
 }
@@ -65,7 +67,7 @@ view Averages() {
       view cell(row, field) {
         gap = Gap.from_name(row.gap) else return
         if Pace.from_name(field) is some(pace) {
-          <Average summary={across_shifts(game.record, gap, pace)}/>
+          <Average summary={across_shifts(progress.record, gap, pace)}/>
         } else {
           {gap.label}
         }

@@ -1,12 +1,13 @@
 // What earlier versions of the page have saved, and a save that can't be read.
 import json
 import test_tabs { BrowserTab, TabStorageArea, css, open_blank_tab, open_tab, role }
-import ./rules/helpers { bottle_first, peaks_at }
+import ./rules/helpers { bottle_first, peaks_at, played, shift_a }
 import ./rules/outline { Outline }
 import ./rules/record { Record }
 import ./rules/shift { Attempt, Shift }
-import ./testing/playing { open_game, open_with }
+import ./testing/playing { erase_record, open_game, open_with }
 import ./testing/reading { listed_shifts, logbook_column, logbook_rows, readout }
+import ./testing/storing { store_shift }
 
 with test_tabs
 
@@ -116,4 +117,17 @@ test "a saved shift that can't be read is left behind" {
   tab.reload()
   tab.click("Start the shift")
   expect tab.is_visible("Train 1 of 9")
+}
+
+test "a shift that can't be read is set aside by the next save, but an erased record isn't" {
+  (bad_shift, bad_record) = (`{"seed":1,"attempts":[3]}`, `{"shifts":[3]}`)
+  tab = open_with(Record())
+  tab.store(:device, "shift", bad_shift)
+  tab.store(:device, "record", bad_record)
+  tab.click("Start the shift")
+  store_shift(tab, played(Shift(7), shift_a))
+  tab.reload()
+  erase_record(tab)
+  texts = tab.stored_keys(:device).map(key => tab.stored(:device, key))
+  expect texts.has(bad_shift) and not texts.has(bad_record)
 }

@@ -4,14 +4,17 @@ import ./archive
 import ./close_up
 import ./easel
 import ./game
+import ./progress
+import ./questions
 import ./report { Report }
 import ./rules/passage { Pace, Plan }
 import ./rules/shift { train_count }
+import ./shared_shift
 import ./verdict { Verdict }
 
 pub view Panel() {
   <section class="panel">
-    if game.is_unsaved {
+    if shared_shift.is_only_in_tab {
       <p class="aside unsaved" role="alert">
         "This shift couldn’t be saved, so a reload may lose it."
       </p>
@@ -27,11 +30,13 @@ pub view Panel() {
         :comparing => <Comparing/>
       }
       :report => {
-        if game.is_unkept {
+        if progress.is_missing_from_record {
           <p class="aside unsaved" role="alert">"This shift couldn’t be saved in your record."</p>
         }
-        <Report entries={game.logbook} is_latest/>
-        <Proceed takes_focus={false} on.proceed={game.start_shift()}>"Work another shift"</Proceed>
+        <Report entries={progress.logbook} is_latest/>
+        <Proceed takes_focus={false} on.proceed={questions.start_shift()}>
+          "Work another shift"
+        </Proceed>
         <ShowRecord/>
       }
       :left_behind => <LeftBehind/>
@@ -40,7 +45,7 @@ pub view Panel() {
           <h3 tabindex="-1" autofocus>"Shift {number}"</h3>
           <ShowRecord/>
         </header>
-        <Report entries={game.shown_entries} is_latest={number == game.record.shifts.size}/>
+        <Report entries={game.shown_entries} is_latest={number == progress.record.shifts.size}/>
       }
       :record => {}
     }
@@ -59,10 +64,10 @@ view Welcome() {
   </ol>
   <p class="muted">
     "A shift is nine trains at changing speeds, and "
-    if game.logbook.size == train_count {
+    if shared_shift.is_finished {
       "in the next the crack keeps {archive.kept.next_direction().trend}."
     } else {
-      "the crack keeps {game.direction.trend}."
+      "the crack keeps {progress.direction.trend}."
     }
   </p>
   <WaysIn/>
@@ -70,7 +75,7 @@ view Welcome() {
 }
 
 view ShowRecord() {
-  if not game.record.shifts.is_empty() {
+  if not progress.record.shifts.is_empty() {
     <button on.click={game.show_record()}><Icon name={icons.book_open}/>"Your record"</button>
   }
 }
@@ -82,22 +87,22 @@ view LeftBehind() {
 }
 
 view WaysIn() {
-  if game.has_shift {
+  if shared_shift.current is not none {
     <Proceed on.proceed={game.carry_on()}>
-      if game.logbook.size == train_count {
+      if shared_shift.is_finished {
         "See your report"
       } else {
-        "Carry on with train {game.logbook.size + 1}"
+        "Carry on with train {progress.logbook.size + 1}"
       }
     </Proceed>
-    <button class="ghost" on.click={game.start_shift()}>"Start a new shift"</button>
+    <button class="ghost" on.click={questions.start_shift()}>"Start a new shift"</button>
   } else {
-    <Proceed on.proceed={game.start_shift()}>"Start the shift"</Proceed>
+    <Proceed on.proceed={questions.start_shift()}>"Start the shift"</Proceed>
   }
 }
 
 view Watching(plan: Plan, is_sent: Bool) {
-  <h2>"Train {game.logbook.size + 1} of {train_count}"</h2>
+  <h2>"Train {progress.logbook.size + 1} of {train_count}"</h2>
   <dl class="facts">
     <div><dt>"Gap"</dt><dd>"{plan.gap.label}, {plan.gap.columns} cm"</dd></div>
     <div><dt>"Speed"</dt><dd>{plan.pace.label}</dd></div>
@@ -145,7 +150,7 @@ view Comparing() {
       </p>
     }
     <Proceed on.proceed={game.carry_on()}>
-      if game.logbook.size == train_count { "See your report" } else { "Next train" }
+      if shared_shift.is_finished { "See your report" } else { "Next train" }
     </Proceed>
   } else {
     <p class="cue" role="status">"Up it goes…"</p>

@@ -1,5 +1,5 @@
 // The end of a shift: how much the player squeezed the loads, at each gap and each speed.
-import ./game
+import ./progress
 import ./rules/findings { Contrast, Finding }
 import ./rules/passage { Gap, Pace }
 import ./rules/shift { Entry }
@@ -29,8 +29,8 @@ pub view Report(entries: List<Entry>, is_latest: Bool) {
 
 pub view Findings() {
   <section class="findings" aria-label="Findings">
-    <h3>"From your record of {game.record.shifts.size.with_noun("shift")}"</h3>
-    for contrast in Contrast.all { <p>{Finding.of(game.record, contrast).words()}</p> }
+    <h3>"From your record of {progress.record.shifts.size.with_noun("shift")}"</h3>
+    for contrast in Contrast.all { <p>{Finding.of(progress.record, contrast).words()}</p> }
   </section>
 }
 
