@@ -151,11 +151,7 @@ pub fn send_train() {
 
 pub fn uncover() {
   if @screen is :playing(drawn) and drawn.phase == :drawing {
-    attempt = Attempt {
-      load: drawn.load,
-      drawing: easel.finish(),
-      was_slowed: drawn.was_held_back(),
-    }
+    attempt = Attempt { load: drawn.load, drawing: easel.finish(), was_slowed: drawn.was_slowed() }
 
     if shared_shift.take_step(:record(attempt))
         and edit @screen is :playing(round)
@@ -167,7 +163,7 @@ pub fn uncover() {
 
 pub fn set_fitted(is_on: Bool) { @is_fitted = is_on }
 
-// Stands in for `advance` in a frame that has nothing on the stage to go on from.
+// Stands in for `advance` in a frame when the canvas is lost or blank, so everything has to wait.
 pub fn stall() {
   if edit @screen is :playing(round) { round.stall() }
 }

@@ -72,7 +72,7 @@ fn report_with_late_train(slot: Int, late_frames: Size) -> (Bool, BrowserTab) {
   round = shift.next_round() else panic("the shift isn't over")
   shift.take_step(
     shift.bookmark(),
-    :keep(Draft { ..Draft.of(round, Outline.blank()), late_frames }),
+    :keep(Draft { ..Draft.of(round, Outline.blank()), lateness: late_frames }),
   )
   tab = open_game(shift)
   uncover(tab)

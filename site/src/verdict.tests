@@ -116,7 +116,7 @@ test "the next train starts with the wall down and a blank outline" {
 fn verdict_on_shape(take shape: Shape, length: Int = 600) -> BrowserTab {
   var shift = Shift(7)
   drawing = Outline { shape, length }
-  draft = Draft { load: bottle_first, heading: :leftward, late_frames: 0, drawing }
+  draft = Draft { load: bottle_first, heading: :leftward, lateness: 0, drawing }
   shift.take_step(shift.bookmark(), :keep(draft))
   tab = open_game(shift)
   uncover(tab)

@@ -102,7 +102,7 @@ pub fn with_draft(take shift: Shift, percent: Int) -> Shift {
   draft = Draft {
     load: Load { ..sample_load(), length: 500 },
     heading: :leftward,
-    late_frames: 0,
+    lateness: 0,
     drawing: Outline { ..Outline.blank(), length: 5 * percent },
   }
 

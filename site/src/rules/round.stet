@@ -3,7 +3,7 @@
 import ./load { Load }
 import ./passage { Microseconds, Passage, Plan }
 
-const forgivable_frames = 10
+const forgivable_lateness = 10
 
 pub type Phase = waiting | passing | drawing | comparing
 
@@ -11,7 +11,9 @@ pub type Round {
   pub readonly load: Load,
   pub readonly passage: Passage,
   pub readonly phase: Phase = :waiting,
-  pub readonly late_frames: Size = 0,
+  // How badly the screen has kept up. Each late frame adds one, and a wait for the graphics is more
+  // than can be forgiven. They share one number, since that's what a draft is saved with.
+  pub readonly lateness: Size = 0,
 }
   claim if @phase == :waiting { @passage.traveled == 0 }
   // Nobody draws, and the wall doesn't move, until every column has gone by.
@@ -24,10 +26,10 @@ pub fn Round.new(take load: Load, plan: Plan) -> Round {
 }
 
 // A round whose train went by before the page was reloaded.
-pub fn Round.resumed(take load: Load, plan: Plan, late_frames: Size) -> Round {
+pub fn Round.resumed(take load: Load, plan: Plan, lateness: Size) -> Round {
   claim result.phase == :drawing and result.load == load
 
-  Round { load, passage: Passage.finished(plan), phase: :drawing, late_frames }
+  Round { load, passage: Passage.finished(plan), phase: :drawing, lateness }
 }
 
 pub fn Round.send(edit self) {
@@ -43,7 +45,7 @@ pub fn Round.advance(edit self, elapsed: Microseconds) {
   claim @passage
     == if old @phase == :waiting { old @passage } else { (old @passage).after(elapsed) }
   claim Int(@phase) >= Int(old @phase)
-  claim if (old self).was_held_back() { @was_held_back() }
+  claim if (old self).was_slowed() { @was_slowed() }
 
   // Drawing begins as soon as the load has gone by, and time alone never uncovers it.
   claim @phase
@@ -54,21 +56,21 @@ pub fn Round.advance(edit self, elapsed: Microseconds) {
     }
 
   if @phase == :waiting { return }
-  if @phase == :passing and @passage.is_held_back_by(elapsed) { @late_frames += 1 }
+  if @phase == :passing and @passage.is_held_back_by(elapsed) { @lateness += 1 }
   @passage = @passage.after(elapsed)
   if @phase == :passing and @passage.has_cleared(@load.length) { @phase = :drawing }
 }
 
-// A train that has to wait for the screen counts as slowed, however short the wait is.
+// A train that has to wait for the graphics counts as slowed, however short the wait is.
 pub fn Round.stall(edit self) {
-  claim identical(self, Round { ..old self, late_frames: @late_frames })
-  claim @was_held_back() == ((old self).was_held_back() or @phase == :passing)
+  claim identical(self, Round { ..old self, lateness: @lateness })
+  claim @was_slowed() == ((old self).was_slowed() or @phase == :passing)
 
-  if @phase == :passing { @late_frames = max(@late_frames, forgivable_frames + 1) }
+  if @phase == :passing { @lateness = max(@lateness, forgivable_lateness + 1) }
 }
 
 // Whether the screen was too slow to show the train at its proper speed.
-pub fn Round.was_held_back(self) -> Bool { @late_frames > forgivable_frames }
+pub fn Round.was_slowed(self) -> Bool { @lateness > forgivable_lateness }
 
 // Returns false unless there's a drawing to compare.
 pub fn Round.uncover(edit self) -> Bool {

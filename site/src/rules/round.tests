@@ -40,9 +40,20 @@ test "the screen is blamed only if more than ten frames were late while the load
   for _ in 0..10 { round.advance(1_000_000) }
   var forgiven = copy round
   round.advance(1_000_000)
-  expect round.was_held_back()
+  expect round.was_slowed()
 
   while forgiven.phase == :passing { forgiven.advance(20_000) }
   while not forgiven.passage.has_stopped() { forgiven.advance(1_000_000) }
-  expect not forgiven.was_held_back()
+  expect not forgiven.was_slowed()
+}
+
+test "a wait for the graphics slows a passing train, and late frames still add to its lateness" {
+  var round = sample_round()
+  round.stall()
+  round.send()
+  expect not round.was_slowed()
+  for _ in 0..3 { round.stall() }
+  expect round.was_slowed() and round.lateness == 11
+  round.advance(1_000_000)
+  expect round.lateness == 12
 }

@@ -46,16 +46,11 @@ pub data Attempt { load: Load, drawing: Outline, was_slowed: Bool = false }
 pub Attempt is Json
 
 // A train that has gone by, and the drawing of it that hasn't been handed in.
-pub data Draft { load: Load, heading: Heading, late_frames: Size, drawing: Outline }
-pub Draft is Json
+pub data Draft { load: Load, heading: Heading, lateness: Size, drawing: Outline }
+pub Draft is Json { lateness as "late_frames" }
 
 pub fn Draft.of(round: Round, take drawing: Outline) -> Draft {
-  Draft {
-    load: round.load,
-    heading: round.passage.plan.heading,
-    late_frames: round.late_frames,
-    drawing,
-  }
+  Draft { load: round.load, heading: round.passage.plan.heading, lateness: round.lateness, drawing }
 }
 
 // `sent` counts the trains that have started, including any that were cut short or sent again.
@@ -114,7 +109,7 @@ pub fn Shift.resumed_round(self) -> Round? {
     heading: draft.heading,
   }
 
-  Round.resumed(draft.load, plan, draft.late_frames)
+  Round.resumed(draft.load, plan, draft.lateness)
 }
 
 // How far a shift had got when a tab last had a hand in it.

@@ -62,7 +62,7 @@ test "30 frames a second slow just the last two trains, and 60 slow none" (seed:
       var round = copy waiting
       round.send()
       while round.phase == :passing { round.advance(1_000_000 / frame_rate) }
-      expect round.was_held_back() == (frame_rate == 30 and slot >= 7)
+      expect round.was_slowed() == (frame_rate == 30 and slot >= 7)
     }
   }
 }
