@@ -1,6 +1,6 @@
 // The humps in an outline. Four of clearly different heights give a drawing's order by themselves.
 import ./dips { dips_in, peak_of }
-import ./load { Part, edge, edges_are_spread, has_hump, has_parts, part_count, plinth }
+import ./load { Part, edge, edges_are_spread, has_part, has_parts, part_count, plinth }
 import ./shape { Point, Shape, points_ascend }
 
 part proofs/humps

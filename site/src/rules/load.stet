@@ -75,7 +75,7 @@ pub fn bounds_of(parts: [Part], index: Size) -> (Int, Int) {
 
 // Whether the points leave the plinth at one step, reach this rise, and are back on the plinth at
 // another step and not before.
-pub spec fn has_hump(points: [Point], rise: Int, from: Int, to: Int) -> Bool {
+pub spec fn has_part(points: [Point], rise: Int, from: Int, to: Int) -> Bool {
   (any point in points { point.along == from and point.height == plinth })
     and (any point in points { point.along == to and point.height == plinth })
     and (any point in points { from <= point.along <= to and point.height == plinth + rise })
@@ -86,7 +86,7 @@ pub spec fn has_hump(points: [Point], rise: Int, from: Int, to: Int) -> Bool {
 
 pub spec fn has_parts(shape: Shape, parts: [Part]) -> Bool {
   every i, part in parts {
-    has_hump(shape.points, part.rise, edge(parts, i), edge(parts, i + 1))
+    has_part(shape.points, part.rise, edge(parts, i), edge(parts, i + 1))
   }
 }
 
@@ -100,7 +100,7 @@ pub fn shape_of(parts: [Part]) -> Shape {
       (any point in points { point.along == edge(parts, i) and point.height == plinth })
         and (every point in points { point.along <= edge(parts, i) })
         and every done in 0..i {
-          has_hump(points, parts[done].rise, edge(parts, done), edge(parts, done + 1))
+          has_part(points, parts[done].rise, edge(parts, done), edge(parts, done + 1))
         }
     }
 

@@ -34,6 +34,11 @@ pub spec fn parts_have_no_false_tops(shape: Shape, parts: [Part]) -> Bool {
   }
 }
 
+// What `shape_of` promises of the shape that it makes from a load's parts.
+pub spec fn is_exact_drawing(shape: Shape, parts: [Part]) -> Bool {
+  parts.size == part_count and has_parts(shape, parts) and parts_have_no_false_tops(shape, parts)
+}
+
 // The index of the part that a hump is in.
 spec fn part_under(shape: Shape, parts: [Part], hump: Hump) -> Int {
   require parts.size == part_count and is_hump(shape.heights(), hump)
@@ -51,9 +56,7 @@ spec fn part_under(shape: Shape, parts: [Part], hump: Hump) -> Int {
 }
 
 proof fn hump_is_nearly_as_tall_as_its_part(shape: Shape, parts: [Part], hump: Hump) {
-  require parts.size == part_count
-    and has_parts(shape, parts)
-    and parts_have_no_false_tops(shape, parts)
+  require is_exact_drawing(shape, parts)
   require is_hump(shape.heights(), hump)
 
   spec index = part_under(shape, parts, hump)
@@ -65,7 +68,7 @@ proof fn hump_is_nearly_as_tall_as_its_part(shape: Shape, parts: [Part], hump: H
 
   points_ascend(shape)
   edges_are_spread(parts)
-  prove has_hump(shape.points, parts[index].rise, edge(parts, index), edge(parts, index + 1))
+  prove has_part(shape.points, parts[index].rise, edge(parts, index), edge(parts, index + 1))
   prove every at in hump.from..hump.to {
     if shape.points[at].height == hump.top { not leads_higher(shape.points, at) }
   }
@@ -73,9 +76,7 @@ proof fn hump_is_nearly_as_tall_as_its_part(shape: Shape, parts: [Part], hump: H
 
 // The part's peak is in some hump, and another hump of that part would be too nearly as tall.
 proof fn hump_is_as_tall_as_its_part(shape: Shape, parts: [Part], place: Size) {
-  require parts.size == part_count
-    and has_parts(shape, parts)
-    and parts_have_no_false_tops(shape, parts)
+  require is_exact_drawing(shape, parts)
   require telling_tops(shape) is not none and place < part_count
 
   spec humps = humps_in(shape.heights())
@@ -92,9 +93,7 @@ proof fn hump_is_as_tall_as_its_part(shape: Shape, parts: [Part], place: Size) {
 }
 
 pub proof fn humps_are_the_parts(shape: Shape, parts: [Part], tops: [Int]) {
-  require parts.size == part_count
-    and has_parts(shape, parts)
-    and parts_have_no_false_tops(shape, parts)
+  require is_exact_drawing(shape, parts)
   require telling_tops(shape) == tops
   claim every i in 0..part_count { tops[i] == plinth + parts[i].rise }
 

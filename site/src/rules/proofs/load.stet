@@ -34,14 +34,14 @@ pub proof fn skyline_is_above_lowest(shape: Shape, along: Along) {
   prove left.height >= shape.lowest() and right.height >= shape.lowest()
 }
 
-proof fn hump_is_no_higher_than_its_rise(
+proof fn part_is_no_higher_than_its_rise(
   shape: Shape,
   rise: Rise,
   from: Along,
   to: Along,
   along: Along,
 ) {
-  require has_hump(shape.points, rise, from, to) and from < along <= to
+  require has_part(shape.points, rise, from, to) and from < along <= to
   claim shape.height_at(along) <= plinth + rise
 
   points_ascend(shape)
@@ -50,9 +50,9 @@ proof fn hump_is_no_higher_than_its_rise(
   prove from <= left.along and right.along <= to
 }
 
-// From a hump's peak until 32 steps before either end, the skyline is at least 3 cm over the
+// From a part's peak until 32 steps before either end, the skyline is at least 3 cm over the
 // plinth. The stretches of the edges are 32 apart, and no corner is less than 19 cm up.
-proof fn hump_stays_up(
+proof fn part_stays_up(
   shape: Shape,
   rise: Rise,
   from: Along,
@@ -60,7 +60,7 @@ proof fn hump_stays_up(
   peak: Point,
   along: Along,
 ) {
-  require has_hump(shape.points, rise, from, to) and rise >= 80 and to - from <= 201
+  require has_part(shape.points, rise, from, to) and rise >= 80 and to - from <= 201
   require shape.points.has(peak) and from < peak.along < to
   require from + 32 <= along <= peak.along or peak.along < along <= to - 32
   claim shape.height_at(along) >= plinth + 3
@@ -97,8 +97,8 @@ pub proof fn alike_parts_are_as_tall(
   spec (rise, from, to) = (parts[index].rise, edge(parts, index), edge(parts, index + 1))
   spec (other_rise, other_from, other_to) =
     (other_parts[index].rise, edge(other_parts, index), edge(other_parts, index + 1))
-  prove has_hump(one.points, rise, from, to)
-    and has_hump(other.points, other_rise, other_from, other_to)
+  prove has_part(one.points, rise, from, to)
+    and has_part(other.points, other_rise, other_from, other_to)
   skyline_meets_points(one)
   skyline_meets_points(other)
   prove other.height_at(other_from) == plinth and other.height_at(other_to) == plinth
@@ -106,9 +106,9 @@ pub proof fn alike_parts_are_as_tall(
   if one.points.first_where(point => from <= point.along <= to and point.height == plinth + rise)
       is some(peak) {
     prove other.height_at(peak.along) >= plinth + rise - 2
-    if peak.along < other_from { hump_stays_up(one, rise, from, to, peak, other_from) }
-    if peak.along > other_to { hump_stays_up(one, rise, from, to, peak, other_to) }
-    hump_is_no_higher_than_its_rise(other, other_rise, other_from, other_to, peak.along)
+    if peak.along < other_from { part_stays_up(one, rise, from, to, peak, other_from) }
+    if peak.along > other_to { part_stays_up(one, rise, from, to, peak, other_to) }
+    part_is_no_higher_than_its_rise(other, other_rise, other_from, other_to, peak.along)
   }
 }
 
