@@ -1,6 +1,7 @@
 import random { Rng }
 import ./helpers { sample_load, shape_through }
 import ./outline { Outline }
+import ./shape { span }
 
 test "there are twenty-four orders, and the true one is first" {
   expect Set.of(orders_of(4)).size == 24
