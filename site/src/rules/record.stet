@@ -82,7 +82,8 @@ pub fn Record.including(self, shift: Shift) -> Record {
 }
 
 // The logbook of these trains. If they're a recorded shift's, they keep the marks that they were
-// given, though the rules may have changed since.
+// given, though the rules may have changed since. A seed isn't enough to tell: two tabs can finish
+// one shift with different drawings, and the recorded marks are for only one of them.
 pub fn Record.logbook_for(self, direction: Direction, attempts: [Attempt]) -> List<Entry> {
   spec recorded = @shifts.filter(shift => shift.is_of(direction, attempts))
   claim if recorded.is_empty() {

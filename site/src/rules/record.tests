@@ -19,3 +19,10 @@ test "a backward shift's trains keep their own gaps, speeds and marks, once they
   trains = record.shifts[1].entries.map(entry => (entry.gap, entry.pace, entry.marks.length))
   expect trains[0] == (:hairline, :rising, 82) and trains[8] == (:wide, :slow, 92)
 }
+
+test "a shift that another tab finished with other drawings doesn't lend its marks" {
+  record = Record().including(played(Shift(7), shift_a))
+  own = played(played(Shift(7), shift_a, trains: 8), shift_b)
+  expect record.logbook_for(:forward, own.attempts).map(entry => entry.marks.percent_of_length)
+    == shift_a[..8] + [shift_b[8]]
+}
