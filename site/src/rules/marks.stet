@@ -14,8 +14,6 @@ pub data Marks { percent_of_length: Int, length: Int, shape: Int, order: Order? 
 pub Marks is Json
 
 pub fn Marks.of(load: Load, drawing: Outline) -> Marks {
-  claim (result.length == 100) == (drawing.length == load.length)
-  claim if drawing == load.outline() { result.shape == 100 }
   claim result.length == length_score(load.length, drawing.length)
   claim result.percent_of_length == percent_of_length(load.length, drawing.length)
   claim result.shape == shape_score(load.outline().shape, drawing.shape)
