@@ -41,6 +41,8 @@ proof fn look_alikes_have_one_order(load: Load, one: Arrangement, other: Arrange
   spec (shape, other_shape) = (shape_of(parts), shape_of(other_parts))
   varied_parts_span_the_same_heights(shape, parts)
   varied_parts_span_the_same_heights(other_shape, other_parts)
+
+  // A signature begins with the relief, and both of these are over the same range of heights.
   prove relief_of(shape) == relief_of(other_shape)
   prove every along: Along {
     (shape.height_at(along) - other_shape.height_at(along)).abs() <= 2
@@ -100,8 +102,6 @@ proof fn exact_drawings_are_nearest(load: Load, drawn: Shape, misses: [Int], ind
   }
 
   arrangements_are_orders()
-  prove is_order(nearest.order) and signature_of(nearest.shape(load)) returns _
-  prove area_between(signature_of(nearest.shape(load)), signature_of(drawn)) == misses[index]
   prove arrangements[0].parts(load) == load.parts
   prove if drawn == load.outline().shape { misses[0] == 0 and index == 0 }
   prove every i, arrangement in arrangements {
@@ -110,8 +110,6 @@ proof fn exact_drawings_are_nearest(load: Load, drawn: Shape, misses: [Int], ind
     }
   } by {
     prove misses[i] == 0
-    prove misses[index] == 0
-    prove signature_of(nearest.shape(load)) == signature_of(drawn)
     look_alikes_have_one_order(load, nearest, arrangement)
   }
 }
