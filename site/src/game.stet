@@ -130,6 +130,8 @@ pub fn leave_record() {
 // Goes back to the train that was being drawn, or else on to the next one or to the report.
 pub fn carry_on() {
   shared_shift.read_again()
+
+  // A tab that had fallen behind needs the latest record, as it does in `leave_behind`.
   if @has_moved_on { archive.read_again() }
   shift = shared_shift.current else return
   shared_shift.place_bookmark()

@@ -3,7 +3,6 @@ import random { Rng }
 import test_tabs { BrowserTab, wait }
 import ./rules/helpers { shift_drawn_at }
 import ./rules/load { Load }
-import ./rules/shift { Shift }
 import ./testing/crowd { Crowd }
 import ./testing/playing { proceed, stage }
 import ./testing/reading { facts }

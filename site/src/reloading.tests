@@ -2,7 +2,7 @@
 // show a load again.
 import test_tabs { BrowserTab, css, open_tab, wait }
 import ./rules/helpers { shift_drawn_at }
-import ./rules/passage { Gap, Heading, Pace }
+import ./rules/passage { Gap, Heading }
 import ./testing/filming { shift_at }
 import ./testing/playing { open_game, play_train, proceed, pull, uncover, watch_train }
 import ./testing/reading { logbook_rows, paint_at, readout }

@@ -2,7 +2,7 @@
 import test_tabs { BrowserTab, becomes_true, css, wait }
 import ./rules/helpers { shift_drawn_at }
 import ./rules/outline { Outline }
-import ./rules/shift { Attempt, Draft, Direction, Shift }
+import ./rules/shift { Attempt, Direction, Draft }
 import ./testing/playing { draw, open_game, proceed, uncover }
 import ./testing/reading { findings, logbook_column }
 import ./testing/storing { saved_shift }

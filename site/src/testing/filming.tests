@@ -2,7 +2,7 @@
 import test_tabs { BrowserTab, wait }
 import ../paint/motion { Motion, eased }
 import ../rules/helpers { shift_drawn_at }
-import ../rules/passage { Gap, Heading, Pace }
+import ../rules/passage { Gap, Pace }
 import ../rules/round { Round }
 import ../rules/shift { Direction, Shift }
 import ./playing { open_game }
