@@ -280,7 +280,8 @@ These are in site/src.
 The other .stet files are views, and the sound. Each .tests file is named for the module or the rule
 that it tests. crack.tests, hiding.tests and rolling.tests read the crack, the wall and the wheels
 from the canvas, frame by frame. The random_tabs files have three tabs play at random, and miss half
-of each other's news.
+of each other's news. Keep app.stet first in alphabetical order, or Stet runs each file's tests
+apart, and so many at once that they may time out.
 
 The page uses Stet's look, icons, dialog, shortcuts, data_table and undo. The outline's points are
 dragged by the page's own code, because they're painted on the canvas. Stet has no part for charts,
